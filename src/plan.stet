@@ -1,0 +1,116 @@
+// The plan file: what a shopper does, the targets, and the bounds of the search.
+import json { Json }
+import time
+import ./search
+import ./template
+
+// Two names have a meaning of their own in templates.
+pub const visit_name = "visit"  // an id that's different for each visit
+pub const order_name = "order"  // the id of the order, which the step that keeps it has placed
+
+// A day at the highest rate is as much as a timetable's arithmetic can hold.
+pub type Period = time.Seconds where 0s <= it <= 24h, "must be from 0 to 86400 seconds"
+pub type Millis = time.Milliseconds where it >= 0s, "can't be negative"
+pub type Percent = Decimal(2) where 0 <= it <= 100, "must be from 0 to 100"
+pub type Count = Int where it >= 1
+
+type RequestPath = Text where it.starts_with("/"), "must start with /"
+
+pub data Request {
+  method: Text = "GET",
+  path: RequestPath,
+  headers: Map<Text, Text> = Map(),
+  body: json.RawJson? = none,
+}
+
+pub data Step {
+  name: Text,
+  pause_ms: Millis = 0s,  // how long the shopper thinks before this step
+  request: Request,
+  keep: Map<Text, Text> = Map(),  // each name, and the place in the reply that has its value
+  target_ms: Millis,
+}
+
+pub data Targets { percentile: Percent = 95, max_error_percent: Percent = 1 }
+  where percentile > 0 and max_error_percent < 100,
+    "percentile must be above 0, and max_error_percent below 100"
+
+pub data Level { warm_up_s: Period = 10s, measure_s: Period = 30s }
+  where measure_s > 0s, "measure_s must be above 0"
+
+pub data Plan {
+  steps: List<Step>,
+  cancel: Request? = none,
+  visits_per_minute: search.Bounds,
+  targets: Targets = Targets {},
+  level: Level = Level {},
+  timeout_ms: Millis = 10s,
+}
+
+pub Plan is Json
+
+pub fn Step.places_order(self) -> Bool { @keep.has(order_name) }
+
+pub data Invalid { message: Text }
+
+pub fn parse(source: [u8]) -> Plan {
+  plan = json.decode_strict<Plan>(source) catch e { fail Invalid { message: e.public_message() } }
+  check_steps(plan)
+  check_names(plan)
+  plan
+}
+
+fn refuse(take message: Text) -> never { fail Invalid { message } }
+
+fn check_steps(plan: Plan) {
+  if plan.steps.is_empty() { refuse("there are no steps") }
+
+  var seen = Set<Text>()
+  for step in plan.steps {
+    if not seen.add(step.name) { refuse("two steps are named {step.name}") }
+    if step.target_ms >= plan.timeout_ms {
+      refuse("step {step.name}: target_ms must be below timeout_ms")
+    }
+  }
+
+  has_order = plan.steps.any(step => step.places_order())
+  if has_order and plan.cancel is none { refuse("a step keeps an order, so cancel is needed") }
+  if not has_order and plan.cancel is not none {
+    refuse("there's a cancel, but no step keeps a value named {order_name}")
+  }
+}
+
+// Checks that each request will have the values that it names.
+fn check_names(plan: Plan) {
+  var known = Set<Text>()
+  known.add(visit_name)
+  for step in plan.steps {
+    if step.request.names().first_where(name => not known.has(name)) is some(name) {
+      refuse("step {step.name} uses {name}, which no earlier step keeps")
+    }
+
+    if step.places_order() and plan.cancel is some(cancel) { check_cancel(cancel, known) }
+    for name, _ in step.keep {
+      if not known.add(name) {
+        refuse("step {step.name} keeps {name}, which already has a value")
+      }
+    }
+  }
+}
+
+fn check_cancel(cancel: Request, known_before_order: Set<Text>) {
+  names = cancel.names()
+  if not names.has(order_name) { refuse("cancel doesn't use {order_name}") }
+  for name in names {
+    if name != order_name and not known_before_order.has(name) {
+      refuse("cancel uses {name}, which isn't kept before the order is placed")
+    }
+  }
+}
+
+fn Request.names(self) -> List<Text> {
+  var names = template.names_in(@path)
+  for _, value in @headers { names.append(template.names_in(value)) }
+  if @body is some(body) { names.append(template.names_in(body.text())) }
+  names
+}
