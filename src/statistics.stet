@@ -1,0 +1,72 @@
+// Compares the requests that a level measured with the plan's targets.
+import ./plan { Percent, Plan, Targets }
+
+pub type Outcome = ok | error | timeout
+
+// One request. `step` is a position in the plan's steps, and `delay` runs from when it was due.
+pub data Sample { step: Size, delay: Duration, outcome: Outcome }
+
+pub fn Sample.is_slow(self, target: Duration) -> Bool { @delay > target or @outcome is :timeout }
+
+pub fn Sample.is_failure(self) -> Bool { @outcome is not :ok }
+
+pub data Counts { requests: Int = 0, slow: Int = 0, failed: Int = 0 }
+
+fn Counts.add(edit self, sample: Sample, target: Duration) {
+  @requests += 1
+  if sample.is_slow(target) { @slow += 1 }
+  if sample.is_failure() { @failed += 1 }
+}
+
+pub fn counts_of(samples: [Sample], step: Int, target: Duration) -> Counts {
+  // Every request counts, and a timeout counts as both slow and failed.
+  claim result.requests == samples.count(sample => sample.step == step)
+  claim result.slow == samples.count(sample => {
+    sample.step == step and (sample.delay > target or sample.outcome is :timeout)
+  })
+
+  claim result.failed == samples.count(sample => sample.step == step and sample.outcome is not :ok)
+
+  Counts {
+    requests: samples.count(sample => sample.step == step),
+    slow: samples.count(sample => sample.step == step and sample.is_slow(target)),
+    failed: samples.count(sample => sample.step == step and sample.is_failure()),
+  }
+}
+
+// A Percent's units are hundredths.
+const all_units = 10_000
+
+pub fn Counts.meet(self, targets: Targets) -> Bool {
+  claim result
+    == ((@requests - @slow) * 10_000 >= @requests * targets.percentile.units
+      and @failed * 10_000 <= @requests * targets.max_error_percent.units)
+
+  @slow * all_units <= @requests * (all_units - targets.percentile.units)
+    and @failed * all_units <= @requests * targets.max_error_percent.units
+}
+
+// Of the steps that miss their targets, returns the one that first had more slow or failed requests
+// than the whole level allows it. The samples are in the order that they ended.
+pub fn first_to_suffer(plan: Plan, samples: [Sample]) -> Size? {
+  var totals = List.filled(plan.steps.size, 0)
+  for sample in samples { totals[sample.step] += 1 }
+
+  var so_far = List.filled(plan.steps.size, Counts {})
+  for sample in samples {
+    edit counts = so_far[sample.step]
+    counts.add(sample, plan.steps[sample.step].target_ms)
+    if not Counts { ..counts, requests: totals[sample.step] }.meet(plan.targets) {
+      return sample.step
+    }
+  }
+
+  none
+}
+
+// Returns the least delay that this share of the delays are within. They have to be sorted.
+pub fn percentile(delays: [Duration], share: Percent) -> Duration {
+  require not delays.is_empty() and share > 0
+
+  delays[(delays.size * share.units).ceil_div(all_units) - 1]
+}

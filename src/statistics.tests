@@ -1,0 +1,44 @@
+import ./samples { sample_plan }
+
+fn repeated(count: Size, step: Size, delay: Duration, outcome: Outcome = :ok) -> List<Sample> {
+  List.filled(count, Sample { step, delay, outcome })
+}
+
+test "a step may use up its allowances exactly, but no more" {
+  targets = Targets { percentile: 95, max_error_percent: 1 }
+  expect Counts { requests: 100, slow: 5, failed: 1 }.meet(targets)
+  expect not Counts { requests: 99, slow: 5 }.meet(targets)
+  expect not Counts { requests: 99, failed: 1 }.meet(targets)
+}
+
+test "a delay at the target is on time, and a timeout is both slow and failed" {
+  samples = repeated(3, 0, 200ms)
+    + repeated(1, 0, 200ms + 1us)
+    + repeated(2, 0, 1ms, :timeout)
+    + repeated(4, 0, 1ms, :error)
+    + repeated(9, 1, 1s)
+  expect counts_of(samples, 0, 200ms) == Counts { requests: 10, slow: 3, failed: 6 }
+}
+
+test "the first step to suffer is the first to go over its allowance" {
+  healthy = repeated(100, 0, 1ms) + repeated(100, 1, 1ms) + repeated(100, 2, 1ms)
+  outlier = repeated(1, 0, 1s)
+  expect first_to_suffer(sample_plan(), outlier + healthy) is none
+  expect first_to_suffer(
+    sample_plan(),
+    outlier + repeated(6, 2, 1s) + repeated(50, 0, 1s) + healthy,
+  ) == 2
+  expect first_to_suffer(sample_plan(), healthy + repeated(2, 1, 1ms, :error)) == 1
+}
+
+test "the percentile that's shown is within the target just when the step passes" (
+  milliseconds: List<u8>,
+  target: u8,
+  share: Percent,
+) {
+  if milliseconds.is_empty() or share == 0 { return }
+  delays = milliseconds.sorted().map(count => 1ms * count)
+  samples = delays.map(delay => Sample { step: 0, delay, outcome: :ok })
+  expect counts_of(samples, 0, 1ms * target).meet(Targets { percentile: share })
+    == (percentile(delays, share) <= 1ms * target)
+}
