@@ -38,6 +38,9 @@ pub data Targets { percentile: Percent = 95, max_error_percent: Percent = 1 }
 pub data Level { warm_up_s: Period = 10s, measure_s: Period = 30s }
   where measure_s > 0s, "measure_s must be above 0"
 
+// Past either of these, the worker isn't generating the load that the timetable asks for.
+pub data Worker { max_lag_ms: Millis = 100ms, max_open_visits: Count = 10_000 }
+
 pub data Plan {
   steps: List<Step>,
   cancel: Request? = none,
@@ -45,6 +48,7 @@ pub data Plan {
   targets: Targets = Targets {},
   level: Level = Level {},
   timeout_ms: Millis = 10s,
+  worker: Worker = Worker {},
 }
 
 pub Plan is Json

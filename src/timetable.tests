@@ -1,0 +1,26 @@
+import ./samples { sample_plan }
+
+test "visits are evenly spaced, and measured only after the warm-up" {
+  timetable = Timetable(sample_plan(), 120)
+  expect [0, 1, 2].map(visit => timetable.offset(visit)) == [0s, 500ms, 1s]
+  expect [3, 4, 13, 14].map(visit => timetable.is_measured(visit)) == [false, true, true, false]
+
+  // The measuring ends at 7 s, and a visit can take 6.4 s.
+  expect timetable.offset(26) == 13s and timetable.offset(27) is none
+}
+
+test "the warm-up lasts at least as long as a shopper's pauses" {
+  plan = sample_plan(`{"level": {"warm_up_s": 0}}`)
+  expect Timetable(plan, 6000).warm_up_visits == 10
+}
+
+test "every rate has a measured visit, and doesn't drift" (rate: Rate) {
+  timetable = Timetable(sample_plan(`{"level": {"warm_up_s": 86400, "measure_s": 0.001}}`), rate)
+  expect timetable.measured_visits >= 1
+  expect timetable.offset(rate * 60) == 1h
+}
+
+test "the longest level fits at the highest rate" {
+  plan = sample_plan(`{"level": {"warm_up_s": 86400, "measure_s": 86400}}`)
+  expect Timetable(plan, 60_000_000).offset(172_800_000_000) == 48h
+}
