@@ -1,0 +1,114 @@
+// Keeps the account of one level while it runs, and then judges it.
+import ./breaker { Breaker }
+import ./plan { Plan }
+import ./statistics { Sample, counts_of, first_to_suffer }
+import ./timetable { Timetable }
+
+// How the worker failed to generate a level in full.
+pub type Shortfall =
+  | late(Duration)  // A request left this long after it was due.
+  | unsent(Text)    // The worker couldn't send a request, for this reason.
+  | skipped(Int)    // This many visits found too many others still open.
+  | unfinished      // The level was stopped before its measured visits had ended.
+
+// A step is given by its position in the plan.
+pub type Verdict = passed | missed(step: Size) | heavy_errors(step: Size) | not_generated(Shortfall)
+
+pub type Tally {
+  plan: Plan,
+  pub readonly timetable: Timetable,
+  pub readonly samples: List<Sample> = [],  // the measured visits' requests, as they ended
+  breakers: List<Breaker>,
+  open_visits: Int = 0,
+  skipped_visits: Int = 0,
+  measured_skipped: Int = 0,
+  measured_ended: Int = 0,
+  fault: Shortfall? = none,
+  tripped_step: Size? = none,
+}
+  claim 0 <= @measured_skipped <= @skipped_visits
+
+pub fn Tally.new(take plan: Plan, timetable: Timetable) -> Tally {
+  Tally { breakers: List.filled(plan.steps.size, Breaker()), plan, timetable }
+}
+
+// Returns false if the visit has to be skipped. It can't wait for room, since that would let a slow
+// store move the timetable.
+pub fn Tally.begin_visit(edit self, visit: Size) -> Bool {
+  claim @skipped_visits == old @skipped_visits + Int(not result)
+
+  if @open_visits < @plan.worker.max_open_visits {
+    @open_visits += 1
+    return true
+  }
+
+  @skipped_visits += 1
+  if @timetable.is_measured(visit) { @measured_skipped += 1 }
+  false
+}
+
+pub fn Tally.end_visit(edit self, visit: Size) {
+  @open_visits -= 1
+  if @timetable.is_measured(visit) { @measured_ended += 1 }
+}
+
+// Notes how long after its due time the worker got to a request.
+pub fn Tally.note_lag(edit self, lag: Duration) {
+  claim if lag > @plan.worker.max_lag_ms or old @fault is not none { @fault is not none }
+
+  if lag > @plan.worker.max_lag_ms { @note_fault(:late(lag)) }
+}
+
+pub fn Tally.note_fault(edit self, take fault: Shortfall) {
+  claim @fault is not none
+
+  if @fault is none { @fault = fault }
+}
+
+// Records a request of this visit, which ended at this time into the level.
+pub fn Tally.record(edit self, visit: Size, sample: Sample, now: Duration) {
+  // Whatever its outcome, a request is in the statistics just when its visit is measured.
+  claim @samples
+    == if @timetable.is_measured(visit) { old @samples + [sample] } else { old @samples }
+
+  if @timetable.is_measured(visit) { @samples.push(sample) }
+  is_heavy = @breakers[sample.step].add(@plan.heavy_errors, now, sample.is_failure())
+  if is_heavy and @tripped_step is none { @tripped_step = sample.step }
+}
+
+// A level that can no longer be trusted, or that's hurting the store, ends early.
+pub fn Tally.is_over(self) -> Bool {
+  @fault is not none
+    or @tripped_step is not none
+    or @measured_ended + @measured_skipped == @timetable.measured_visits
+}
+
+pub fn Tally.verdict(self) -> Verdict {
+  // A level passes just when it was generated in full, and every step met its targets.
+  claim (result is :passed)
+    == (@fault is none
+      and @skipped_visits == 0
+      and @measured_ended == @timetable.measured_visits
+      and @tripped_step is none
+      and every step in 0..@plan.steps.size { @meets_targets(step) })
+  claim (result is :heavy_errors(_)) == (@tripped_step is not none)
+
+  if @tripped_step is some(step) { return :heavy_errors(step) }
+
+  // A worker that's behind adds its own delay to the store's, so no step can be blamed.
+  if @fault is some(fault) { return :not_generated(fault) }
+  if not @is_over() { return :not_generated(:unfinished) }
+
+  // Visits pile up when the store is slow, so a miss comes before the skips that it caused.
+  for step in 0..@plan.steps.size {
+    if not @meets_targets(step) {
+      return :missed(first_to_suffer(@plan, @samples) else panic("a step that missed has suffered"))
+    }
+  }
+
+  if @skipped_visits != 0 { :not_generated(:skipped(@skipped_visits)) } else { :passed }
+}
+
+fn Tally.meets_targets(self, step: Int) -> Bool {
+  counts_of(@samples, step, @plan.steps[step].target_ms).meet(@plan.targets)
+}

@@ -1,0 +1,65 @@
+import ./samples { sample_plan }
+import ./statistics { Outcome }
+
+// Visits 0 to 3 are the warm-up, and 4 to 13 are measured.
+fn new_tally(changes: Str = `{}`) -> Tally {
+  plan = sample_plan(changes)
+  Tally(plan, Timetable(plan, 120))
+}
+
+// Runs these visits one after another. Only their checkouts can be slow or fail.
+fn Tally.shop(edit self, from: Size, to: Size, delay: Duration = 1ms, outcome: Outcome = :ok) {
+  for visit in from..to {
+    if not @begin_visit(visit) { continue }
+    now = 500ms * visit
+    @record(visit, Sample { step: 0, delay: 1ms, outcome: :ok }, now)
+    @record(visit, Sample { step: 1, delay: 1ms, outcome: :ok }, now)
+    @record(visit, Sample { step: 2, delay, outcome }, now)
+    @end_visit(visit)
+  }
+}
+
+test "a slow warm-up doesn't count, and a level passes once its last measured visit has ended" {
+  var tally = new_tally()
+  tally.shop(0, 4, delay: 1s)
+  tally.shop(4, 13)
+  expect not tally.is_over() and tally.verdict() == :not_generated(:unfinished)
+
+  tally.shop(13, 14)
+  expect tally.is_over() and tally.verdict() == :passed
+  expect tally.samples.size == 30
+}
+
+test "a timeout counts against the percentile, even where errors are allowed" {
+  var tally = new_tally(`{"targets": {"max_error_percent": 20}}`)
+  tally.shop(0, 13)
+  tally.shop(13, 14, delay: 2s, outcome: :timeout)
+  expect tally.verdict() == :missed(2)
+}
+
+test "one late request spoils a level, even in the warm-up" {
+  var tally = new_tally()
+  tally.note_lag(100ms)
+  expect not tally.is_over()
+
+  tally.note_lag(101ms)
+  expect tally.is_over()
+
+  tally.shop(0, 14)
+  expect tally.verdict() == :not_generated(:late(101ms))
+}
+
+test "one skipped visit spoils a level, but the store is blamed if it was slow too" {
+  is_slow = each(false, true)
+  var tally = new_tally(`{"worker": {"max_open_visits": 1}}`)
+  expect tally.begin_visit(0) and not tally.begin_visit(each(1, 4))
+  tally.end_visit(0)
+  tally.shop(4 + tally.measured_skipped, 14, delay: if is_slow { 1s } else { 1ms })
+  expect tally.verdict() == if is_slow { :missed(2) } else { :not_generated(:skipped(1)) }
+}
+
+test "heavy errors end a level, counting those of the warm-up" {
+  var tally = new_tally()
+  tally.shop(0, 10, outcome: :error)
+  expect tally.is_over() and tally.verdict() == :heavy_errors(2)
+}
