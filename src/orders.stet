@@ -1,0 +1,68 @@
+// The cleanup list: the test orders that may still be open in a store. It's saved as JSON Lines,
+// and a later line about a visit replaces an earlier one.
+import json { Json }
+import ./template { Values }
+
+// - unconfirmed: The order was asked for, and the store hasn't said whether it was placed.
+// - placed: The store gave the order's id.
+// - cleared: The order was refused, or has been canceled.
+pub type State = unconfirmed | placed | cleared
+
+// A visit places at most one order. `values` has what it had kept by then, such as its cart.
+pub data Entry { state: State, store: Text, visit: Text, values: Values = Map() }
+
+pub Entry is Json
+
+pub fn Entry.line(self) -> Text { "{json.encode(self)}\n" }
+
+pub type Book {
+  pub readonly entries: Map<Text, Entry> = Map(),  // by visit
+  // A line that a crash tore may still name an order, so it's kept for a person to read.
+  pub readonly damaged_lines: List<List<u8>> = [],
+}
+
+pub fn Book.parse(saved: [u8]) -> Book {
+  var book = Book {}
+  for line in saved.split('\n') {
+    if json.try_decode<Entry>(line.utf8() else "") is some(entry) {
+      book.apply(entry)
+    } else if not line.trim().is_empty() {
+      book.damaged_lines.push(copy line)
+    }
+  }
+
+  book
+}
+
+pub fn Book.apply(edit self, take entry: Entry) {
+  // An order is listed unless it's cleared, and no other visit's order is touched.
+  claim @entries.has((old entry).visit) == ((old entry).state is not :cleared)
+  claim every visit: Text {
+    if visit != (old entry).visit { identical(@entries.get(visit), (old @entries).get(visit)) }
+  }
+
+  if entry.state is :cleared {
+    _ = @entries.swap_remove(entry.visit)
+  } else {
+    @entries[entry.visit] = entry
+  }
+}
+
+pub fn Book.contents(self) -> List<u8> {
+  var contents = List<u8>()
+  for _, entry in @entries { contents.extend(entry.line()) }
+  for line in @damaged_lines { contents.extend(concat([line, "\n"])) }
+  contents
+}
+
+pub fn Book.is_empty(self) -> Bool { @entries.is_empty() and @damaged_lines.is_empty() }
+
+// Returns the orders to cancel at this store, of the visits whose ids have this prefix.
+pub fn Book.cancelable(self, store: Str, visit_prefix: Str) -> List<Entry> {
+  // The same id at another store, or in an error's body, may be somebody else's order.
+  claim every entry in result { entry.store == store and entry.state is :placed }
+
+  @entries.values().filter(entry => {
+    entry.state is :placed and entry.store == store and entry.visit.starts_with(visit_prefix)
+  })
+}
