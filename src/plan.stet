@@ -14,6 +14,7 @@ pub type Millis = time.Milliseconds where it >= 0s, "can't be negative"
 pub type Percent = Decimal(2) where 0 <= it <= 100, "must be from 0 to 100"
 pub type Count = Int where it >= 1
 
+type Status = u16 where 300 <= it <= 499, "must be from 300 to 499"
 type RequestPath = Text where it.starts_with("/"), "must start with /"
 
 pub data Request {
@@ -49,6 +50,7 @@ pub data HeavyErrors { percent: Percent = 50, over_s: Period = 2s, min_requests:
 pub data Plan {
   steps: List<Step>,
   cancel: Request? = none,
+  already_canceled_statuses: List<Status> = [],  // what else, besides 2xx, means that it's done
   visits_per_minute: search.Bounds,
   targets: Targets = Targets {},
   level: Level = Level {},

@@ -1,0 +1,66 @@
+// Cancels the listed orders. One that can't be canceled stays on the list.
+import tasks
+import ./journal { Orders }
+import ./orders { Entry }
+import ./plan { Plan, Request }
+import ./store { Store }
+
+const batch_size = 16
+const rounds = 3
+const pause_between_rounds = 5s
+
+pub data Canceler { plan: read Plan, store: read Store, visit_prefix: Str }
+
+// Tries each order a few times, and returns how many it canceled.
+pub fn Canceler.cancel_all(self) -> Int {
+  var canceled = @cancel_once()
+  for _ in 1..rounds {
+    if @remaining().is_empty() or tasks.sleep(pause_between_rounds) is not :woke { break }
+    canceled += @cancel_once()
+  }
+
+  canceled
+}
+
+fn Canceler.remaining(self) -> List<Entry> { Orders.cancelable(@store.address, @visit_prefix) }
+
+// Tries each order once, and returns how many it canceled.
+pub fn Canceler.cancel_once(self) -> Int {
+  request = @plan.cancel else return 0
+  var canceled = 0
+  for batch in @remaining().chunks(batch_size) {
+    results = tasks.map(batch, entry => @cancel(request, entry))
+    canceled += results.count(result => result is :canceled)
+
+    // A store that has hung would make every other batch wait out the timeout too.
+    if results.all(result => result is :no_answer) { break }
+  }
+
+  canceled
+}
+
+type CancelResult = canceled | refused | no_answer
+
+fn Canceler.cancel(self, request: Request, entry: Entry) -> CancelResult {
+  // An order leaves the list only once the store has confirmed its cancellation.
+  claim before Orders.note(noted) {
+    noted.visit == entry.visit
+      and last Store.send(_, _, _, _) returned sent
+      and sent.status() is some(status)
+      and (200 <= status <= 299 or @plan.already_canceled_statuses.any(listed => listed == status))
+  }
+
+  match @store.send(request, entry.values, :by_method) {
+    :response(response) if @confirms(response.status) => {
+      // If this isn't saved, a later cleanup only cancels the order again.
+      _ = Orders.note(Entry { state: :cleared, store: entry.store, visit: entry.visit })
+      :canceled
+    }
+    :timed_out | :not_sent(:timed_out) | :canceled(_) => :no_answer
+    else => :refused
+  }
+}
+
+fn Canceler.confirms(self, status: u16) -> Bool {
+  200 <= status <= 299 or @plan.already_canceled_statuses.any(listed => listed == status)
+}

@@ -1,0 +1,40 @@
+// Sends the plan's requests to the store under test.
+import error
+import web
+import ./plan { Request }
+import ./template { Values, fill }
+
+pub type Store { api: web.Client, pub readonly address: Text }
+
+pub fn Store.new(url: Url, timeout: Duration) -> Store {
+  site = web.site(url)
+  address = site.address_of("/") else panic("a site has an address")
+  if Str(url).contains("?") { fail error.other("the store's URL can't have a query") }
+
+  // With no `retry`, a failure is counted and not hidden.
+  Store { api: web.Client { site, timeout }, address: address.trim_suffix("/") }
+}
+
+// A request that can't be written with these values is :invalid.
+pub fn Store.send(self, request: Request, values: Values, effect: web.Effect) -> web.SendResult {
+  @fill_and_send(request, values, effect) catch missing { :invalid("{missing.name} has no value") }
+}
+
+fn Store.fill_and_send(
+  self,
+  request: Request,
+  values: Values,
+  effect: web.Effect,
+) -> web.SendResult {
+  filled_path = fill(request.path, :path, values)
+  path = @api.site.path_to(@address + filled_path)
+    else return :invalid("{filled_path} isn't a valid path")
+  headers = request.headers.map((name, value) => (name, fill(value, :header, values)))
+  body = if request.body is some(template) { fill(template.text(), :body, values) } else { "" }
+  @api.send(path, web.Request {
+    method: request.method,
+    headers: headers.map(header => (header.0[..], header.1[..])),
+    body: if request.body is none { :empty } else { :bytes("application/json", body) },
+    effect,
+  })
+}
