@@ -1,15 +1,42 @@
 // A store for the tests that run the whole command.
 import server/scenarios { FakeResponse, PeerRequest, Peers }
 
-pub shared data FakeStore { open_orders: Set<Text> = Set() }
+pub shared data FakeStore {
+  checkout_response: FakeResponse? = none,  // given in place of taking an order
+  cart_owners: Map<Text, Text> = Map(),
+  checked_out: Set<Text> = Set(),
+  orders_placed: Int = 0,
+  open_orders: Set<Text> = Set(),
+}
 
 pub FakeStore is Peers {
   fn respond(edit self, request: PeerRequest) -> FakeResponse {
     match request.route {
+      ["POST", "carts"] => {
+        cart = "c/{@cart_owners.size}"  // The slash has to be escaped in a path.
+        @cart_owners[cart] = request.text_at("shopper")
+        FakeResponse { status: 201, body: "\{\"cart\": \{\"id\": \"{cart}\"\}\}" }
+      }
+      ["POST", "carts", cart, "items"] => {
+        expect @cart_owners.get(cart) == request.header("x-shopper")  // It's their own cart.
+        FakeResponse {}
+      }
+      ["POST", "orders"] => @check_out(request)
       ["POST", "orders", order, "cancel"] => {
         FakeResponse { status: if @open_orders.swap_remove(order) { 200 } else { 404 } }
       }
       else => FakeResponse { status: 404 }
     }
   }
+}
+
+fn FakeStore.check_out(edit self, request: PeerRequest) -> FakeResponse {
+  cart = request.text_at("cart")
+  expect @cart_owners.get(cart) == request.text_at("shopper")
+  expect @checked_out.add(cart)  // No order is placed twice.
+  if @checkout_response is some(response) { return response }
+
+  @orders_placed += 1
+  @open_orders.add("{@orders_placed}")
+  FakeResponse { status: 201, body: "\{\"id\": {@orders_placed}\}" }
 }

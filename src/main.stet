@@ -1,6 +1,8 @@
+// capacity search PLAN --store URL [--orders FOLDER]
 // capacity cleanup PLAN --store URL [--orders FOLDER]
 import cli
 import client
+import codec
 import io
 import settings
 import system
@@ -8,8 +10,10 @@ import web { Http }
 import ./cleanup { Canceler }
 import ./journal { Journal, Orders }
 import ./plan { Plan }
+import ./readiness
 import ./report
 import ./store { Store }
+import ./visit { Shoppers }
 
 // Finds the highest rate of shoppers at which a test store meets its response targets.
 data Options {
@@ -19,6 +23,7 @@ data Options {
 }
 
 type Command =
+  | search(plan: cli.File)   // run the levels of load, and cancel the orders that they place
   | cleanup(plan: cli.File)  // cancel the orders that earlier runs left on the cleanup list
 
 Options is cli.Cli {
@@ -28,6 +33,7 @@ Options is cli.Cli {
 table Exit     | code: u8 {
   success      | 0
   cannot_start | 2
+  aborted      | 3
   orders_left  | 4
 }
 
@@ -43,16 +49,36 @@ fn main() -> u8 {
 }
 
 fn run(options: Options) -> Exit {
-  :cleanup(plan_file) = options.command
+  plan_file = match options.command {
+    :search(file) | :cleanup(file) => file
+  }
+
   plan = read_plan(plan_file.path())
   url = settings.parse_url(options.store.setting())
     else fail CannotStart { message: "--store must be an http or https URL" }
   store = Store(url, plan.timeout_ms) catch e { fail CannotStart { message: e.operator_message() } }
   folder: Path = options.orders?.path() else "test-orders"
   with Orders = open_journal(folder), Http = client.new_pool(quiet: true) {
-    canceled = Canceler { plan, store, visit_prefix: "" }.cancel_all()
-    if report_cleanup(canceled, folder) { :success } else { :orders_left }
+    match options.command {
+      :search(_) => search_command(plan, store, folder)
+      :cleanup(_) => cleanup_command(plan, store, folder)
+    }
   }
+}
+
+fn search_command(plan: Plan, store: Store, folder: Path) -> Exit {
+  run_id = codec.hex(Random.bytes(6))
+  trial = readiness.try_script(Shoppers { plan, store, run_id })
+  if trial is :not_ready(reason) { Console.print("The trial visit failed at {reason}") }
+
+  canceled = Canceler { plan, store, visit_prefix: run_id }.cancel_all()
+  if not report_cleanup(canceled, folder) { return :orders_left }
+  if trial is :ready { :success } else { :aborted }
+}
+
+fn cleanup_command(plan: Plan, store: Store, folder: Path) -> Exit {
+  canceled = Canceler { plan, store, visit_prefix: "" }.cancel_all()
+  if report_cleanup(canceled, folder) { :success } else { :orders_left }
 }
 
 fn read_plan(path: Path) -> Plan {

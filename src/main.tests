@@ -1,7 +1,8 @@
 // These tests run the real main against a fake store, on a simulated network, disk and clock.
 import json
 import server/scenarios {
-  CommandResult, Peers, checkpoint, peer_address, read_file, run_command, set_peer, write_file,
+  Behavior, CommandResult, FakeResponse, Peers, checkpoint, peer_address, read_file, run_command,
+  set_peer, set_peer_behavior, write_file,
 }
 import ./fake_store { FakeStore }
 import ./orders { Entry }
@@ -98,5 +99,54 @@ test "a bad plan or address is refused" {
     write_file("plan.json", plan_text())
     expect run_command("cleanup plan.json --store {each("ftp://a", "http://a/?b=c")}").exit_code
       == 2
+  })
+}
+
+// ## Visits and their orders
+
+fn listed_entries() -> List<Entry> { orders.Book.parse(read_file(list) else "").entries.values() }
+
+fn checkout_responds(status: Int, body: Str) {
+  Peers.checkout_response = FakeResponse { status, body }
+}
+
+test "a script that doesn't work is reported, and not run at load" {
+  with_plan(() => {
+    set_peer_behavior("store", Behavior { path: "/carts", body: `{"id": "c1"}` })
+    since = checkpoint()
+    run = run_capacity("search")
+    expect run.exit_code == 3 and run.stdout.contains("step cart: the reply has no cart.id")
+    expect since.outgoing_calls("POST").size == 3
+  })
+}
+
+test "a checkout that gives no clear answer is listed with its cart, and never sent again" {
+  (status, body) = each((0, ""), (500, "oops"), (201, "<html>"), (402, `{"id": 1}`))
+  with_plan(() => {
+    checkout_responds(status, body)
+    since = checkpoint()
+    expect run_capacity("search").exit_code == 4
+    expect listed_entries().map(entry => (entry.state, entry.values.get("cart")?.json()))
+      == [(:unconfirmed, `"c/0"`), (:unconfirmed, `"c/1"`), (:unconfirmed, `"c/2"`)]
+    expect since.outgoing_calls("POST /orders").size == 3
+  })
+}
+
+test "a checkout that's refused leaves nothing to clean up" {
+  with_plan(() => {
+    checkout_responds(409, `{"error": "sold out"}`)
+    run = run_capacity("search")
+    expect run.exit_code == 3 and run.stdout.contains("step checkout: status 409")
+    expect read_file(list) == ""
+  })
+}
+
+test "a search cancels its own orders, and leaves an earlier run's listed" {
+  with_plan(() => {
+    Peers.open_orders.add("old")
+    write_file(list, listed("old"))
+    expect run_capacity("search").exit_code == 4
+    expect Peers.orders_placed > 0 and Peers.open_orders == Set.of(["old"])
+    expect read_file(list) == listed("old")
   })
 }

@@ -1,0 +1,150 @@
+// One shopper's way through the plan's steps.
+import json
+import tasks
+import web { SendResult }
+import ./journal { Orders }
+import ./orders { Entry }
+import ./plan { Plan, Step, order_name, visit_name }
+import ./statistics { Sample }
+import ./store { Store }
+import ./template { Values, value_at }
+
+// What all the visits of one run share. `run_id` begins each visit's id.
+pub data Shoppers { plan: read Plan, store: read Store, run_id: Str }
+
+pub type Event =
+  | leaving(lag: Duration)  // A request is about to be sent, this long after it was due.
+  | ended(Sample)
+
+pub type Ending =
+  | completed
+  | failed(step: Size, reason: Text)
+  | unsent(reason: Text)  // The worker is at fault, and not the store.
+  | interrupted
+
+// The first step is due at `start`, and each later one when the step before it has ended. A step's
+// pause puts that off. The visit stops at its first failure, since later steps build on it.
+pub fn Shoppers.visit(self, name: Str, start: MonotonicTime, observe: fn(Event)) -> Ending {
+  id = "{@run_id}-{name}"
+  var values: Values = Map.of_pairs([(visit_name, json.encode_raw(id))])
+  var due = start
+  for position, step in @plan.steps {
+    due += step.pause_ms
+    if not sleep_until(due) { return :interrupted }
+
+    (sent, ended) = @send(step, id, edit values, () => observe(:leaving(Clock.monotonic() - due)))
+    delay = ended - due
+    match classify(step, sent, values) {
+      :ok => observe(:ended(Sample { step: position, delay, outcome: :ok }))
+      :failed(outcome, reason) => {
+        observe(:ended(Sample { step: position, delay, outcome }))
+        return :failed(position, reason)
+      }
+      :unsent(reason) => return :unsent("step {step.name}: {reason}")
+      :interrupted => return :interrupted
+    }
+
+    due = ended
+  }
+
+  :completed
+}
+
+// Returns false if the task is canceled.
+pub fn sleep_until(due: MonotonicTime) -> Bool {
+  left = due - Clock.monotonic()
+  if left > 0s { tasks.sleep(left) is :woke } else { not tasks.is_canceled() }
+}
+
+// Sends a step's request, and adds what it keeps to `values`. Returns the result, and when it came.
+fn Shoppers.send(
+  self,
+  step: Step,
+  id: Str,
+  edit values: Values,
+  on_leaving: fn(),
+) -> (SendResult, MonotonicTime) {
+  if step.places_order() { return @place_order(step, id, edit values, on_leaving) }
+
+  on_leaving()
+  sent = @store.send(step.request, values, :by_method)
+  ended = Clock.monotonic()
+  keep_values(step, sent, edit values)
+  (sent, ended)
+}
+
+fn Shoppers.place_order(
+  self,
+  step: Step,
+  id: Str,
+  edit values: Values,
+  on_leaving: fn(),
+) -> (SendResult, MonotonicTime) {
+  // The attempt is listed first, so that a kill can't lose it.
+  attempt = Entry { state: :unconfirmed, store: @store.address, visit: id, values }
+  if not Orders.note(attempt) {
+    _ = Orders.note(Entry { ..attempt, state: :cleared })
+    return (:invalid("the cleanup list can't be written"), Clock.monotonic())
+  }
+
+  // Only the reply has the order's id, so wait for it even if the level is stopped. The request's
+  // own timeout still applies.
+  on_leaving()
+  sent = tasks.uncanceled(forever, () => @store.send(step.request, values, :once))
+  ended = Clock.monotonic()
+  keep_values(step, sent, edit values)
+
+  // If this isn't saved, the order is still listed in memory, and the search stops.
+  _ = Orders.note(Entry { ..attempt, state: order_state(sent, values.has(order_name)), values })
+  (sent, ended)
+}
+
+fn keep_values(step: Step, sent: SendResult, edit values: Values) {
+  if step.keep.is_empty() { return }
+  :response(response) = sent else return
+  reply = json.parse(response.body) catch _ { return }  // `classify` reports what's missing.
+  for name, place in step.keep {
+    if value_at(reply, place) is some(value) { values[name] = value }
+  }
+}
+
+fn order_state(sent: SendResult, has_id: Bool) -> orders.State {
+  // An order is only forgotten if the store gave no id, and is known not to have placed it.
+  claim if result is :cleared { not has_id and sent.shows_not_done() }
+  claim (result is :placed)
+    == (has_id and sent is :response(response) and 200 <= response.status <= 299)
+
+  // The id in an error's body may be an order's or the error's, so a person has to look.
+  if has_id {
+    return if sent is :response(response) and response.ok() { :placed } else { :unconfirmed }
+  }
+
+  if sent.shows_not_done() { :cleared } else { :unconfirmed }
+}
+
+type Result = ok | failed(statistics.Outcome, Text) | unsent(Text) | interrupted
+
+fn classify(step: Step, sent: SendResult, values: Values) -> Result {
+  claim if sent is :timed_out | :not_sent(:timed_out) { result is :failed(:timeout, _) }
+  claim if result is :ok {
+    sent is :response(response) and 200 <= response.status <= 299
+  }
+
+  match sent {
+    :response(response) => {
+      if not response.ok() { return :failed(:error, "status {response.status}") }
+      for name, place in step.keep {
+        if not values.has(name) { return :failed(:error, "the reply has no {place}") }
+      }
+
+      :ok
+    }
+    :timed_out | :not_sent(:timed_out) => :failed(:timeout, "timed out")
+    :truncated(_, :timed_out | :stalled | :out_of_time) => :failed(:timeout, "timed out")
+    :invalid(reason) => :unsent(reason)
+    :not_sent(:too_many | :denied | :tls_unavailable) => :unsent(sent.describe())
+    :not_sent(_) | :lost(_) | :truncated(_, _) | :too_large(_, _) =>
+      :failed(:error, sent.describe())
+    :canceled(_) => :interrupted
+  }
+}
