@@ -3,6 +3,9 @@ import server/scenarios { FakeResponse, PeerRequest, Peers }
 
 pub shared data FakeStore {
   checkout_response: FakeResponse? = none,  // given in place of taking an order
+  checkout_time: Duration = 0s,             // Checkouts take this long each, and wait in one line.
+  busy_until: Moment = Moment.epoch(),
+  arrivals: Map<Text, Moment> = Map(),  // when each visit began
   cart_owners: Map<Text, Text> = Map(),
   checked_out: Set<Text> = Set(),
   orders_placed: Int = 0,
@@ -15,6 +18,7 @@ pub FakeStore is Peers {
       ["POST", "carts"] => {
         cart = "c/{@cart_owners.size}"  // The slash has to be escaped in a path.
         @cart_owners[cart] = request.text_at("shopper")
+        @arrivals[request.text_at("shopper")] = request.at
         FakeResponse { status: 201, body: "\{\"cart\": \{\"id\": \"{cart}\"\}\}" }
       }
       ["POST", "carts", cart, "items"] => {
@@ -38,5 +42,7 @@ fn FakeStore.check_out(edit self, request: PeerRequest) -> FakeResponse {
 
   @orders_placed += 1
   @open_orders.add("{@orders_placed}")
-  FakeResponse { status: 201, body: "\{\"id\": {@orders_placed}\}" }
+  @busy_until = max(@busy_until, request.at) + @checkout_time
+  delay = @busy_until - request.at
+  FakeResponse { status: 201, body: "\{\"id\": {@orders_placed}\}", delay_ms: delay.ms() }
 }

@@ -8,9 +8,9 @@ import settings
 import system
 import web { Http }
 import ./cleanup { Canceler }
+import ./conductor { conduct }
 import ./journal { Journal, Orders }
 import ./plan { Plan }
-import ./readiness
 import ./report
 import ./store { Store }
 import ./visit { Shoppers }
@@ -58,7 +58,9 @@ fn run(options: Options) -> Exit {
     else fail CannotStart { message: "--store must be an http or https URL" }
   store = Store(url, plan.timeout_ms) catch e { fail CannotStart { message: e.operator_message() } }
   folder: Path = options.orders?.path() else "test-orders"
-  with Orders = open_journal(folder), Http = client.new_pool(quiet: true) {
+
+  // The pool mustn't ration connections to a slow store, since that would thin out the load.
+  with Orders = open_journal(folder), Http = client.new_pool(handshake_limit: false, quiet: true) {
     match options.command {
       :search(_) => search_command(plan, store, folder)
       :cleanup(_) => cleanup_command(plan, store, folder)
@@ -68,12 +70,12 @@ fn run(options: Options) -> Exit {
 
 fn search_command(plan: Plan, store: Store, folder: Path) -> Exit {
   run_id = codec.hex(Random.bytes(6))
-  trial = readiness.try_script(Shoppers { plan, store, run_id })
-  if trial is :not_ready(reason) { Console.print("The trial visit failed at {reason}") }
+  stop = conduct(Shoppers { plan, store, run_id })
+  if stop is :trial_failed(reason) { Console.print("The trial visit failed at {reason}") }
 
   canceled = Canceler { plan, store, visit_prefix: run_id }.cancel_all()
   if not report_cleanup(canceled, folder) { return :orders_left }
-  if trial is :ready { :success } else { :aborted }
+  if stop is :finished { :success } else { :aborted }
 }
 
 fn cleanup_command(plan: Plan, store: Store, folder: Path) -> Exit {

@@ -1,12 +1,14 @@
 // These tests run the real main against a fake store, on a simulated network, disk and clock.
 import json
+import sim
 import server/scenarios {
-  Behavior, CommandResult, FakeResponse, Peers, checkpoint, peer_address, read_file, run_command,
-  set_peer, set_peer_behavior, write_file,
+  Behavior, CommandResult, FakeResponse, HostProcess, Peers, checkpoint, peer_address, read_file,
+  run_command, set_peer, set_peer_behavior, start_command, main_host, wait, write_file,
 }
 import ./fake_store { FakeStore }
 import ./orders { Entry }
 import ./samples { plan_text }
+import ./search
 
 with scenarios
 with Peers = FakeStore {}
@@ -15,6 +17,7 @@ const list = "test-orders/cleanup.jsonl"
 
 // `changes` replaces members of the sample plan.
 fn with_plan(changes: Str = `{}`, scene: fn()) {
+  sim.set_max_delay(0ms)
   _ = peer_address("store")
   scenarios.run(main, autostart: false, files: [("plan.json", plan_text(changes))], scene)
 }
@@ -148,5 +151,95 @@ test "a search cancels its own orders, and leaves an earlier run's listed" {
     expect run_capacity("search").exit_code == 4
     expect Peers.orders_placed > 0 and Peers.open_orders == Set.of(["old"])
     expect read_file(list) == listed("old")
+  })
+}
+
+// ## One level
+
+// The level has 4 visits of warm-up and then 10 measured ones, half a second apart.
+fn with_one_level(changes: Str = `{}`, scene: fn()) {
+  var members = json.decode<Map<Text, json.RawJson>>(changes)
+  members["visits_per_minute"] = json.encode_raw(search.Bounds { min: 120, start: 120, max: 120 })
+  with_plan(json.encode(members), scene)
+}
+
+// Runs a search, and does something else this long after it starts.
+fn search_with(after: Duration, event: fn(HostProcess)) -> CommandResult {
+  process = start_command(command_line("search"))
+  wait(after)
+  event(process)
+  exit_code = process.wait_for_exit(1h) else panic("the search never ended")
+  CommandResult { exit_code, stdout: process.stdout(), stderr: process.stderr() }
+}
+
+// When each visit of a level reached the store.
+fn arrivals(level: Int) -> List<Moment> {
+  Peers.arrivals.filter_map((visit, at) => {
+    if visit.split('-').get(1) == "{level}" { at } else { none }
+  })
+}
+
+// The numbers in the first row about a step: its requests, failures and timeouts, and then the
+// median, the longest, the percentile and the target in milliseconds.
+fn row(run: CommandResult, step: Str) -> List<Int> {
+  line = run.stdout.lines().first_where(line => line.starts_with("  {step} ")) else panic("no row")
+  line.words().filter_map(word => word.to_int())
+}
+
+test "a level reports each step's delays, without the warm-up or the pauses" {
+  with_one_level(() => {
+    Peers.checkout_time = 300ms
+    run = run_capacity("search")
+    expect run.exit_code == 0 and run.stdout.starts_with("Level 1, 120 visits a minute: passed\n")
+    expect row(run, "add") is [10, 0, 0, _, longest, _, 200] and longest <= 3
+    expect row(run, "checkout") is [10, 0, 0, median, _, _, 500] and 300 <= median <= 303
+  })
+}
+
+test "visits keep to the timetable while the store times out, and the timeouts are counted" {
+  with_one_level(`{"heavy_errors": {"min_requests": 999}}`, () => {
+    run = search_with(1s, _ => {
+      set_peer_behavior("store", Behavior { path: "/carts/", response: :stall })
+    })
+
+    expect run.stdout.contains("missed its targets, first at add")
+    expect row(run, "add") == [10, 10, 10, 2000, 2000, 2000, 200]
+
+    // The load goes on until the last measured visit has timed out.
+    times = arrivals(1)
+    expect times.size == 18
+    for visit, time in times { expect (time - times[0] - 500ms * visit).abs() <= 2ms }
+  })
+}
+
+test "a level doesn't pass if the worker was frozen during it" {
+  with_one_level(() => {
+    run = search_with(each(1s, 4s), _ => main_host().pause(700ms))
+    expect run.stdout.contains("not generated in full, as the worker fell")
+  })
+}
+
+test "a request that leaves late is timed from when it was due" {
+  with_one_level(`{"worker": {"max_lag_ms": 5000}}`, () => {
+    run = search_with(4s, _ => main_host().pause(1500ms))
+    expect run.stdout.contains("missed its targets, first at cart")
+    expect row(run, "cart") is [10, 0, 0, _, longest, _, _] and 1000 <= longest <= 1500
+  })
+}
+
+test "a level doesn't pass if the worker had no room for some of its visits" {
+  with_one_level(`{"worker": {"max_open_visits": 1}}`, () => {
+    Peers.checkout_time = 450ms
+    expect run_capacity("search").stdout.contains("max_open_visits kept 7 visits from starting")
+  })
+}
+
+test "a level doesn't pass if a request couldn't be sent" {
+  with_one_level(() => {
+    run = search_with(3s, _ => {
+      set_peer_behavior("store", Behavior { path: "/carts", body: `{"cart": {"id": ".."}}` })
+    })
+
+    expect run.stdout.contains("not generated in full, as a request couldn't be sent (step add:")
   })
 }

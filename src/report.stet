@@ -1,5 +1,52 @@
 // Words what the command prints.
+import unicode
+import ./level { Level }
 import ./orders { Book }
+import ./plan { Plan }
+import ./tally { Shortfall, Verdict }
+
+fn rate_text(rate: Int) -> Text { "{rate.with_noun("visit", "visits")} a minute" }
+
+// Rounds up, so that a delay that misses its target never looks as if it met it.
+fn delay_text(delay: Duration) -> Text { "{delay.round_up(1ms).ms()} ms" }
+
+pub fn level_summary(plan: Plan, number: Int, level: Level) -> Text {
+  percentile = "p{plan.targets.percentile.text().without_trailing_zeros()}"
+  var rows: List<List<Text>> = [
+    ["  step", "requests", "failed", "timed out", "median", "longest", percentile, "target"],
+  ]
+  for position, summary in level.steps {
+    step = plan.steps[position]
+    counts = [summary.requests, summary.failed, summary.timeouts].map(count => "{count}")
+    delays: List<Text> = match summary.delays {
+      some(seen) => [seen.median, seen.longest, seen.at_percentile].map(delay => delay_text(delay))
+      none => ["-", "-", "-"]
+    }
+
+    rows.push(["  {step.name}"] + counts + delays + [delay_text(step.target_ms)])
+  }
+
+  table_text = unicode.format_table(rows, [:left] + List.filled(7, unicode.Align.right))
+  "Level {number}, {rate_text(level.rate)}: {verdict_text(plan, level.verdict)}\n{table_text}"
+}
+
+fn verdict_text(plan: Plan, verdict: Verdict) -> Text {
+  match verdict {
+    :passed => "passed"
+    :missed(step) => "missed its targets, first at {plan.steps[step].name}"
+    :heavy_errors(step) => "aborted on heavy errors at {plan.steps[step].name}"
+    :not_generated(shortfall) => "not generated in full, as {shortfall_text(shortfall)}"
+  }
+}
+
+fn shortfall_text(shortfall: Shortfall) -> Text {
+  match shortfall {
+    :late(lag) => "the worker fell {delay_text(lag)} behind"
+    :unsent(reason) => "a request couldn't be sent ({reason})"
+    :skipped(visits) => "max_open_visits kept {visits.with_noun("visit", "visits")} from starting"
+    :unfinished => "it was cut short"
+  }
+}
 
 // `failure` says why the list couldn't be saved, and then it's printed in full.
 pub fn cleanup_summary(canceled: Int, left: Book, list_name: Str, failure: Text?) -> Text {

@@ -70,3 +70,25 @@ pub fn percentile(delays: [Duration], share: Percent) -> Duration {
 
   delays[(delays.size * share.units).ceil_div(all_units) - 1]
 }
+
+pub data Delays { median: Duration, at_percentile: Duration, longest: Duration }
+
+// `delays` is none if the step had no requests.
+pub data StepSummary { requests: Int, failed: Int, timeouts: Int, delays: Delays? }
+
+pub fn summarize(plan: Plan, samples: [Sample]) -> List<StepSummary> {
+  List.filled_by(plan.steps.size, step => {
+    own = samples.filter(sample => sample.step == step)
+    delays = own.map(sample => sample.delay).sorted()
+    StepSummary {
+      requests: own.size,
+      failed: own.count(sample => sample.is_failure()),
+      timeouts: own.count(sample => sample.outcome is :timeout),
+      delays: delays.last().map(longest => Delays {
+        median: percentile(delays, 50),
+        at_percentile: percentile(delays, plan.targets.percentile),
+        longest,
+      }),
+    }
+  })
+}

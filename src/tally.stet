@@ -1,7 +1,7 @@
 // Keeps the account of one level while it runs, and then judges it.
 import ./breaker { Breaker }
 import ./plan { Plan }
-import ./statistics { Sample, counts_of, first_to_suffer }
+import ./statistics { Sample, StepSummary, counts_of, first_to_suffer, summarize }
 import ./timetable { Timetable }
 
 // How the worker failed to generate a level in full.
@@ -16,8 +16,8 @@ pub type Verdict = passed | missed(step: Size) | heavy_errors(step: Size) | not_
 
 pub type Tally {
   plan: Plan,
-  pub readonly timetable: Timetable,
-  pub readonly samples: List<Sample> = [],  // the measured visits' requests, as they ended
+  timetable: Timetable,
+  samples: List<Sample> = [],  // the measured visits' requests, as they ended
   breakers: List<Breaker>,
   open_visits: Int = 0,
   skipped_visits: Int = 0,
@@ -112,3 +112,5 @@ pub fn Tally.verdict(self) -> Verdict {
 fn Tally.meets_targets(self, step: Int) -> Bool {
   counts_of(@samples, step, @plan.steps[step].target_ms).meet(@plan.targets)
 }
+
+pub fn Tally.summary(self) -> List<StepSummary> { summarize(@plan, @samples) }
