@@ -1,15 +1,54 @@
 // Conducts a whole search: the levels, and what happens between them.
+import ./cleanup { Canceler }
+import ./journal { Orders }
 import ./level { Level, run_level }
 import ./readiness { try_script }
 import ./report
+import ./search { Attempt, Finish, next_move }
 import ./visit { Shoppers }
 
-pub type Stop = trial_failed(Text) | finished
+// Why a search ended.
+pub type Stop = finished(Finish) | trial_failed(Text) | heavy_errors | list_failed | interrupted
 
-pub fn conduct(shoppers: Shoppers) -> Stop {
-  if try_script(shoppers) is :not_ready(reason) { return :trial_failed(reason) }
+pub data Findings { levels: List<Level> = [], stop: Stop, orders_canceled: Int = 0 }
 
-  level = run_level(shoppers, 1, shoppers.plan.visits_per_minute.start)
-  Console.print(report.level_summary(shoppers.plan, 1, level))
-  :finished
+pub fn attempts_of(levels: [Level]) -> List<Attempt> {
+  levels.map(level => Attempt { rate: level.rate, passed: level.verdict is :passed })
+}
+
+// `folder` has the cleanup list.
+pub fn conduct(shoppers: Shoppers, canceler: Canceler, folder: Path) -> Findings {
+  match try_script(shoppers) {
+    :ready => {}
+    :not_ready(reason) => return Findings { stop: :trial_failed(reason) }
+    :interrupted => return Findings { stop: :interrupted }
+  }
+
+  var levels = List<Level>(), orders_canceled = 0
+  loop {
+    rate = match next_move(shoppers.plan.visits_per_minute, attempts_of(levels)) {
+      :run(next) => next
+      :finish(reason) => return Findings { levels, stop: :finished(reason), orders_canceled }
+    }
+
+    // Orders are canceled between levels, where that work can't disturb a measurement.
+    orders_canceled += canceler.cancel_once()
+    journal.rewrite(folder)
+
+    number = levels.size + 1
+    level = run_level(shoppers, number, rate)
+    Console.print(report.level_summary(shoppers.plan, number, level))
+    stop = stop_after(shoppers, level)
+    levels.push(level)
+    if stop is some(reason) { return Findings { levels, stop: reason, orders_canceled } }
+  }
+}
+
+fn stop_after(shoppers: Shoppers, level: Level) -> Stop? {
+  if Orders.failure() is not none { return :list_failed }
+  if level.verdict is :heavy_errors(_) and shoppers.plan.heavy_errors.abort is :search {
+    return :heavy_errors
+  }
+
+  none
 }

@@ -30,11 +30,12 @@ Options is cli.Cli {
   command as "COMMAND", store as "--store URL", orders as "--orders FOLDER"
 }
 
-table Exit     | code: u8 {
-  success      | 0
-  cannot_start | 2
-  aborted      | 3
-  orders_left  | 4
+table Exit       | code: u8 {
+  success        | 0
+  nothing_passed | 1
+  cannot_start   | 2
+  aborted        | 3
+  orders_left    | 4
 }
 
 data CannotStart { message: Text }
@@ -70,12 +71,14 @@ fn run(options: Options) -> Exit {
 
 fn search_command(plan: Plan, store: Store, folder: Path) -> Exit {
   run_id = codec.hex(Random.bytes(6))
-  stop = conduct(Shoppers { plan, store, run_id })
-  if stop is :trial_failed(reason) { Console.print("The trial visit failed at {reason}") }
+  canceler = Canceler { plan, store, visit_prefix: run_id }
+  findings = conduct(Shoppers { plan, store, run_id }, canceler, folder)
+  Console.print(report.conclusion(plan, findings))
 
-  canceled = Canceler { plan, store, visit_prefix: run_id }.cancel_all()
+  canceled = findings.orders_canceled + canceler.cancel_all()
   if not report_cleanup(canceled, folder) { return :orders_left }
-  if stop is :finished { :success } else { :aborted }
+  if findings.stop is not :finished(_) { return :aborted }
+  if findings.levels.any(level => level.verdict is :passed) { :success } else { :nothing_passed }
 }
 
 fn cleanup_command(plan: Plan, store: Store, folder: Path) -> Exit {

@@ -3,7 +3,8 @@ import json
 import sim
 import server/scenarios {
   Behavior, CommandResult, FakeResponse, HostProcess, Peers, checkpoint, peer_address, read_file,
-  run_command, set_peer, set_peer_behavior, start_command, main_host, wait, write_file,
+  run_command, set_peer, set_peer_behavior, set_disk_fault, start_command, main_host, wait,
+  write_file,
 }
 import ./fake_store { FakeStore }
 import ./orders { Entry }
@@ -241,5 +242,107 @@ test "a level doesn't pass if a request couldn't be sent" {
     })
 
     expect run.stdout.contains("not generated in full, as a request couldn't be sent (step add:")
+  })
+}
+
+// ## A whole search
+
+fn lines_with(run: CommandResult, prefix: Str) -> List<Text> {
+  run.stdout.lines().filter_map(line => if line.starts_with(prefix) { Text(line) } else { none })
+}
+
+test "it homes in on the rate that the store can serve" {
+  with_plan(() => {
+    // So it takes 240 a minute, and a short level can queue a few more.
+    Peers.checkout_time = 250ms
+    run = run_capacity("search")
+    expect lines_with(run, "Level") == [
+      "Level 1, 120 visits a minute: passed",
+      "Level 2, 180 visits a minute: passed",
+      "Level 3, 270 visits a minute: missed its targets, first at checkout",
+      "Level 4, 225 visits a minute: passed",
+      "Level 5, 247 visits a minute: passed",
+      "Level 6, 258 visits a minute: missed its targets, first at checkout",
+    ]
+    expect run.stdout.ends_with("""
+      The search has narrowed to the plan's precision.
+      Best passing rate: 247 visits a minute
+      First step to suffer: checkout, at 258 visits a minute
+      Canceled {Peers.orders_placed} test orders.
+      Nothing is left to clean up.
+
+      """)
+    expect run.exit_code == 0 and Peers.open_orders.is_empty()
+  })
+}
+
+test "it stops at the plan's last level" {
+  with_plan(`{"visits_per_minute": {"start": 60, "max": 6000, "max_levels": 2}}`, () => {
+    run = run_capacity("search")
+    expect lines_with(run, "Level").size == 2 and run.stdout.contains("used all of its levels")
+    expect run.stdout.contains("rate: 90 visits a minute\nFirst step to suffer: none seen")
+  })
+}
+
+test "it says when no rate passes" {
+  with_one_level(() => {
+    Peers.checkout_time = 501ms
+    run = run_capacity("search")
+    expect run.exit_code == 1 and run.stdout.contains("Best passing rate: none")
+  })
+}
+
+test "it lowers the rate, and doesn't blame the store, when the worker is the limit" {
+  with_plan(`{"worker": {"max_open_visits": 1}}`, () => {
+    Peers.checkout_time = 460ms  // With its pause, a visit takes 560 ms, so 107 fit in a minute.
+    run = run_capacity("search")
+    expect run.stdout.contains("""
+      Best passing rate: 105 visits a minute
+      First step to suffer: none seen
+      The store may serve more: 108 visits a minute wasn't generated in full.
+      """)
+  })
+}
+
+test "heavy errors abort the search in the middle of a level" {
+  with_plan(`{"level": {"warm_up_s": 60}}`, () => {
+    run = search_with(1s, _ => checkout_responds(429, `{}`))
+    expect run.exit_code == 3 and run.stdout.contains("""
+      Aborted on heavy errors.
+      Best passing rate: none
+      First step to suffer: checkout, at 120 visits a minute
+      """)
+    expect arrivals(1).size == 10 and arrivals(2).is_empty() and Peers.open_orders.is_empty()
+  })
+}
+
+test "the plan can have heavy errors abort just the level" {
+  with_plan(`{"heavy_errors": {"abort": "level"}}`, () => {
+    run = search_with(1s, _ => {
+      checkout_responds(429, `{}`)
+      wait(5s)
+      Peers.checkout_response = none
+    })
+
+    expect run.exit_code == 0
+      and lines_with(run, "Level").first_items(2) == [
+        "Level 1, 120 visits a minute: aborted on heavy errors at checkout",
+        "Level 2, 60 visits a minute: passed",
+      ]
+  })
+}
+
+test "no order is placed that can't be listed, and the list is printed if it can't be saved" {
+  with_plan(() => {
+    set_peer_behavior("store", Behavior { path: "/orders/", response: :status(500) })
+    var placed = 0
+    run = search_with(3s, _ => {
+      set_disk_fault(:full)
+      placed = Peers.orders_placed
+    })
+
+    expect run.exit_code == 4
+      and run.stdout.contains("Aborted: the cleanup list couldn't be written")
+    expect Peers.orders_placed == placed and run.stdout.count(`"state":"placed"`) == placed
   })
 }

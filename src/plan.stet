@@ -42,10 +42,16 @@ pub data Level { warm_up_s: Period = 10s, measure_s: Period = 30s }
 // Past either of these, the worker isn't generating the load that the timetable asks for.
 pub data Worker { max_lag_ms: Millis = 100ms, max_open_visits: Count = 10_000 }
 
+pub type AbortScope = search | level
+
 // Errors are heavy when this share of one step's requests fail, in a stretch that has at least this
 // length and this many requests.
-pub data HeavyErrors { percent: Percent = 50, over_s: Period = 2s, min_requests: Count = 10 }
-  where percent > 0, "percent must be above 0"
+pub data HeavyErrors {
+  percent: Percent = 50,
+  over_s: Period = 2s,
+  min_requests: Count = 10,
+  abort: AbortScope = :search,
+} where percent > 0, "percent must be above 0"
 
 pub data Plan {
   steps: List<Step>,

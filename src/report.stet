@@ -1,8 +1,10 @@
 // Words what the command prints.
 import unicode
+import ./conductor { Findings, Stop, attempts_of }
 import ./level { Level }
 import ./orders { Book }
 import ./plan { Plan }
+import ./search { best_rate }
 import ./tally { Shortfall, Verdict }
 
 fn rate_text(rate: Int) -> Text { "{rate.with_noun("visit", "visits")} a minute" }
@@ -45,6 +47,48 @@ fn shortfall_text(shortfall: Shortfall) -> Text {
     :unsent(reason) => "a request couldn't be sent ({reason})"
     :skipped(visits) => "max_open_visits kept {visits.with_noun("visit", "visits")} from starting"
     :unfinished => "it was cut short"
+  }
+}
+
+pub fn conclusion(plan: Plan, findings: Findings) -> Text {
+  var lines: List<Text> = [stop_text(findings.stop)]
+  lines.push(match best_rate(attempts_of(findings.levels)) {
+    some(best) => "Best passing rate: {rate_text(best)}"
+    none => "Best passing rate: none"
+  })
+
+  suffering = findings.levels.filter_map(level => match level.verdict {
+    :missed(step) | :heavy_errors(step) => (level.rate, step)
+    :passed | :not_generated(_) => none
+  })
+
+  lines.push(match suffering.min() {
+    some((rate, step)) => "First step to suffer: {plan.steps[step].name}, at {rate_text(rate)}"
+    none => "First step to suffer: none seen"
+  })
+
+  failures = findings.levels.filter(level => level.verdict is not :passed)
+  if failures.min_by(level => level.rate) is some(lowest) and lowest.verdict is :not_generated(_) {
+    lines.push("The store may serve more: {rate_text(lowest.rate)} wasn't generated in full.")
+  }
+
+  if plan.cancel is none {
+    lines.push("No step keeps an order, so no orders were tracked.")
+  }
+
+  lines.join("\n")
+}
+
+fn stop_text(stop: Stop) -> Text {
+  match stop {
+    :finished(:narrowed) => "The search has narrowed to the plan's precision."
+    :finished(:passed_at_max) => "The plan's highest rate passed, so the store may serve more."
+    :finished(:failed_at_min) => "Even the plan's lowest rate didn't pass."
+    :finished(:out_of_levels) => "The search used all of its levels before it had narrowed."
+    :trial_failed(reason) => "Aborted: the trial visit failed at {reason}"
+    :heavy_errors => "Aborted on heavy errors."
+    :list_failed => "Aborted: the cleanup list couldn't be written."
+    :interrupted => "Interrupted."
   }
 }
 
