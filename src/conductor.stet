@@ -2,13 +2,19 @@
 import ./cleanup { Canceler }
 import ./journal { Orders }
 import ./level { Level, run_level }
-import ./readiness { try_script }
+import ./readiness { await_recovery, try_script }
 import ./report
 import ./search { Attempt, Finish, next_move }
 import ./visit { Shoppers }
 
 // Why a search ended.
-pub type Stop = finished(Finish) | trial_failed(Text) | heavy_errors | list_failed | interrupted
+pub type Stop =
+  | finished(Finish)
+  | trial_failed(Text)
+  | no_recovery(Text)
+  | heavy_errors
+  | list_failed
+  | interrupted
 
 pub data Findings { levels: List<Level> = [], stop: Stop, orders_canceled: Int = 0 }
 
@@ -34,6 +40,18 @@ pub fn conduct(shoppers: Shoppers, canceler: Canceler, folder: Path) -> Findings
     // Orders are canceled between levels, where that work can't disturb a measurement.
     orders_canceled += canceler.cancel_once()
     journal.rewrite(folder)
+
+    if not levels.is_empty() {
+      match await_recovery(shoppers, levels.size) {
+        :ready => {}
+        :not_ready(reason) => return Findings {
+          levels,
+          stop: :no_recovery(reason),
+          orders_canceled,
+        }
+        :interrupted => return Findings { levels, stop: :interrupted, orders_canceled }
+      }
+    }
 
     number = levels.size + 1
     level = run_level(shoppers, number, rate)

@@ -53,6 +53,9 @@ pub data HeavyErrors {
   abort: AbortScope = :search,
 } where percent > 0, "percent must be above 0"
 
+// After a rest, this many visits in a row have to meet every target before the next level.
+pub data Recovery { rest_s: Period = 10s, healthy_visits: Count = 3, max_wait_s: Period = 120s }
+
 pub data Plan {
   steps: List<Step>,
   cancel: Request? = none,
@@ -63,6 +66,7 @@ pub data Plan {
   timeout_ms: Millis = 10s,
   worker: Worker = Worker {},
   heavy_errors: HeavyErrors = HeavyErrors {},
+  recovery: Recovery = Recovery {},
 }
 
 pub Plan is Json

@@ -1,7 +1,9 @@
 // Single visits that check whether the store is ready for a level.
+import tasks
 import ./visit { Ending, Shoppers }
 
 const trial_visits = 3
+const pause_between_probes = 1s
 
 pub type Readiness = ready | not_ready(Text) | interrupted
 
@@ -16,6 +18,43 @@ pub fn try_script(shoppers: Shoppers) -> Readiness {
   }
 
   readiness
+}
+
+// Waits for the store to recover from this level. It probes with whole visits, since a health page
+// can be quick while checkouts are still queued.
+pub fn await_recovery(shoppers: Shoppers, level: Int) -> Readiness {
+  rule = shoppers.plan.recovery
+  if tasks.sleep(rule.rest_s) is not :woke { return :interrupted }
+
+  deadline = Clock.monotonic() + rule.max_wait_s
+  var probes = 0, healthy_in_a_row = 0
+  loop {
+    match probe(shoppers, "probe-{level}-{probes}") {
+      :ready => healthy_in_a_row += 1
+      :not_ready(reason) if Clock.monotonic() >= deadline => return :not_ready(reason)
+      :not_ready(_) => healthy_in_a_row = 0
+      :interrupted => return :interrupted
+    }
+
+    if healthy_in_a_row == rule.healthy_visits { return :ready }
+    if tasks.sleep(pause_between_probes) is not :woke { return :interrupted }
+    probes += 1
+  }
+}
+
+fn probe(shoppers: Shoppers, name: Str) -> Readiness {
+  var slow_step: Size? = none
+  ending = shoppers.visit(name, Clock.monotonic(), event => {
+    if event is :ended(sample) and sample.is_slow(shoppers.plan.steps[sample.step].target_ms) {
+      slow_step = slow_step else sample.step
+    }
+  })
+
+  if ending is :completed and slow_step is some(step) {
+    return :not_ready("step {shoppers.plan.steps[step].name}: slower than its target")
+  }
+
+  readiness_after(shoppers, ending)
 }
 
 fn readiness_after(shoppers: Shoppers, ending: Ending) -> Readiness {

@@ -86,6 +86,7 @@ fn stop_text(stop: Stop) -> Text {
     :finished(:failed_at_min) => "Even the plan's lowest rate didn't pass."
     :finished(:out_of_levels) => "The search used all of its levels before it had narrowed."
     :trial_failed(reason) => "Aborted: the trial visit failed at {reason}"
+    :no_recovery(reason) => "Aborted: the store didn't recover, and last failed at {reason}"
     :heavy_errors => "Aborted on heavy errors."
     :list_failed => "Aborted: the cleanup list couldn't be written."
     :interrupted => "Interrupted."
