@@ -29,7 +29,10 @@ pub fn Canceler.cancel_once(self) -> Int {
   request = @plan.cancel else return 0
   var canceled = 0
   for batch in @remaining().chunks(batch_size) {
-    results = tasks.map(batch, entry => @cancel(request, entry))
+    if tasks.is_canceled() { break }
+
+    // A batch is finished even after Ctrl-C, or orders that it had canceled would stay listed.
+    results = tasks.uncanceled(forever, () => tasks.map(batch, entry => @cancel(request, entry)))
     canceled += results.count(result => result is :canceled)
 
     // A store that has hung would make every other batch wait out the timeout too.

@@ -1,4 +1,5 @@
 // Conducts a whole search: the levels, and what happens between them.
+import tasks
 import ./cleanup { Canceler }
 import ./journal { Orders }
 import ./level { Level, run_level }
@@ -39,7 +40,7 @@ pub fn conduct(shoppers: Shoppers, canceler: Canceler, folder: Path) -> Findings
 
     // Orders are canceled between levels, where that work can't disturb a measurement.
     orders_canceled += canceler.cancel_once()
-    journal.rewrite(folder)
+    tasks.uncanceled(forever, () => journal.rewrite(folder))
 
     if not levels.is_empty() {
       match await_recovery(shoppers, levels.size) {
@@ -57,12 +58,18 @@ pub fn conduct(shoppers: Shoppers, canceler: Canceler, folder: Path) -> Findings
     level = run_level(shoppers, number, rate)
     Console.print(report.level_summary(shoppers.plan, number, level))
     stop = stop_after(shoppers, level)
-    levels.push(level)
+
+    // A level that the user cut short says nothing about the store or the worker.
+    if not (stop is some(:interrupted) and level.verdict is :not_generated(:unfinished)) {
+      levels.push(level)
+    }
+
     if stop is some(reason) { return Findings { levels, stop: reason, orders_canceled } }
   }
 }
 
 fn stop_after(shoppers: Shoppers, level: Level) -> Stop? {
+  if tasks.is_canceled() { return :interrupted }
   if Orders.failure() is not none { return :list_failed }
   if level.verdict is :heavy_errors(_) and shoppers.plan.heavy_errors.abort is :search {
     return :heavy_errors

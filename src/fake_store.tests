@@ -9,6 +9,7 @@ pub shared data FakeStore {
   cart_owners: Map<Text, Text> = Map(),
   checked_out: Set<Text> = Set(),
   orders_placed: Int = 0,
+  order_carts: Map<Text, Text> = Map(),
   open_orders: Set<Text> = Set(),
 }
 
@@ -41,6 +42,7 @@ fn FakeStore.check_out(edit self, request: PeerRequest) -> FakeResponse {
   if @checkout_response is some(response) { return response }
 
   @orders_placed += 1
+  @order_carts["{@orders_placed}"] = cart
   @open_orders.add("{@orders_placed}")
   @busy_until = max(@busy_until, request.at) + @checkout_time
   delay = @busy_until - request.at

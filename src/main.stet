@@ -5,7 +5,9 @@ import client
 import codec
 import io
 import settings
+import sockets
 import system
+import tasks
 import web { Http }
 import ./cleanup { Canceler }
 import ./conductor { conduct }
@@ -42,10 +44,17 @@ data CannotStart { message: Text }
 
 fn main() -> u8 {
   options = cli.read<Options>("capacity") catch e { return cli.report(e) }
-  exit = run(options) catch e {
+
+  // A signal ends the load, and the orders are still canceled. A second Ctrl-C ends that too.
+  (exit, received) = sockets.until_signal(
+    [:int, :term, :hup],
+    forever,
+    () => run(options),
+  ) catch e {
     return io.report(Exit.cannot_start.code, "capacity: {system.unquoted_line(e.message)}")
   }
 
+  if received is some(signal) { Signals.exit_with_signal(signal) }
   exit.code
 }
 
@@ -75,7 +84,7 @@ fn search_command(plan: Plan, store: Store, folder: Path) -> Exit {
   findings = conduct(Shoppers { plan, store, run_id }, canceler, folder)
   Console.print(report.conclusion(plan, findings))
 
-  canceled = findings.orders_canceled + canceler.cancel_all()
+  canceled = findings.orders_canceled + tasks.uncanceled(forever, () => canceler.cancel_all())
   if not report_cleanup(canceled, folder) { return :orders_left }
   if findings.stop is not :finished(_) { return :aborted }
   if findings.levels.any(level => level.verdict is :passed) { :success } else { :nothing_passed }
@@ -103,7 +112,7 @@ fn open_journal(folder: Path) -> Journal {
 
 // Saves the cleanup list, says what's on it, and returns whether it's empty.
 fn report_cleanup(canceled: Int, folder: Path) -> Bool {
-  journal.rewrite(folder)
+  tasks.uncanceled(forever, () => journal.rewrite(folder))
   left = Orders.book()
   list_name = "{journal.list_path(folder)}"
   Console.print(report.cleanup_summary(canceled, left, list_name, Orders.failure()))

@@ -1,6 +1,7 @@
 // These tests run the real main against a fake store, on a simulated network, disk and clock.
 import json
 import sim
+import unix
 import server/scenarios {
   Behavior, CommandResult, FakeResponse, HostProcess, Peers, checkpoint, peer_address, read_file,
   run_command, set_peer, set_peer_behavior, set_disk_fault, start_command, main_host, wait,
@@ -10,6 +11,7 @@ import ./fake_store { FakeStore }
 import ./orders { Entry }
 import ./samples { plan_text }
 import ./search
+import ./template { text_of }
 
 with scenarios
 with Peers = FakeStore {}
@@ -385,5 +387,91 @@ test "a healthy store still gets its rest" {
   with_plan(`{"recovery": {"rest_s": 300, "healthy_visits": 1}}`, () => {
     _ = run_capacity("search")
     expect 300s <= arrivals(2)[0] - (arrivals(1).max() else panic("no visits")) <= 302s
+  })
+}
+
+// ## Signals and faults
+
+test "a signal ends the load, and even the order under way is canceled" {
+  signal: unix.SignalKind = each(:int, :term, :hup)
+  after = each(300ms, 3s, 12s, 26s)  // in the trial, a level, the rest, and the second level
+  with_plan(() => {
+    Peers.checkout_time = 450ms
+    var visits = 0
+    run = search_with(after, process => {
+      visits = Peers.arrivals.size
+      process.signal(signal)
+    })
+
+    expect run.exit_code > 128 and Peers.arrivals.size == visits
+    expect Peers.orders_placed > 0 and Peers.open_orders.is_empty() and read_file(list) == ""
+
+    best = if after > 10s { "120 visits a minute" } else { "none" }
+    expect run.stdout.contains("Interrupted.\nBest passing rate: {best}\n")
+    expect not run.stdout.contains("may serve more")
+  })
+}
+
+test "a reader that goes away doesn't leave orders behind" {
+  with_plan(() => {
+    run = search_with(1s, process => process.close_output())
+    expect run.exit_code == 141 and Peers.open_orders.is_empty()
+  })
+}
+
+test "after a kill, every order is listed, and cleanup cancels those whose ids had arrived" {
+  with_plan(() => {
+    Peers.checkout_time = 450ms
+    _ = search_with(3s, process => process.signal(:kill))
+    expect Peers.open_orders.size == 5 and listed_entries().size == 5
+
+    expect run_capacity("cleanup").stdout.starts_with("Canceled 4 test orders.")
+    expect Peers.open_orders == Set.of(["6"])
+    expect listed_entries() is [entry] and entry.values.get("cart")?.text() == `"c/5"`
+  })
+}
+
+test "a second run can't use the same list at the same time" {
+  with_one_level(() => {
+    first = search_with(3s, _ => {
+      expect run_capacity(each("search", "cleanup"))
+        == CommandResult { exit_code: 2, stderr: "capacity: another run is using test-orders\n" }
+    })
+
+    expect first.exit_code == 0 and Peers.open_orders.is_empty()
+  })
+}
+
+const short_search = `
+  {"visits_per_minute": {"start": 240, "max": 480, "max_levels": 2},
+   "level": {"warm_up_s": 0, "measure_s": 0.5},
+   "recovery": {"rest_s": 0, "healthy_visits": 1, "max_wait_s": 5}}
+  `
+
+fn expect_open_orders_listed() {
+  wait(1m)  // A checkout may take effect long after it was sent.
+  listed_carts = listed_entries().filter_map(entry => entry.values.get("cart").map(text_of))
+  for order in Peers.open_orders { expect listed_carts.has(Peers.order_carts[order]) }
+}
+
+test "with a flaky store, every order is canceled or listed" (percent: u8) {
+  with_plan(short_search, () => {
+    Peers.checkout_time = 300ms
+    set_peer("store", :flaky(percent % 60), optional: true)
+    run = run_capacity("search")
+    expect_open_orders_listed()
+    expect (run.exit_code == 4) == not listed_entries().is_empty()
+  })
+}
+
+// A power cut is left out, since the list is only synced between levels.
+test "whatever fails, every order is canceled or listed" {
+  with_plan(short_search, () => {
+    Peers.checkout_time = 300ms
+    _ = simulate(except: [:power_loss], () => run_capacity("search"))
+    expect_open_orders_listed()
+
+    _ = run_capacity("cleanup")
+    expect_open_orders_listed()
   })
 }
