@@ -39,8 +39,7 @@ pub fn run_level(shoppers: Shoppers, number: Int, rate: Rate) -> Level {
 fn generate(shoppers: Shoppers, number: Int, timetable: Timetable) {
   start = Clock.monotonic()
 
-  // The visits that are open when a level ends are cut short. If one was measured, the verdict says
-  // so.
+  // Visits that are open when a level ends are cut short, which the verdict takes into account.
   Queue<(Size, MonotonicTime)>.new(handover_size).feed_workers(
     max_tasks: tasks.unlimited,
     launch => follow_timetable(timetable, start, launch),
@@ -59,8 +58,8 @@ fn follow_timetable(
     if not sleep_until(due) or not tasks.yield_now() { return }
 
     Meter.note_lag(Clock.monotonic() - due)
-    if Meter.is_over() { return level_is_over.wake_all() }
-    if Meter.begin_visit(visit) and not launch((visit, due)) { return }
+    if Meter.is_over() or not Meter.begin_visit() { return level_is_over.wake_all() }
+    if not launch((visit, due)) { return }
     visit += 1
   }
 }

@@ -230,10 +230,12 @@ test "a request that leaves late is timed from when it was due" {
   })
 }
 
-test "a level doesn't pass if the worker had no room for some of its visits" {
+test "a level ends, and doesn't pass, once the worker has no room for a visit" {
   with_one_level(`{"worker": {"max_open_visits": 1}}`, () => {
     Peers.checkout_time = 450ms
-    expect run_capacity("search").stdout.contains("max_open_visits kept 7 visits from starting")
+    expect run_capacity("search").stdout
+      .contains("not generated in full, as the worker reached max_open_visits")
+    expect arrivals(1).size == 1
   })
 }
 

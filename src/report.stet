@@ -45,7 +45,7 @@ fn shortfall_text(shortfall: Shortfall) -> Text {
   match shortfall {
     :late(lag) => "the worker fell {delay_text(lag)} behind"
     :unsent(reason) => "a request couldn't be sent ({reason})"
-    :skipped(visits) => "max_open_visits kept {visits.with_noun("visit", "visits")} from starting"
+    :crowded => "the worker reached max_open_visits"
     :unfinished => "it was cut short"
   }
 }

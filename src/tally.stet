@@ -8,7 +8,7 @@ import ./timetable { Timetable }
 pub type Shortfall =
   | late(Duration)  // A request left this long after it was due.
   | unsent(Text)    // The worker couldn't send a request, for this reason.
-  | skipped(Int)    // This many visits found too many others still open.
+  | crowded         // A visit couldn't start, because too many others were still open.
   | unfinished      // The level was stopped before its measured visits had ended.
 
 // A step is given by its position in the plan.
@@ -20,31 +20,28 @@ pub type Tally {
   samples: List<Sample> = [],  // the measured visits' requests, as they ended
   breakers: List<Breaker>,
   open_visits: Int = 0,
-  skipped_visits: Int = 0,
-  measured_skipped: Int = 0,
   measured_ended: Int = 0,
   fault: Shortfall? = none,
   tripped_step: Size? = none,
 }
-  claim 0 <= @measured_skipped <= @skipped_visits
 
 pub fn Tally.new(take plan: Plan, timetable: Timetable) -> Tally {
   Tally { breakers: List.filled(plan.steps.size, Breaker()), plan, timetable }
 }
 
-// Returns false if the visit has to be skipped. It can't wait for room, since that would let a slow
-// store move the timetable.
-pub fn Tally.begin_visit(edit self, visit: Size) -> Bool {
-  claim @skipped_visits == old @skipped_visits + Int(not result)
+// Returns false if there's no room for the visit. It can't wait for any, since that would let a
+// slow store move the timetable.
+pub fn Tally.begin_visit(edit self) -> Bool {
+  claim result == (old @open_visits < @plan.worker.max_open_visits)
+  claim if not result or old @fault is not none { @fault is not none }
 
-  if @open_visits < @plan.worker.max_open_visits {
-    @open_visits += 1
-    return true
+  if @open_visits >= @plan.worker.max_open_visits {
+    @note_fault(:crowded)
+    return false
   }
 
-  @skipped_visits += 1
-  if @timetable.is_measured(visit) { @measured_skipped += 1 }
-  false
+  @open_visits += 1
+  true
 }
 
 pub fn Tally.end_visit(edit self, visit: Size) {
@@ -76,18 +73,15 @@ pub fn Tally.record(edit self, visit: Size, sample: Sample, now: Duration) {
   if is_heavy and @tripped_step is none { @tripped_step = sample.step }
 }
 
-// A level that can no longer be trusted, or that's hurting the store, ends early.
+// A level ends early if the worker has fallen short, or if errors are heavy.
 pub fn Tally.is_over(self) -> Bool {
-  @fault is not none
-    or @tripped_step is not none
-    or @measured_ended + @measured_skipped == @timetable.measured_visits
+  @fault is not none or @tripped_step is not none or @measured_ended == @timetable.measured_visits
 }
 
 pub fn Tally.verdict(self) -> Verdict {
   // A level passes just when it was generated in full, and every step met its targets.
   claim (result is :passed)
     == (@fault is none
-      and @skipped_visits == 0
       and @measured_ended == @timetable.measured_visits
       and @tripped_step is none
       and every step in 0..@plan.steps.size { @meets_targets(step) })
@@ -95,18 +89,17 @@ pub fn Tally.verdict(self) -> Verdict {
 
   if @tripped_step is some(step) { return :heavy_errors(step) }
 
-  // A worker that's behind adds its own delay to the store's, so no step can be blamed.
+  // The samples are then partial, and may hold the worker's own delay, so no step is blamed.
   if @fault is some(fault) { return :not_generated(fault) }
   if not @is_over() { return :not_generated(:unfinished) }
 
-  // Visits pile up when the store is slow, so a miss comes before the skips that it caused.
   for step in 0..@plan.steps.size {
     if not @meets_targets(step) {
       return :missed(first_to_suffer(@plan, @samples) else panic("a step that missed has suffered"))
     }
   }
 
-  if @skipped_visits != 0 { :not_generated(:skipped(@skipped_visits)) } else { :passed }
+  :passed
 }
 
 fn Tally.meets_targets(self, step: Int) -> Bool {

@@ -10,7 +10,7 @@ fn new_tally(changes: Str = `{}`) -> Tally {
 // Runs these visits one after another. Only their checkouts can be slow or fail.
 fn Tally.shop(edit self, from: Size, to: Size, delay: Duration = 1ms, outcome: Outcome = :ok) {
   for visit in from..to {
-    if not @begin_visit(visit) { continue }
+    expect @begin_visit()
     now = 500ms * visit
     @record(visit, Sample { step: 0, delay: 1ms, outcome: :ok }, now)
     @record(visit, Sample { step: 1, delay: 1ms, outcome: :ok }, now)
@@ -49,13 +49,14 @@ test "one late request spoils a level, even in the warm-up" {
   expect tally.verdict() == :not_generated(:late(101ms))
 }
 
-test "one skipped visit spoils a level, but the store is blamed if it was slow too" {
-  is_slow = each(false, true)
+test "one visit that finds no room ends a level, and spoils it" {
   var tally = new_tally(`{"worker": {"max_open_visits": 1}}`)
-  expect tally.begin_visit(0) and not tally.begin_visit(each(1, 4))
+  expect tally.begin_visit() and not tally.begin_visit()
+  expect tally.is_over()
+
   tally.end_visit(0)
-  tally.shop(4 + tally.measured_skipped, 14, delay: if is_slow { 1s } else { 1ms })
-  expect tally.verdict() == if is_slow { :missed(2) } else { :not_generated(:skipped(1)) }
+  tally.shop(2, 14, delay: each(1ms, 1s))
+  expect tally.verdict() == :not_generated(:crowded)
 }
 
 test "heavy errors end a level, counting those of the warm-up" {

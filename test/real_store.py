@@ -1,0 +1,83 @@
+#!/usr/bin/env python3
+"""Runs the built program, $PROGRAM, against the demo store over real sockets and in real time."""
+import atexit
+import contextlib
+import json
+import os
+import pathlib
+import signal
+import subprocess
+import sys
+import time
+import urllib.request
+
+demo = pathlib.Path(__file__).resolve().parent.parent / "demo"
+port = os.environ["PORT"]
+url = f"http://127.0.0.1:{port}"
+
+
+@contextlib.contextmanager
+def store(checkout_ms):
+    arguments = [sys.executable, demo / "store.py", port, str(checkout_ms)]
+    with subprocess.Popen(arguments, stdout=subprocess.PIPE) as process:
+        try:
+            assert process.stdout.readline() == b"listening\n"
+            yield
+        finally:
+            process.kill()
+
+
+def stats():
+    opener = urllib.request.build_opener(urllib.request.ProxyHandler({}))
+    return json.load(opener.open(f"{url}/stats"))
+
+
+def start_search(measure_s, **rates):
+    """Starts the demo's plan, with targets that leave room for a busy machine."""
+    plan = json.loads((demo / "plan.json").read_text())
+    for step in plan["steps"]:
+        step["target_ms"] = 1500
+    plan["visits_per_minute"] = rates
+    plan["level"]["measure_s"] = measure_s
+    plan["worker"] = {"max_lag_ms": 1500, "max_open_visits": 2000}
+    pathlib.Path("plan.json").write_text(json.dumps(plan))
+    arguments = [os.environ["PROGRAM"], "search", "plan.json", "--store", url]
+    search = subprocess.Popen(arguments, stdout=subprocess.PIPE, text=True)
+    atexit.register(search.kill)
+    return search
+
+
+def expect_end(search, exit_code, *lines):
+    output, _ = search.communicate(timeout=120)
+    assert search.returncode == exit_code, (search.returncode, output)
+    for line in lines:
+        assert line in output, (line, output)
+    assert stats()["open"] == 0, output
+    assert pathlib.Path("test-orders/cleanup.jsonl").read_text() == ""
+
+
+# This store serves 600 visits a minute.
+with store(checkout_ms=100):
+    expect_end(
+        start_search(3, start=300, max=1200, growth_percent=300, max_levels=2),
+        0,
+        "Best passing rate: 300 visits a minute",
+        "First step to suffer: checkout, at 1,200 visits a minute",
+    )
+
+    # Ctrl-C comes while checkouts are queued.
+    placed = stats()["placed"]
+    search = start_search(600, start=1200, max=1200)
+    while stats()["placed"] < placed + 20 and search.poll() is None:
+        time.sleep(0.05)
+    search.send_signal(signal.SIGINT)
+    expect_end(search, -signal.SIGINT, "Interrupted.")
+
+with store(checkout_ms=0):
+    expect_end(start_search(4, start=30_000, max=30_000), 0, "Best passing rate: 30,000 visits")
+    assert stats()["placed"] >= 2500
+
+    # No worker can generate the highest rate that a plan may have.
+    highest = 60_000_000
+    search = start_search(86_400, min=highest, start=highest, max=highest)
+    expect_end(search, 1, "not generated in full", "Best passing rate: none")
