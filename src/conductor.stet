@@ -25,6 +25,29 @@ pub fn attempts_of(levels: [Level]) -> List<Attempt> {
 
 // `folder` has the cleanup list.
 pub fn conduct(shoppers: Shoppers, canceler: Canceler, folder: Path) -> Findings {
+  // The store gets no more than the plan allows.
+  claim before run_level(_, _, rate) {
+    shoppers.plan.visits_per_minute.min <= rate <= shoppers.plan.visits_per_minute.max
+  }
+
+  claim run_level.calls.size <= shoppers.plan.visits_per_minute.max_levels
+
+  // Each level comes after a trial, or after a recovery from the level before it.
+  claim before run_level(_, number, _) {
+    number == run_level.calls.size + 1
+      and if number == 1 {
+        try_script returned :ready
+      } else {
+        last await_recovery(_, previous) returned :ready and previous == number - 1
+      }
+  }
+
+  // No level follows heavy errors, unless the plan says so.
+  claim before run_level(_, _, _) {
+    shoppers.plan.heavy_errors.abort is :level
+      or every run_level(_, _, _) returned earlier { earlier.verdict is not :heavy_errors(_) }
+  }
+
   match try_script(shoppers) {
     :ready => {}
     :not_ready(reason) => return Findings { stop: :trial_failed(reason) }
@@ -33,6 +56,8 @@ pub fn conduct(shoppers: Shoppers, canceler: Canceler, folder: Path) -> Findings
 
   var levels = List<Level>(), orders_canceled = 0
   loop {
+    invariant run_level.calls.size == levels.size
+
     rate = match next_move(shoppers.plan.visits_per_minute, attempts_of(levels)) {
       :run(next) => next
       :finish(reason) => return Findings { levels, stop: :finished(reason), orders_canceled }

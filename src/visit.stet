@@ -80,7 +80,26 @@ fn Shoppers.place_order(
   edit values: Values,
   on_leaving: fn(),
 ) -> (SendResult, MonotonicTime) {
-  // The attempt is listed first, so that a kill can't lose it.
+  // The attempt is in the file before it's sent, so that a kill can't lose it.
+  claim before Store.send(_, _, _, effect) {
+    effect is :once
+      and last Orders.note(entry) returned true
+      and entry.visit == id
+      and entry.state is :unconfirmed
+  } except [on_leaving]
+
+  claim Store.send.calls.size <= 1 except [on_leaving]
+
+  // If the reply had the order's id, the list is left with it.
+  claim if values.has(order_name) {
+    after Store.send(_, _, _, _) returned _ {
+      last Orders.note(entry) returned _
+        and entry.visit == id
+        and entry.state is not :cleared
+        and identical(entry.values, values)
+    }
+  } except [on_leaving]
+
   attempt = Entry { state: :unconfirmed, store: @store.address, visit: id, values }
   if not Orders.note(attempt) {
     _ = Orders.note(Entry { ..attempt, state: :cleared })
