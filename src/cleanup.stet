@@ -15,12 +15,15 @@ pub data Canceler { plan: read Plan, store: read Store, visit_prefix: Str }
 pub fn Canceler.cancel_all(self) -> Int {
   var canceled = @cancel_once()
   for _ in 1..rounds {
-    if @remaining().is_empty() or tasks.sleep(pause_between_rounds) is not :woke { break }
+    if @is_done() or tasks.sleep(pause_between_rounds) is not :woke { break }
     canceled += @cancel_once()
   }
 
   canceled
 }
+
+// Whether there's no order left that it should cancel.
+pub fn Canceler.is_done(self) -> Bool { @plan.cancel is none or @remaining().is_empty() }
 
 fn Canceler.remaining(self) -> List<Entry> { Orders.cancelable(@store.address, @visit_prefix) }
 

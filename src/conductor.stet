@@ -12,6 +12,7 @@ import ./visit { Shoppers }
 pub type Stop =
   | finished(Finish)
   | trial_failed(Text)
+  | cannot_cancel
   | no_recovery(Text)
   | heavy_errors
   | list_failed
@@ -54,7 +55,12 @@ pub fn conduct(shoppers: Shoppers, canceler: Canceler, folder: Path) -> Findings
     :interrupted => return Findings { stop: :interrupted }
   }
 
-  var levels = List<Level>(), orders_canceled = 0
+  // A cancel that doesn't work is found out on one order, and not on thousands.
+  var orders_canceled = canceler.cancel_all()
+  if tasks.is_canceled() { return Findings { stop: :interrupted, orders_canceled } }
+  if not canceler.is_done() { return Findings { stop: :cannot_cancel, orders_canceled } }
+
+  var levels = List<Level>()
   loop {
     invariant run_level.calls.size == levels.size
 
@@ -63,11 +69,11 @@ pub fn conduct(shoppers: Shoppers, canceler: Canceler, folder: Path) -> Findings
       :finish(reason) => return Findings { levels, stop: :finished(reason), orders_canceled }
     }
 
-    // Orders are canceled between levels, where that work can't disturb a measurement.
-    orders_canceled += canceler.cancel_once()
-    tasks.uncanceled(forever, () => journal.rewrite(folder))
-
     if not levels.is_empty() {
+      // Orders are canceled between levels, where that work can't disturb a measurement.
+      orders_canceled += canceler.cancel_once()
+      tasks.uncanceled(forever, () => journal.rewrite(folder))
+
       match await_recovery(shoppers, levels.size) {
         :ready => {}
         :not_ready(reason) => return Findings {

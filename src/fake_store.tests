@@ -26,6 +26,7 @@ pub FakeStore is Peers {
         expect @cart_owners.get(cart) == request.header("x-shopper")  // It's their own cart.
         FakeResponse {}
       }
+      ["GET", "shop", "find"] => FakeResponse { body: "<html>" }
       ["POST", "orders"] => @check_out(request)
       ["POST", "orders", order, "cancel"] => {
         FakeResponse { status: if @open_orders.swap_remove(order) { 200 } else { 404 } }

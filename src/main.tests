@@ -157,6 +157,31 @@ test "a search cancels its own orders, and leaves an earlier run's listed" {
   })
 }
 
+test "no load is run if the trial's order can't be canceled" {
+  with_plan(`{"cancel": {"method": "POST", "path": "/wrong/${order}"}}`, () => {
+    run = run_capacity("search")
+    expect run.exit_code == 4 and run.stdout.starts_with("Aborted: the trial visit's order")
+    expect Peers.orders_placed == 1 and listed_entries().size == 1
+  })
+}
+
+test "a plan with no cancel lists every order" {
+  with_one_level(`{"cancel": null}`, () => {
+    expect run_capacity("search").stdout.contains("Best passing rate: 120")
+    expect listed_entries().count(entry => entry.state is :placed) == Peers.orders_placed
+  })
+}
+
+test "paths go below the store's address, and keep their queries" {
+  steps = `[{"name": "find", "target_ms": 99, "request": {"path": "/find?q=a%20b&by=${visit}"}}]`
+  with_one_level("\{\"cancel\": null, \"steps\": {steps}\}", () => {
+    since = checkpoint()
+    run = run_command("{command_line("search")}/shop{each("", "/")}")
+    expect run.exit_code == 0 and run.stdout.contains("no orders were tracked")
+    expect since.outgoing_calls("GET /shop/find?q=a%20b&by=").size == 15
+  })
+}
+
 // ## One level
 
 // The level has 4 visits of warm-up and then 10 measured ones, half a second apart.
@@ -338,16 +363,17 @@ test "the plan can have heavy errors abort just the level" {
 
 test "no order is placed that can't be listed, and the list is printed if it can't be saved" {
   with_plan(() => {
-    set_peer_behavior("store", Behavior { path: "/orders/", response: :status(500) })
     var placed = 0
     run = search_with(3s, _ => {
+      set_peer_behavior("store", Behavior { path: "/orders/", response: :status(500) })
       set_disk_fault(:full)
       placed = Peers.orders_placed
     })
 
     expect run.exit_code == 4
       and run.stdout.contains("Aborted: the cleanup list couldn't be written")
-    expect Peers.orders_placed == placed and run.stdout.count(`"state":"placed"`) == placed
+    expect Peers.orders_placed == placed and placed > 1
+    expect run.stdout.count(`"state":"placed"`) == Peers.open_orders.size
   })
 }
 

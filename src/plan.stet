@@ -58,7 +58,7 @@ pub data Recovery { rest_s: Period = 10s, healthy_visits: Count = 3, max_wait_s:
 
 pub data Plan {
   steps: List<Step>,
-  cancel: Request? = none,
+  cancel: Request? = none,                       // Without it, orders are only listed.
   already_canceled_statuses: List<Status> = [],  // what else, besides 2xx, means that it's done
   visits_per_minute: search.Bounds,
   targets: Targets = Targets {},
@@ -72,6 +72,8 @@ pub data Plan {
 pub Plan is Json
 
 pub fn Step.places_order(self) -> Bool { @keep.has(order_name) }
+
+pub fn Plan.places_orders(self) -> Bool { @steps.any(step => step.places_order()) }
 
 pub data Invalid { message: Text }
 
@@ -95,9 +97,7 @@ fn check_steps(plan: Plan) {
     }
   }
 
-  has_order = plan.steps.any(step => step.places_order())
-  if has_order and plan.cancel is none { refuse("a step keeps an order, so cancel is needed") }
-  if not has_order and plan.cancel is not none {
+  if plan.cancel is not none and not plan.places_orders() {
     refuse("there's a cancel, but no step keeps a value named {order_name}")
   }
 }

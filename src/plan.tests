@@ -25,8 +25,8 @@ test "a request can only use values that it will have" {
     == "step checkout keeps cart, which already has a value"
 }
 
-test "a plan that places orders has to say how to cancel each" {
-  expect refusal(plan_text(`{"cancel":null}`)) == "a step keeps an order, so cancel is needed"
+test "a cancel has to name the order that a step keeps" {
+  expect refusal(plan_text(`{"cancel":null}`)) == "accepted"
   expect refusal_with(`"order":"id"`, `"order_id":"id"`)
     == "there's a cancel, but no step keeps a value named order"
   expect refusal_with(`${order}/cancel`, "cancel-all") == "cancel doesn't use order"

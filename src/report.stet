@@ -72,7 +72,7 @@ pub fn conclusion(plan: Plan, findings: Findings) -> Text {
     lines.push("The store may serve more: {rate_text(lowest.rate)} wasn't generated in full.")
   }
 
-  if plan.cancel is none {
+  if not plan.places_orders() {
     lines.push("No step keeps an order, so no orders were tracked.")
   }
 
@@ -86,6 +86,7 @@ fn stop_text(stop: Stop) -> Text {
     :finished(:failed_at_min) => "Even the plan's lowest rate didn't pass."
     :finished(:out_of_levels) => "The search used all of its levels before it had narrowed."
     :trial_failed(reason) => "Aborted: the trial visit failed at {reason}"
+    :cannot_cancel => "Aborted: the trial visit's order couldn't be canceled."
     :no_recovery(reason) => "Aborted: the store didn't recover, and last failed at {reason}"
     :heavy_errors => "Aborted on heavy errors."
     :list_failed => "Aborted: the cleanup list couldn't be written."
