@@ -11,7 +11,7 @@ pub type State = unconfirmed | placed | cleared
 // A visit places at most one order. `values` has what it had kept by then, such as its cart.
 pub data Entry { state: State, store: Text, visit: Text, values: Values = Map() }
 
-pub Entry is Json
+pub Entry is Json { is_saved = true }
 
 pub fn Entry.line(self) -> Text { "{json.encode(self)}\n" }
 
