@@ -1,10 +1,14 @@
 # Notes
 
 ## Open questions
-- **Do heavy errors abort the level or the whole search?** SPEC.md could mean either. They abort
-  the whole search, which is safer for the store.
+- **Do heavy errors abort the level or the whole search?** SPEC.md could mean either. By default
+  they abort the whole search, which is safer for the store. But a store that collapses just above
+  its capacity then ends the search before it has narrowed, so a plan can choose the level instead.
 - **What about an order that the worker never learns of,** as when a checkout times out? SPEC.md
   doesn't cover it. It's listed as unconfirmed, with its cart, for someone to look up.
+- **Does "first step to suffer" mean first in the script, in time or as the load rises?** It's taken
+  from the lowest rate at which the store failed. There it's the step with heavy errors, or else the
+  one that first had more slow or failed requests than the whole level allowed it.
 
 ## Rules that must always hold
 1. The rate that I'm given is the highest one that was really run and met every target.
@@ -16,3 +20,30 @@
 5. My store gets no more than I allowed. The search keeps to my rates and my number of levels, stops
    on heavy errors, and starts no level until the store has recovered from the last.
 6. Each shopper uses their own cart.
+
+## Other rules
+- Before any load, one of three trial visits has to succeed, and its order has to be canceled if the
+  plan has a `cancel`. Otherwise the search is aborted.
+- A later step is due when the step before it has ended and its own pause is over.
+- A visit stops at its first failed request. Redirects count as failures, and a failed request isn't
+  retried, though a GET or HEAD is sent again if a reused connection had just been closed.
+- A warm-up lasts at least as long as a visit's pauses. A level measures the visits that are due in
+  its measuring time, and keeps the load up until they've all ended.
+- The percentile is by nearest rank, over all of a step's measured requests, including failed ones.
+- A level ends at the worker's first shortfall, even in the warm-up. No step is blamed for it, and the
+  search goes on below that rate.
+- A request that places an order is always waited for, even after Ctrl-C. A second Ctrl-C ends the
+  program at once, and leaves the list for `cleanup`.
+- A checkout with no id that was never sent, or got a 4xx or a 503 with Retry-After, is taken to have
+  placed nothing. An id in an error's body is listed as unconfirmed, and never canceled.
+- A search cancels only its own orders. `cleanup` cancels those of any run whose store had exactly
+  the same address. Each makes up to three passes, 5 s apart, and 16 orders at a time. A pass ends
+  if all 16 time out.
+- The list survives a kill at any time, but is only synced between levels and at the end. A power
+  cut can lose the lines since then. A damaged line is kept and reported.
+- If the list can't be written, no more orders are placed and the search is aborted. If it can't be
+  saved at the end, it's printed.
+- Only one run at a time can use a folder of orders.
+- A body's string that's just `${name}` becomes a number if the store sent a number.
+- Rates go up to 60,000,000 a minute, and a setting in seconds up to a day. A reply over 16 MiB is a
+  failure.
