@@ -240,6 +240,16 @@ test "visits keep to the timetable while the store times out, and the timeouts a
   })
 }
 
+test "a reply that stalls partway is counted as a timeout" {
+  with_one_level(`{"heavy_errors": {"min_requests": 999}}`, () => {
+    run = search_with(1s, _ => {
+      set_peer_behavior("store", Behavior { path: "/carts/", body: "so slow", send_duration: 1m })
+    })
+
+    expect run.exit_code == 1 and row(run, "add") == [10, 10, 10, 2000, 2000, 2000, 200]
+  })
+}
+
 test "a level doesn't pass if the worker was frozen during it" {
   with_one_level(() => {
     run = search_with(each(1s, 4s), _ => main_host().pause(700ms))

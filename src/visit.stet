@@ -144,10 +144,23 @@ fn order_state(sent: SendResult, has_id: Bool) -> orders.State {
 type Result = ok | failed(statistics.Outcome, Text) | unsent(Text) | interrupted
 
 fn classify(step: Step, sent: SendResult, values: Values) -> Result {
-  claim if sent is :timed_out | :not_sent(:timed_out) { result is :failed(:timeout, _) }
-  claim if result is :ok {
-    sent is :response(response) and 200 <= response.status <= 299
-  }
+  // Running out of time is a timeout, whether in connecting, in waiting or partway through a reply.
+  claim (result is :failed(:timeout, _))
+    == (sent is :timed_out | :not_sent(:timed_out)
+      or sent is :truncated(_, :timed_out | :stalled | :out_of_time))
+
+  // The store's allowance for errors mustn't cover a request that the worker couldn't send.
+  claim (result is :unsent(_))
+    == (sent is :invalid(_) | :not_sent(:too_many | :denied | :tls_unavailable))
+
+  claim (result is :ok)
+    == (sent is :response(response)
+      and 200 <= response.status <= 299
+      and every name, _ in step.keep { values.has(name) })
+
+  // Anything else is an error, unless the worker itself stopped the request.
+  claim (result is :interrupted) == (sent is :canceled(_))
+  claim result is not :failed(:ok, _)
 
   match sent {
     :response(response) => {

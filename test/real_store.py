@@ -5,6 +5,7 @@ import contextlib
 import json
 import os
 import pathlib
+import resource
 import signal
 import subprocess
 import sys
@@ -32,7 +33,11 @@ def stats():
     return json.load(opener.open(f"{url}/stats"))
 
 
-def start_search(measure_s, **rates):
+def limit_open_files():
+    resource.setrlimit(resource.RLIMIT_NOFILE, (64, 64))
+
+
+def start_search(measure_s, before_start=None, **rates):
     """Starts the demo's plan, with targets that leave room for a busy machine."""
     plan = json.loads((demo / "plan.json").read_text())
     for step in plan["steps"]:
@@ -42,7 +47,7 @@ def start_search(measure_s, **rates):
     plan["worker"] = {"max_lag_ms": 1500, "max_open_visits": 2000}
     pathlib.Path("plan.json").write_text(json.dumps(plan))
     arguments = [os.environ["PROGRAM"], "search", "plan.json", "--store", url]
-    search = subprocess.Popen(arguments, stdout=subprocess.PIPE, text=True)
+    search = subprocess.Popen(arguments, stdout=subprocess.PIPE, text=True, preexec_fn=before_start)
     atexit.register(search.kill)
     return search
 
@@ -72,6 +77,15 @@ with store(checkout_ms=100):
         time.sleep(0.05)
     search.send_signal(signal.SIGINT)
     expect_end(search, -signal.SIGINT, "Interrupted.")
+
+# Checkouts queue up until the worker has no file descriptor left, which isn't the store's error.
+with store(checkout_ms=50):
+    expect_end(
+        start_search(30, before_start=limit_open_files, min=6000, start=6000, max=6000),
+        1,
+        "not generated in full, as a request couldn't be sent",
+        "First step to suffer: none seen",
+    )
 
 with store(checkout_ms=0):
     expect_end(start_search(4, start=30_000, max=30_000), 0, "Best passing rate: 30,000 visits")
