@@ -3,9 +3,10 @@ import queue { Queue }
 import tasks
 import ./search { Rate }
 import ./statistics { StepSummary }
+import ./store { Store }
 import ./tally { Tally, Verdict }
 import ./timetable { Timetable }
-import ./visit { Shoppers, sleep_until }
+import ./visit as visits { Shoppers, sleep_until }
 
 pub data Level { rate: Rate, verdict: Verdict, steps: List<StepSummary> }
 
@@ -65,6 +66,39 @@ fn follow_timetable(
 }
 
 fn run_visit(shoppers: Shoppers, name: Str, visit: Size, due: MonotonicTime, start: MonotonicTime) {
+  // Just before each request, the level is told how long ago it was due.
+  claim before Store.send(_, _, _, _) {
+    Meter.note_lag.calls.size == Store.send.calls.size + 1
+      and last sleep_until(step_due) returned true
+      and last visits.read_clock returned now
+      and last Meter.note_lag(lag) returned _
+      and lag == now - step_due
+  }
+
+  // A request's delay runs from when it was due to when it ended.
+  claim before Meter.record(recorded_visit, sample, _) {
+    recorded_visit == visit
+      and last sleep_until(step_due) returned true
+      and last Shoppers.send(_, _, _, _, _) returned (_, ended)
+      and sample.delay == ended - step_due
+  }
+
+  // Each request that succeeds, fails or times out is recorded as that, under its own step.
+  claim before Meter.record(_, sample, _) {
+    sample.step == Meter.record.calls.size
+      and last visits.classify returned kind
+      and (kind is :ok and sample.outcome is :ok
+        or kind is :failed(outcome, _) and sample.outcome == outcome)
+  }
+
+  claim before Meter.end_visit(ended_visit) {
+    ended_visit == visit and Meter.record.calls.size == Shoppers.send.calls.size
+  }
+
+  // A request that couldn't be sent spoils the level.
+  claim after Shoppers.visit returned :unsent(_) { Meter.note_fault called }
+  claim before Shoppers.visit(_, _, visit_start, _) { visit_start == due }
+
   ending = shoppers.visit(name, due, event => match event {
     :leaving(lag) => Meter.note_lag(lag)
     :ended(sample) => Meter.record(visit, sample, Clock.monotonic() - start)

@@ -257,6 +257,32 @@ test "a level doesn't pass if the worker was frozen during it" {
   })
 }
 
+// Freezes the worker from this long into the first level.
+fn search_with_freeze(into_level: Duration, length: Duration) -> CommandResult {
+  search_with(1s, _ => {
+    wait(arrivals(1)[0] + into_level - Clock.now())
+    main_host().pause(length)
+  })
+}
+
+fn edit_plan(from: Str, to: Str) {
+  plan = read_file("plan.json") else panic("no plan")
+  expect plan.contains(from)
+  write_file("plan.json", plan.replace(from, to))
+}
+
+test "a later step that leaves late spoils the level, though every visit starts on time" {
+  visit = each(2, 8)             // in the warm-up, and measured
+  step_due = each(100ms, 200ms)  // add, and checkout
+  with_one_level(() => {
+    edit_plan(`"name":"checkout"`, `"name":"checkout","pause_ms":100`)
+
+    // The step leaves 150 ms late, and would still meet its target.
+    run = search_with_freeze(500ms * visit + step_due - 50ms, 200ms)
+    expect run.exit_code == 1 and run.stdout.contains("not generated in full, as the worker fell")
+  })
+}
+
 test "a request that leaves late is timed from when it was due" {
   with_one_level(`{"worker": {"max_lag_ms": 5000}}`, () => {
     run = search_with(4s, _ => main_host().pause(1500ms))

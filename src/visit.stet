@@ -25,6 +25,24 @@ pub type Ending =
 // The first step is due at `start`, and each later one when the step before it has ended. A step's
 // pause puts that off. The visit stops at its first failure, since later steps build on it.
 pub fn Shoppers.visit(self, name: Str, start: MonotonicTime, observe: fn(Event)) -> Ending {
+  // A step's due time doesn't depend on when the worker got to it.
+  claim before sleep_until(due) {
+    position = Shoppers.send.calls.size
+    position < @plan.steps.size
+      and if position == 0 {
+        due == start + @plan.steps[0].pause_ms
+      } else {
+        last Shoppers.send returned (_, ended) and due == ended + @plan.steps[position].pause_ms
+      }
+  }
+
+  // A visit is complete only if every step was sent, and succeeded.
+  claim if result is :completed {
+    Shoppers.send.calls.size == @plan.steps.size and every classify returned kind { kind is :ok }
+  }
+
+  claim (result is :unsent(_)) == (classify returned :unsent(_))
+
   id = "{@run_id}-{name}"
   var values: Values = Map.of_pairs([(visit_name, json.encode_raw(id))])
   var due = start
@@ -32,7 +50,7 @@ pub fn Shoppers.visit(self, name: Str, start: MonotonicTime, observe: fn(Event))
     due += step.pause_ms
     if not sleep_until(due) { return :interrupted }
 
-    (sent, ended) = @send(step, id, edit values, () => observe(:leaving(Clock.monotonic() - due)))
+    (sent, ended) = @send(step, id, edit values, () => observe(:leaving(read_clock() - due)))
     delay = ended - due
     match classify(step, sent, values) {
       :ok => observe(:ended(Sample { step: position, delay, outcome: :ok }))
@@ -50,9 +68,16 @@ pub fn Shoppers.visit(self, name: Str, start: MonotonicTime, observe: fn(Event))
   :completed
 }
 
+// Claims name this, to tell a visit's readings of the clock from the HTTP client's.
+fn read_clock() -> MonotonicTime {
+  claim last Clock.monotonic returned now and result == now
+
+  Clock.monotonic()
+}
+
 // Returns false if the task is canceled.
 pub fn sleep_until(due: MonotonicTime) -> Bool {
-  left = due - Clock.monotonic()
+  left = due - read_clock()
   if left > 0s { tasks.sleep(left) is :woke } else { not tasks.is_canceled() }
 }
 
@@ -64,11 +89,15 @@ fn Shoppers.send(
   edit values: Values,
   on_leaving: fn(),
 ) -> (SendResult, MonotonicTime) {
+  // The time is read once the request has ended.
+  claim after Store.send returned _ { read_clock returned _ } except [on_leaving]
+  claim last read_clock returned now and result.1 == now except [on_leaving]
+
   if step.places_order() { return @place_order(step, id, edit values, on_leaving) }
 
   on_leaving()
   sent = @store.send(step.request, values, :by_method)
-  ended = Clock.monotonic()
+  ended = read_clock()
   keep_values(step, sent, edit values)
   (sent, ended)
 }
@@ -103,14 +132,14 @@ fn Shoppers.place_order(
   attempt = Entry { state: :unconfirmed, store: @store.address, visit: id, values }
   if not Orders.note(attempt) {
     _ = Orders.note(Entry { ..attempt, state: :cleared })
-    return (:invalid("the cleanup list can't be written"), Clock.monotonic())
+    return (:invalid("the cleanup list can't be written"), read_clock())
   }
 
   // Only the reply has the order's id, so wait for it even if the level is stopped. The request's
   // own timeout still applies.
   on_leaving()
   sent = tasks.uncanceled(forever, () => @store.send(step.request, values, :once))
-  ended = Clock.monotonic()
+  ended = read_clock()
   keep_values(step, sent, edit values)
 
   // If this isn't saved, the order is still listed in memory, and the search stops.
