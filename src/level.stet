@@ -105,7 +105,9 @@ fn run_visit(shoppers: Shoppers, name: Str, visit: Size, due: MonotonicTime, sta
   })
 
   match ending {
-    :completed | :failed(_, _) => Meter.end_visit(visit)
+    // A checkout is waited for even once the load has stopped, but then it can't finish the level.
+    :completed | :failed(_, _) if tasks.is_canceled() => {}
+    :completed | :failed(_, _) => Meter.end_visit(visit, Clock.monotonic() - start)
     :unsent(reason) => Meter.note_fault(:unsent(reason))
     :interrupted => {}
   }

@@ -283,6 +283,18 @@ test "a later step that leaves late spoils the level, though every visit starts 
   })
 }
 
+// On waking, the worker finds both the reply that ends the level and a request that's overdue.
+test "a level doesn't pass if the load fell behind while its last measured visit was open" {
+  // The last checkout is open from 6.6 s to 7.05 s. The next visit's steps are due at 7 and 7.1 s.
+  into_level = each(6950ms, 7020ms)
+  with_one_level(() => {
+    Peers.checkout_time = 450ms
+    edit_plan(`"target_ms":500`, `"target_ms":1500`)
+    run = simulate(only: [], () => search_with_freeze(into_level, 400ms))
+    expect run.exit_code == 1 and run.stdout.contains("not generated in full, as the worker fell")
+  })
+}
+
 test "a request that leaves late is timed from when it was due" {
   with_one_level(`{"worker": {"max_lag_ms": 5000}}`, () => {
     run = search_with(4s, _ => main_host().pause(1500ms))
@@ -473,6 +485,19 @@ test "a signal ends the load, and even the order under way is canceled" {
     best = if after > 10s { "120 visits a minute" } else { "none" }
     expect run.stdout.contains("Interrupted.\nBest passing rate: {best}\n")
     expect not run.stdout.contains("may serve more")
+  })
+}
+
+test "a level doesn't pass if a signal stopped the load before its last checkout had ended" {
+  with_one_level(() => {
+    Peers.checkout_time = 450ms
+    run = search_with(1s, process => {
+      wait(arrivals(1)[0] + 6700ms - Clock.now())
+      process.signal(:int)
+    })
+
+    expect run.stdout.contains("as it was cut short")
+      and run.stdout.contains("Interrupted.\nBest passing rate: none\n")
   })
 }
 

@@ -19,6 +19,7 @@ pub type Tally {
   timetable: Timetable,
   samples: List<Sample> = [],  // the measured visits' requests, as they ended
   breakers: List<Breaker>,
+  begun_visits: Size = 0,
   open_visits: Int = 0,
   measured_ended: Int = 0,
   fault: Shortfall? = none,
@@ -40,13 +41,25 @@ pub fn Tally.begin_visit(edit self) -> Bool {
     return false
   }
 
+  @begun_visits += 1
   @open_visits += 1
   true
 }
 
-pub fn Tally.end_visit(edit self, visit: Size) {
+// Counts a visit that ended at this time into the level.
+pub fn Tally.end_visit(edit self, visit: Size, now: Duration) {
+  claim @measured_ended == old @measured_ended + if @timetable.is_measured(visit) { 1 } else { 0 }
+  claim if @timetable.is_measured(visit) and @timetable.offset(@begun_visits) is some(next_due) {
+    now - next_due <= @plan.worker.max_lag_ms or @fault is not none
+  }
+
   @open_visits -= 1
-  if @timetable.is_measured(visit) { @measured_ended += 1 }
+  if not @timetable.is_measured(visit) { return }
+  @measured_ended += 1
+
+  // This may end the level, before the timetable's task has had its turn to notice that it's late.
+  next_due = @timetable.offset(@begun_visits) else return
+  if now - next_due > @plan.worker.max_lag_ms { @note_fault(:late(now - next_due)) }
 }
 
 // Notes how long after its due time the worker got to a request.

@@ -15,7 +15,7 @@ fn Tally.shop(edit self, from: Size, to: Size, delay: Duration = 1ms, outcome: O
     @record(visit, Sample { step: 0, delay: 1ms, outcome: :ok }, now)
     @record(visit, Sample { step: 1, delay: 1ms, outcome: :ok }, now)
     @record(visit, Sample { step: 2, delay, outcome }, now)
-    @end_visit(visit)
+    @end_visit(visit, now)
   }
 }
 
@@ -49,12 +49,21 @@ test "one late request spoils a level, even in the warm-up" {
   expect tally.verdict() == :not_generated(:late(101ms))
 }
 
+test "a level can't end with a visit overdue" {
+  (now, verdict) = each((7100ms, Verdict.passed), (7101ms, Verdict.not_generated(:late(101ms))))
+  var tally = new_tally()
+  tally.shop(0, 13)
+  expect tally.begin_visit()
+  tally.end_visit(13, now)  // Visit 14 was due at 7 s.
+  expect tally.verdict() == verdict
+}
+
 test "one visit that finds no room ends a level, and spoils it" {
   var tally = new_tally(`{"worker": {"max_open_visits": 1}}`)
   expect tally.begin_visit() and not tally.begin_visit()
   expect tally.is_over()
 
-  tally.end_visit(0)
+  tally.end_visit(0, 1s)
   tally.shop(2, 14, delay: each(1ms, 1s))
   expect tally.verdict() == :not_generated(:crowded)
 }
