@@ -27,6 +27,15 @@ const level_is_over = tasks.Notify.new()
 const handover_size = 1024
 
 pub fn run_level(shoppers: Shoppers, number: Int, rate: Rate) -> Level {
+  // The rate and the verdict that are reported are those of the load that was run.
+  claim result.rate == rate
+  claim before follow_timetable(timetable, _, _) { timetable == Timetable(shoppers.plan, rate) }
+  claim before Tally.new(plan, timetable) {
+    identical(plan, shoppers.plan) and timetable == Timetable(shoppers.plan, rate)
+  }
+
+  claim last Tally.verdict returned verdict and result.verdict == verdict
+
   timetable = Timetable(shoppers.plan, rate)
   with Meter = Tally(shoppers.plan, timetable) {
     tasks.cancel_when(
@@ -53,6 +62,17 @@ fn follow_timetable(
   start: MonotonicTime,
   launch: fn(take (Size, MonotonicTime)) -> Bool,
 ) {
+  // Visits are handed over in order, with none left out, each after a wait for its own due time.
+  claim before hand_over(visit, due, _) {
+    visit == hand_over.calls.size
+      and timetable.offset(visit) is some(offset)
+      and due == start + offset
+      and last sleep_until(until) returned true
+      and until == due
+      and last Meter.begin_visit returned true
+      and Meter.begin_visit.calls.size == visit + 1
+  } except [launch]  // The visits' own tasks sleep too.
+
   var visit: Size = 0
   while timetable.offset(visit) is some(offset) {
     due = start + offset
@@ -60,9 +80,18 @@ fn follow_timetable(
 
     Meter.note_lag(Clock.monotonic() - due)
     if Meter.is_over() or not Meter.begin_visit() { return level_is_over.wake_all() }
-    if not launch((visit, due)) { return }
+    if not hand_over(visit, due, launch) { return }
     visit += 1
   }
+}
+
+// A claim can name this call, where it can't name `launch`.
+fn hand_over(
+  visit: Size,
+  due: MonotonicTime,
+  launch: fn(take (Size, MonotonicTime)) -> Bool,
+) -> Bool {
+  launch((visit, due))
 }
 
 fn run_visit(shoppers: Shoppers, name: Str, visit: Size, due: MonotonicTime, start: MonotonicTime) {

@@ -353,6 +353,20 @@ test "it homes in on the rate that the store can serve" {
   })
 }
 
+test "the store gets each level's visits at the rate that's reported" {
+  with_plan(() => {
+    run = run_capacity("search")
+    for position, rate in [120, 180, 270, 405, 600] {
+      expect run.stdout.contains("Level {position + 1}, {rate} visits a minute: passed")
+      times = arrivals(position + 1)
+      expect times.size * 60 >= rate * 7  // 2 s of warm-up, and 5 s of measuring
+      for visit, time in times { expect (time - times[0] - 1m * visit / rate).abs() <= 3ms }
+    }
+
+    expect arrivals(6).is_empty()
+  })
+}
+
 test "it stops at the plan's last level" {
   with_plan(`{"visits_per_minute": {"start": 60, "max": 6000, "max_levels": 2}}`, () => {
     run = run_capacity("search")
