@@ -63,12 +63,15 @@ fn follow_timetable(
   launch: fn(take (Size, MonotonicTime)) -> Bool,
 ) {
   // Visits are handed over in order, with none left out, each after a wait for its own due time.
+  // None starts once the level is over, as it is after heavy errors.
   claim before hand_over(visit, due, _) {
     visit == hand_over.calls.size
       and timetable.offset(visit) is some(offset)
       and due == start + offset
       and last sleep_until(until) returned true
       and until == due
+      and last Meter.is_over returned false
+      and Meter.is_over.calls.size == visit + 1
       and last Meter.begin_visit returned true
       and Meter.begin_visit.calls.size == visit + 1
   } except [launch]  // The visits' own tasks sleep too.

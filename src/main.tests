@@ -407,6 +407,19 @@ test "heavy errors abort the search in the middle of a level" {
   })
 }
 
+test "a store that hangs has heavy errors too" {
+  with_plan(`{"level": {"warm_up_s": 60}}`, () => {
+    run = search_with(1s, _ => {
+      set_peer_behavior("store", Behavior { path: "/carts/", response: :stall })
+    })
+
+    expect run.exit_code == 3 and run.stdout.contains("aborted on heavy errors at add")
+
+    // The tenth request times out 6.6 s into the level.
+    expect arrivals(1).size == 14 and arrivals(2).is_empty()
+  })
+}
+
 test "the plan can have heavy errors abort just the level" {
   with_plan(`{"heavy_errors": {"abort": "level"}}`, () => {
     run = search_with(1s, _ => {

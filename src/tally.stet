@@ -25,6 +25,16 @@ pub type Tally {
   fault: Shortfall? = none,
   tripped_step: Size? = none,
 }
+  claim @breakers.size == @plan.steps.size
+
+  // A shortfall or heavy errors are never forgotten, and no recorded request is dropped.
+  claim every method {
+    (old @fault is none or @fault == old @fault)
+      and (old @tripped_step is none or @tripped_step == old @tripped_step)
+      and (old @samples).is_prefix_of(@samples)
+  }
+
+  claim every method { identical(@plan, old @plan) and @timetable == old @timetable }
 
 pub fn Tally.new(take plan: Plan, timetable: Timetable) -> Tally {
   Tally { breakers: List.filled(plan.steps.size, Breaker()), plan, timetable }
@@ -81,6 +91,20 @@ pub fn Tally.record(edit self, visit: Size, sample: Sample, now: Duration) {
   claim @samples
     == if @timetable.is_measured(visit) { old @samples + [sample] } else { old @samples }
 
+  // Measured or not, it counts toward heavy errors, and only those of its own step.
+  spec stretch = (old @breakers)[sample.step].stretch
+    + [breaker.Ended { at: now, is_failure: sample.outcome is :error | :timeout }]
+  claim if old @tripped_step is none {
+    @tripped_step
+      == if breaker.has_heavy_errors(stretch, @plan.heavy_errors) { sample.step } else { none }
+  }
+
+  claim @breakers[sample.step].stretch
+    == if breaker.is_full(stretch, @plan.heavy_errors) { [] } else { stretch }
+  claim every step, other in @breakers {
+    step == sample.step or other.stretch == (old @breakers)[step].stretch
+  }
+
   if @timetable.is_measured(visit) { @samples.push(sample) }
   is_heavy = @breakers[sample.step].add(@plan.heavy_errors, now, sample.is_failure())
   if is_heavy and @tripped_step is none { @tripped_step = sample.step }
@@ -88,6 +112,8 @@ pub fn Tally.record(edit self, visit: Size, sample: Sample, now: Duration) {
 
 // A level ends early if the worker has fallen short, or if errors are heavy.
 pub fn Tally.is_over(self) -> Bool {
+  claim if @fault is not none or @tripped_step is not none { result }
+
   @fault is not none or @tripped_step is not none or @measured_ended == @timetable.measured_visits
 }
 
