@@ -123,8 +123,23 @@ pub fn Tally.verdict(self) -> Verdict {
     == (@fault is none
       and @measured_ended == @timetable.measured_visits
       and @tripped_step is none
-      and every step in 0..@plan.steps.size { @meets_targets(step) })
+      and every step in 0..@plan.steps.size {
+        not statistics.misses_targets(@plan, @samples, step)
+      })
+
   claim (result is :heavy_errors(_)) == (@tripped_step is not none)
+  claim if result is :heavy_errors(step) { @tripped_step == step }
+
+  // A step is blamed for missing its targets only in a level that was generated in full.
+  claim if result is :missed(step) {
+    @fault is none
+      and @measured_ended == @timetable.measured_visits
+      and statistics.suffered_first(@plan, @samples, step)
+  }
+
+  claim if result is :not_generated(_) {
+    @fault is not none or @measured_ended != @timetable.measured_visits
+  }
 
   if @tripped_step is some(step) { return :heavy_errors(step) }
 
@@ -142,6 +157,8 @@ pub fn Tally.verdict(self) -> Verdict {
 }
 
 fn Tally.meets_targets(self, step: Int) -> Bool {
+  claim result == not statistics.misses_targets(@plan, @samples, step)
+
   counts_of(@samples, step, @plan.steps[step].target_ms).meet(@plan.targets)
 }
 

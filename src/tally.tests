@@ -37,6 +37,15 @@ test "a timeout counts against the percentile, even where errors are allowed" {
   expect tally.verdict() == :missed(2)
 }
 
+test "each step is held to its own target" {
+  (step, target): (Size, Duration) = each((0, 200ms), (1, 200ms), (2, 500ms))
+  excess = each(0us, 1us)
+  var tally = new_tally()
+  tally.shop(0, 14)
+  tally.record(13, Sample { step, delay: target + excess, outcome: :ok }, 7s)
+  expect tally.verdict() == if excess == 0s { :passed } else { :missed(step) }
+}
+
 test "one late request spoils a level, even in the warm-up" {
   var tally = new_tally()
   tally.note_lag(100ms)
