@@ -5,7 +5,7 @@ import ./journal { Orders }
 import ./level { Level, run_level }
 import ./readiness { await_recovery, try_script }
 import ./report
-import ./search { Attempt, Finish, next_move }
+import ./search { Attempt, Finish, Rate, best_rate, next_move }
 import ./visit { Shoppers }
 
 // Why a search ended.
@@ -20,7 +20,42 @@ pub type Stop =
 
 pub data Findings { levels: List<Level> = [], stop: Stop, orders_canceled: Int = 0 }
 
-pub fn attempts_of(levels: [Level]) -> List<Attempt> {
+pub fn Findings.best_passing_rate(self) -> Rate? {
+  claim if result is some(best) {
+    any level in @levels { level.rate == best and level.verdict is :passed }
+  }
+
+  claim every level in @levels {
+    if level.verdict is :passed { result is some(best) and level.rate <= best }
+  }
+
+  best_rate(attempts_of(@levels))
+}
+
+// Returns the lowest rate at which the store failed, and the step that was blamed there.
+pub fn Findings.first_to_suffer(self) -> (Rate, Size)? {
+  claim if result is some((rate, step)) {
+    any level in @levels {
+      level.rate == rate
+        and (level.verdict == :missed(step) or level.verdict == :heavy_errors(step))
+    }
+  }
+
+  claim every level in @levels {
+    if level.verdict is :missed(_) | :heavy_errors(_) {
+      result is some((rate, _)) and rate <= level.rate
+    }
+  }
+
+  suffering = @levels.filter_map(level => match level.verdict {
+    :missed(step) | :heavy_errors(step) => (level.rate, step)
+    :passed | :not_generated(_) => none
+  })
+
+  suffering.min_by(((rate, _)) => rate)
+}
+
+fn attempts_of(levels: [Level]) -> List<Attempt> {
   levels.map(level => Attempt { rate: level.rate, passed: level.verdict is :passed })
 }
 
@@ -49,6 +84,16 @@ pub fn conduct(shoppers: Shoppers, canceler: Canceler, folder: Path) -> Findings
       or every run_level(_, _, _) returned earlier { earlier.verdict is not :heavy_errors(_) }
   }
 
+  // The findings have just the levels that were run, apart from one that was cut short.
+  claim every found in result.levels {
+    any run_level returned ran { ran == found }
+  }
+
+  claim every run_level returned ran {
+    result.levels.has(ran)
+      or (result.stop is :interrupted and ran.verdict is :not_generated(:unfinished))
+  }
+
   match try_script(shoppers) {
     :ready => {}
     :not_ready(reason) => return Findings { stop: :trial_failed(reason) }
@@ -63,6 +108,11 @@ pub fn conduct(shoppers: Shoppers, canceler: Canceler, folder: Path) -> Findings
   var levels = List<Level>()
   loop {
     invariant run_level.calls.size == levels.size
+    invariant every found in levels {
+      any run_level returned ran { ran == found }
+    }
+
+    invariant every run_level returned ran { levels.has(ran) }
 
     rate = match next_move(shoppers.plan.visits_per_minute, attempts_of(levels)) {
       :run(next) => next

@@ -1,10 +1,9 @@
 // Words what the command prints.
 import unicode
-import ./conductor { Findings, Stop, attempts_of }
+import ./conductor { Findings, Stop }
 import ./level { Level }
 import ./orders { Book }
 import ./plan { Plan }
-import ./search { best_rate }
 import ./tally { Shortfall, Verdict }
 
 fn rate_text(rate: Int) -> Text { "{rate.with_noun("visit", "visits")} a minute" }
@@ -52,17 +51,12 @@ fn shortfall_text(shortfall: Shortfall) -> Text {
 
 pub fn conclusion(plan: Plan, findings: Findings) -> Text {
   var lines: List<Text> = [stop_text(findings.stop)]
-  lines.push(match best_rate(attempts_of(findings.levels)) {
+  lines.push(match findings.best_passing_rate() {
     some(best) => "Best passing rate: {rate_text(best)}"
     none => "Best passing rate: none"
   })
 
-  suffering = findings.levels.filter_map(level => match level.verdict {
-    :missed(step) | :heavy_errors(step) => (level.rate, step)
-    :passed | :not_generated(_) => none
-  })
-
-  lines.push(match suffering.min() {
+  lines.push(match findings.first_to_suffer() {
     some((rate, step)) => "First step to suffer: {plan.steps[step].name}, at {rate_text(rate)}"
     none => "First step to suffer: none seen"
   })

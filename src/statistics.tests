@@ -42,3 +42,19 @@ test "the percentile that's shown is within the target just when the step passes
   expect counts_of(samples, 0, 1ms * target).meet(Targets { percentile: share })
     == (percentile(delays, share) <= 1ms * target)
 }
+
+test "a summary has each step's own requests, with the timeouts among the delays" {
+  samples = repeated(1, 0, 2s, :timeout)
+    + repeated(3, 0, 90ms, :error)
+    + repeated(5, 1, 9s)
+    + repeated(6, 0, 20ms)
+    + repeated(10, 0, 10ms)
+  expect summarize(sample_plan(), samples) is [first, _, last]
+    and first == StepSummary {
+      requests: 20,
+      failed: 4,
+      timeouts: 1,
+      delays: Delays { median: 10ms, at_percentile: 90ms, longest: 2s },
+    }
+    and last == StepSummary { requests: 0, failed: 0, timeouts: 0, delays: none }
+}

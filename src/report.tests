@@ -1,0 +1,31 @@
+import ./samples { sample_plan }
+import ./search { Rate }
+
+// The conclusion of a search with these levels, without the line that says why it ended.
+fn concluded(verdicts: [(Rate, Verdict)]) -> Text {
+  levels = verdicts.map(((rate, verdict)) => Level { rate, verdict, steps: [] })
+  conclusion(sample_plan(), Findings { levels, stop: :interrupted }).trim_prefix("Interrupted.\n")
+}
+
+test "the step is taken from the lowest rate at which the store failed, whenever that was run" {
+  expect concluded([
+    (400, :heavy_errors(0)),
+    (200, :passed),
+    (300, :missed(2)),
+    (250, :not_generated(:crowded)),
+    (350, :missed(1)),
+    (100, :passed),
+  ]) == """
+    Best passing rate: 200 visits a minute
+    First step to suffer: checkout, at 300 visits a minute
+    The store may serve more: 250 visits a minute wasn't generated in full.
+    """
+}
+
+test "the worker isn't called the limit if the store failed at a lower rate" {
+  expect concluded([(400, :not_generated(:crowded)), (200, :heavy_errors(1))])
+    == "Best passing rate: none\nFirst step to suffer: add, at 200 visits a minute"
+}
+
+expect concluded([]) == "Best passing rate: none\nFirst step to suffer: none seen"
+expect delay_text(200ms) == "200 ms" and delay_text(200ms + 1us) == "201 ms"
