@@ -3,7 +3,8 @@ import server/scenarios { FakeResponse, PeerRequest, Peers }
 
 pub shared data FakeStore {
   checkout_response: FakeResponse? = none,  // given in place of taking an order
-  checkout_time: Duration = 0s,             // Checkouts take this long each, and wait in one line.
+  checkout_time: Duration = 0s,  // Checkouts take this long each, and wait in one line.
+  slow_visits: List<Text> = [],  // Their carts take a second. They're named without the run's id.
   busy_until: Moment = Moment.epoch(),
   arrivals: Map<Text, Moment> = Map(),  // when each visit began
   cart_owners: Map<Text, Text> = Map(),
@@ -16,12 +17,7 @@ pub shared data FakeStore {
 pub FakeStore is Peers {
   fn respond(edit self, request: PeerRequest) -> FakeResponse {
     match request.route {
-      ["POST", "carts"] => {
-        cart = "c/{@cart_owners.size}"  // The slash has to be escaped in a path.
-        @cart_owners[cart] = request.text_at("shopper")
-        @arrivals[request.text_at("shopper")] = request.at
-        FakeResponse { status: 201, body: "\{\"cart\": \{\"id\": \"{cart}\"\}\}" }
-      }
+      ["POST", "carts"] => @open_cart(request)
       ["POST", "carts", cart, "items"] => {
         expect @cart_owners.get(cart) == request.header("x-shopper")  // It's their own cart.
         FakeResponse {}
@@ -34,6 +30,17 @@ pub FakeStore is Peers {
       else => FakeResponse { status: 404 }
     }
   }
+}
+
+fn FakeStore.open_cart(edit self, request: PeerRequest) -> FakeResponse {
+  visit = request.text_at("shopper")
+  expect not @arrivals.has(visit)  // Visits that shared an id would share a line of the list.
+  @arrivals[visit] = request.at
+
+  cart = "c/{@cart_owners.size}"  // The slash has to be escaped in a path.
+  @cart_owners[cart] = visit
+  delay_ms = if @slow_visits.any(name => visit.cut('-').1 == name) { 1000 } else { 0 }
+  FakeResponse { status: 201, body: "\{\"cart\": \{\"id\": \"{cart}\"\}\}", delay_ms }
 }
 
 fn FakeStore.check_out(edit self, request: PeerRequest) -> FakeResponse {

@@ -486,6 +486,24 @@ test "a store that answers slowly hasn't recovered" {
   })
 }
 
+test "an unhealthy visit starts the count of healthy ones again" {
+  (slow, probes): (List<Int>, Int) = each(([], 3), ([0], 4), ([2], 6), ([1, 4, 7], 11))
+  with_plan(() => {
+    Peers.slow_visits = slow.map(probe => "probe-1-{probe}")
+    expect run_capacity("search").exit_code == 0
+    expect Peers.arrivals.count((visit, _) => visit.contains("-probe-1-")) == probes
+  })
+}
+
+test "a store that's healthy only now and then hasn't recovered" {
+  with_plan(`{"recovery": {"max_wait_s": 20}}`, () => {
+    Peers.slow_visits = List.filled_by(20, round => "probe-1-{round * 3 + 2}")
+    run = run_capacity("search")
+    expect run.exit_code == 3 and run.stdout.contains("step cart: slower than its target")
+    expect arrivals(2).is_empty()
+  })
+}
+
 test "a healthy store still gets its rest" {
   with_plan(`{"recovery": {"rest_s": 300, "healthy_visits": 1}}`, () => {
     _ = run_capacity("search")
@@ -497,7 +515,9 @@ test "a healthy store still gets its rest" {
 
 test "a signal ends the load, and even the order under way is canceled" {
   signal: unix.SignalKind = each(:int, :term, :hup)
-  after = each(300ms, 3s, 12s, 26s)  // in the trial, a level, the rest, and the second level
+
+  // In the trial, a level, the rest, a probe, the pause after it, and the second level.
+  after = each(300ms, 3s, 12s, 17_670ms, 18_500ms, 26s)
   with_plan(() => {
     Peers.checkout_time = 450ms
     var visits = 0

@@ -1,5 +1,6 @@
 // Single visits that check whether the store is ready for a level.
 import tasks
+import ./statistics { Sample }
 import ./visit { Ending, Shoppers }
 
 const trial_visits = 3
@@ -10,6 +11,9 @@ pub type Readiness = ready | not_ready(Text) | interrupted
 // Checks that the script works at all, before it's run thousands of times. It gets a few tries, as
 // a store may fail now and then and still meet its targets.
 pub fn try_script(shoppers: Shoppers) -> Readiness {
+  claim (result is :ready) == (last Shoppers.visit returned :completed)
+  claim Shoppers.visit.calls.size <= 3
+
   var readiness = Readiness.interrupted
   for attempt in 0..trial_visits {
     readiness =
@@ -23,12 +27,19 @@ pub fn try_script(shoppers: Shoppers) -> Readiness {
 // Waits for the store to recover from this level. It probes with whole visits, since a health page
 // can be quick while checkouts are still queued.
 pub fn await_recovery(shoppers: Shoppers, level: Int) -> Readiness {
+  // The store has recovered only if enough visits came after the last unhealthy one.
+  claim if result is :ready {
+    last_probes_were_healthy(shoppers.plan.recovery.healthy_visits)
+  }
+
   rule = shoppers.plan.recovery
   if tasks.sleep(rule.rest_s) is not :woke { return :interrupted }
 
   deadline = Clock.monotonic() + rule.max_wait_s
   var probes = 0, healthy_in_a_row = 0
   loop {
+    invariant last_probes_were_healthy(healthy_in_a_row)
+
     match probe(shoppers, "probe-{level}-{probes}") {
       :ready => healthy_in_a_row += 1
       :not_ready(reason) if Clock.monotonic() >= deadline => return :not_ready(reason)
@@ -42,7 +53,24 @@ pub fn await_recovery(shoppers: Shoppers, level: Int) -> Readiness {
   }
 }
 
+spec fn last_probes_were_healthy(count: Int) -> Bool {
+  probe.calls.size >= count
+    and after probe returned health { health is :ready or probe.calls.size >= count }
+}
+
 fn probe(shoppers: Shoppers, name: Str) -> Readiness {
+  // A visit is healthy only if it's complete, with each step within its own target.
+  claim if result is :ready {
+    last Shoppers.visit returned :completed
+      and Sample.is_slow.calls.size == shoppers.plan.steps.size
+      and Sample.is_slow never returned true
+  }
+
+  claim before Sample.is_slow(sample, target) {
+    sample.step == Sample.is_slow.calls.size
+      and target == shoppers.plan.steps.get(sample.step)?.target_ms
+  }
+
   var slow_step: Size? = none
   ending = shoppers.visit(name, Clock.monotonic(), event => {
     if event is :ended(sample) and sample.is_slow(shoppers.plan.steps[sample.step].target_ms) {

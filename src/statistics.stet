@@ -6,7 +6,11 @@ pub type Outcome = ok | error | timeout
 // One request. `step` is a position in the plan's steps, and `delay` runs from when it was due.
 pub data Sample { step: Size, delay: Duration, outcome: Outcome }
 
-pub fn Sample.is_slow(self, target: Duration) -> Bool { @delay > target or @outcome is :timeout }
+pub fn Sample.is_slow(self, target: Duration) -> Bool {
+  claim result != (@delay <= target and @outcome is :ok | :error)
+
+  @delay > target or @outcome is :timeout
+}
 
 pub fn Sample.is_failure(self) -> Bool { @outcome is not :ok }
 
