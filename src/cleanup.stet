@@ -29,6 +29,15 @@ fn Canceler.remaining(self) -> List<Entry> { Orders.cancelable(@store.address, @
 
 // Tries each order once, and returns how many it canceled.
 pub fn Canceler.cancel_once(self) -> Int {
+  // Nobody else's order is canceled.
+  claim before Canceler.cancel(_, _, entry) {
+    any Orders.cancelable(address, visit_prefix) returned own {
+      address == @store.address
+        and visit_prefix == @visit_prefix
+        and any listed in own { identical(listed, entry) }
+    }
+  }
+
   request = @plan.cancel else return 0
   var canceled = 0
   for batch in @remaining().chunks(batch_size) {
@@ -48,6 +57,8 @@ pub fn Canceler.cancel_once(self) -> Int {
 type CancelResult = canceled | refused | no_answer
 
 fn Canceler.cancel(self, request: Request, entry: Entry) -> CancelResult {
+  claim before Store.send(_, _, values, _) { identical(values, entry.values) }
+
   // An order leaves the list only once the store has confirmed its cancellation.
   claim before Orders.note(noted) {
     noted.visit == entry.visit

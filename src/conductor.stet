@@ -78,6 +78,13 @@ pub fn conduct(shoppers: Shoppers, canceler: Canceler, folder: Path) -> Findings
       }
   }
 
+  // A level's orders get a pass of canceling, and the list is saved, before the store's rest
+  // begins.
+  claim before await_recovery(_, _) {
+    after run_level returned _ { Canceler.cancel_once returned _ }
+      and after Canceler.cancel_once returned _ { journal.rewrite returned _ }
+  }
+
   // No level follows heavy errors, unless the plan says so.
   claim before run_level(_, _, _) {
     shoppers.plan.heavy_errors.abort is :level

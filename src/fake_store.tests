@@ -11,6 +11,7 @@ pub shared data FakeStore {
   checked_out: Set<Text> = Set(),
   orders_placed: Int = 0,
   order_carts: Map<Text, Text> = Map(),
+  open_at_arrival: Map<Text, Size> = Map(),  // how many orders were open as each visit began
   open_orders: Set<Text> = Set(),
 }
 
@@ -36,6 +37,7 @@ fn FakeStore.open_cart(edit self, request: PeerRequest) -> FakeResponse {
   visit = request.text_at("shopper")
   expect not @arrivals.has(visit)  // Visits that shared an id would share a line of the list.
   @arrivals[visit] = request.at
+  @open_at_arrival[visit] = @open_orders.size
 
   cart = "c/{@cart_owners.size}"  // The slash has to be escaped in a path.
   @cart_owners[cart] = visit

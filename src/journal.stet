@@ -11,6 +11,7 @@ pub type Journal {
   size: Size,
   write_failure: Text? = none,
 }
+  claim every method except [note] { identical(@listed, old @listed) }
 
 pub fn list_path(folder: Path) -> Path { "{folder}/cleanup.jsonl" }
 
@@ -33,6 +34,12 @@ fn save_and_open(path: Path, listed: Book) -> (io.File, Size) {
 // Returns whether the entry reached the file. If it didn't, it's still listed in memory. The file
 // isn't synced, since that would hold up the timetable.
 fn Journal.note(edit self, take entry: Entry) -> Bool {
+  claim if (old entry).state is not :cleared {
+    @listed.entries.get((old entry).visit) is some(listed) and identical(listed, old entry)
+  }
+
+  claim if result { io.File.write_at returned _ } else { @write_failure is not none }
+
   line = entry.line()
   @listed.apply(entry)
 
@@ -69,5 +76,10 @@ fn Journal.failure(self) -> Text? { @write_failure }
 fn Journal.book(self) -> Book { @listed }
 
 fn Journal.cancelable(self, store: Str, visit_prefix: Str) -> List<Entry> {
+  claim identical(result, @listed.cancelable(store, visit_prefix))
+  claim every entry in result {
+    entry.state is :placed and entry.store == store and entry.visit.starts_with(visit_prefix)
+  }
+
   @listed.cancelable(store, visit_prefix)
 }

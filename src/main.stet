@@ -42,6 +42,11 @@ table Exit       | code: u8 {
 
 data CannotStart { message: Text }
 
+// No request goes round the code that lists orders, or the code that picks which to cancel.
+claim never uses network except [Store.send]
+claim never uses Store.send except [Shoppers.send, Canceler.cancel]
+claim never uses Canceler.cancel except [Canceler.cancel_once]
+
 fn main() -> u8 {
   options = cli.read<Options>("capacity") catch e { return cli.report(e) }
 
@@ -79,6 +84,15 @@ fn run(options: Options) -> Exit {
 }
 
 fn search_command(plan: Plan, store: Store, folder: Path) -> Exit {
+  // A search picks its orders by its own id. An empty one would match every run's.
+  claim before conduct(shoppers, canceler, _) {
+    canceler.visit_prefix == shoppers.run_id and shoppers.run_id.size == 12
+  }
+
+  // However it ends, it then cancels its orders, and its exit code says if any are left.
+  claim after conduct returned _ { Canceler.cancel_all returned _ }
+  claim last Orders.book returned left and (result is :orders_left) == not left.is_empty()
+
   run_id = codec.hex(Random.bytes(6))
   canceler = Canceler { plan, store, visit_prefix: run_id }
   findings = conduct(Shoppers { plan, store, run_id }, canceler, folder)

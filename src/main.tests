@@ -97,6 +97,16 @@ test "cleanup gives up on a store that has hung" {
   })
 }
 
+test "--orders chooses the list" {
+  with_plan(() => {
+    Peers.open_orders.extend(["1", "2"])
+    write_file(list, listed("1"))
+    write_file("other/cleanup.jsonl", listed("2"))
+    expect run_command("{command_line("cleanup")} --orders other").exit_code == 0
+    expect Peers.open_orders == Set.of(["1"]) and read_file(list) == listed("1")
+  })
+}
+
 test "a bad plan or address is refused" {
   with_plan(`{"steps": []}`, () => {
     expect run_capacity("cleanup")
@@ -364,6 +374,37 @@ test "the store gets each level's visits at the rate that's reported" {
     }
 
     expect arrivals(6).is_empty()
+  })
+}
+
+// How many orders were open when this visit began.
+fn open_orders_at(name: Str) -> Size? {
+  Peers.open_at_arrival.entry_list().first_where(entry => entry.key.cut('-').1 == name)?.value
+}
+
+test "each level's orders are canceled before the store is probed for the next" {
+  with_plan(() => {
+    run = search_with(12s, _ => {
+      // It's resting after the first level.
+      expect Peers.orders_placed == 15 and Peers.open_orders.is_empty() and read_file(list) == ""
+    })
+
+    expect lines_with(run, "Level").size == 5
+    for level in 1..5 { expect open_orders_at("probe-{level}-0") == 0 }
+  })
+}
+
+test "orders that can't be canceled after one level are tried again after the next" {
+  with_plan(() => {
+    run = search_with(3s, _ => {
+      set_peer_behavior("store", Behavior { path: "/orders/", response: :status(500) })
+      wait(9s)
+      expect Peers.open_orders.size == 14 and listed_entries().size == 14
+      set_peer_behavior("store", Behavior { path: "/orders/" })
+    })
+
+    expect open_orders_at("probe-2-0") == 0
+    expect run.exit_code == 0 and run.stdout.contains("Canceled {Peers.orders_placed} test orders")
   })
 }
 

@@ -61,6 +61,19 @@ pub fn Book.is_empty(self) -> Bool { @entries.is_empty() and @damaged_lines.is_e
 pub fn Book.cancelable(self, store: Str, visit_prefix: Str) -> List<Entry> {
   // The same id at another store, or in an error's body, may be somebody else's order.
   claim every entry in result { entry.store == store and entry.state is :placed }
+  claim every entry in result { entry.visit.starts_with(visit_prefix) }
+  claim every entry in result {
+    any _, listed in @entries { identical(listed, entry) }
+  }
+
+  // None is left out.
+  claim every _, listed in @entries {
+    if listed.state is :placed
+        and listed.store == store
+        and listed.visit.starts_with(visit_prefix) {
+      any entry in result { identical(entry, listed) }
+    }
+  }
 
   @entries.values().filter(entry => {
     entry.state is :placed and entry.store == store and entry.visit.starts_with(visit_prefix)

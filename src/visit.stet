@@ -89,6 +89,11 @@ fn Shoppers.send(
   edit values: Values,
   on_leaving: fn(),
 ) -> (SendResult, MonotonicTime) {
+  // A step that keeps an order's id can't go round the list.
+  claim before Store.send(_, _, _, _) {
+    not step.keep.has("order") or last Orders.note returned true
+  } except [on_leaving]
+
   // The time is read once the request has ended.
   claim after Store.send returned _ { read_clock returned _ } except [on_leaving]
   claim last read_clock returned now and result.1 == now except [on_leaving]
