@@ -1,4 +1,7 @@
 // A store for the tests that run the whole command.
+import net
+import sim
+import tls { Tls }
 import server/scenarios { FakeResponse, PeerRequest, Peers }
 
 pub shared data FakeStore {
@@ -57,4 +60,45 @@ fn FakeStore.check_out(edit self, request: PeerRequest) -> FakeResponse {
   @busy_until = max(@busy_until, request.at) + @checkout_time
   delay = @busy_until - request.at
   FakeResponse { status: 201, body: "\{\"id\": {@orders_placed}\}", delay_ms: delay.ms() }
+}
+
+// The TLS of a store that's too busy to finish any handshake from this time on.
+pub data HangingTls { from: Moment }
+
+pub HangingTls is Tls {
+  fn connect(
+    self,
+    _connection: net.Conn,
+    _name: net.Host,
+    _protocols: [Str],
+    _trust: tls.TrustStore?,
+    _identity: tls.Identity?,
+  ) -> Tls.connect {
+    if Clock.now() >= @from { Sim.delay(60_000) }
+    :secured
+  }
+
+  forward load_identity,
+    identity_from_pem,
+    identity_with_same_key,
+    release,
+    load_trust,
+    any_trust,
+    any_roots,
+    any_name,
+    plus_system_roots,
+    client_versions,
+    server_versions,
+    optional_client_certificate,
+    share_session,
+    hello,
+    accept,
+    server_certificates,
+    sign_handshake,
+    peer_names,
+    peer_certificate,
+    peer_chain,
+    agreed,
+    export_keying_material,
+    ending
 }

@@ -64,6 +64,9 @@ fn main() -> u8 {
 }
 
 fn run(options: Options) -> Exit {
+  // The pool mustn't ration connections to a slow store, since that would thin out the load.
+  claim before client.new_pool(handshake_limit: is_rationed) { not is_rationed }
+
   plan_file = match options.command {
     :search(file) | :cleanup(file) => file
   }
@@ -74,7 +77,6 @@ fn run(options: Options) -> Exit {
   store = Store(url, plan.timeout_ms) catch e { fail CannotStart { message: e.operator_message() } }
   folder: Path = options.orders?.path() else "test-orders"
 
-  // The pool mustn't ration connections to a slow store, since that would thin out the load.
   with Orders = open_journal(folder), Http = client.new_pool(handshake_limit: false, quiet: true) {
     match options.command {
       :search(_) => search_command(plan, store, folder)

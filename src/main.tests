@@ -1,13 +1,14 @@
 // These tests run the real main against a fake store, on a simulated network, disk and clock.
 import json
 import sim
+import tls { Tls }
 import unix
 import server/scenarios {
   Behavior, CommandResult, FakeResponse, HostProcess, Peers, checkpoint, peer_address, read_file,
   run_command, set_peer, set_peer_behavior, set_disk_fault, start_command, main_host, wait,
   write_file,
 }
-import ./fake_store { FakeStore }
+import ./fake_store { FakeStore, HangingTls }
 import ./orders { Entry }
 import ./samples { plan_text }
 import ./search
@@ -247,6 +248,35 @@ test "visits keep to the timetable while the store times out, and the timeouts a
     times = arrivals(1)
     expect times.size == 18
     for visit, time in times { expect (time - times[0] - 500ms * visit).abs() <= 2ms }
+  })
+}
+
+const one_busy_level = `
+  {"visits_per_minute": {"min": 1200, "start": 1200, "max": 1200},
+   "heavy_errors": {"min_requests": 999}}
+  `
+
+test "every visit still connects while the store's TLS handshakes time out"
+    with Tls = HangingTls { from: Clock.now() + 1s } {
+  with_plan(one_busy_level, () => {
+    run = run_command(command_line("search").replace("http:", "https:"))
+
+    // 20 visits start each second, until the last measured one times out at 9 s.
+    expect Tls.connect.calls.count(call => call.result is not some(:secured)) >= 20 * 8
+    expect row(run, "cart") == [100, 100, 100, 2000, 2000, 2000, 200]
+
+    // The first second's orders can't be canceled either.
+    expect run.exit_code == 4 and listed_entries().size == Peers.open_orders.size
+  })
+}
+
+// The fake store checks whose cart each request has.
+test "shoppers keep their own carts when their visits overlap and overtake each other" {
+  with_plan(one_busy_level, () => {
+    edit_plan(`"pause_ms":100`, `"pause_ms":1000`)
+    Peers.slow_visits = ["1-3", "1-4", "1-20"]
+    run = run_capacity("search")
+    expect run.exit_code == 0 and row(run, "checkout") is [100, 0, 0, ..]
   })
 }
 
