@@ -6,7 +6,7 @@ import ./statistics { StepSummary }
 import ./store { Store }
 import ./tally { Tally, Verdict }
 import ./timetable { Timetable }
-import ./visit as visits { Shoppers, sleep_until }
+import ./visit as visits { Shoppers, read_clock, sleep_until }
 
 pub data Level { rate: Rate, verdict: Verdict, steps: List<StepSummary> }
 
@@ -47,7 +47,7 @@ pub fn run_level(shoppers: Shoppers, number: Int, rate: Rate) -> Level {
 }
 
 fn generate(shoppers: Shoppers, number: Int, timetable: Timetable) {
-  start = Clock.monotonic()
+  start = read_clock()
 
   // Visits that are open when a level ends are cut short, which the verdict takes into account.
   Queue<(Size, MonotonicTime)>.new(handover_size).feed_workers(
@@ -70,6 +70,7 @@ fn follow_timetable(
       and due == start + offset
       and last sleep_until(until) returned true
       and until == due
+      and Meter.note_lag.calls.size == visit + 1
       and last Meter.is_over returned false
       and Meter.is_over.calls.size == visit + 1
       and last Meter.begin_visit returned true
@@ -81,7 +82,7 @@ fn follow_timetable(
     due = start + offset
     if not sleep_until(due) or not tasks.yield_now() { return }
 
-    Meter.note_lag(Clock.monotonic() - due)
+    Meter.note_lag(read_clock() - due)
     if Meter.is_over() or not Meter.begin_visit() { return level_is_over.wake_all() }
     if not hand_over(visit, due, launch) { return }
     visit += 1
@@ -102,7 +103,7 @@ fn run_visit(shoppers: Shoppers, name: Str, visit: Size, due: MonotonicTime, sta
   claim before Store.send(_, _, _, _) {
     Meter.note_lag.calls.size == Store.send.calls.size + 1
       and last sleep_until(step_due) returned true
-      and last visits.read_clock returned now
+      and last read_clock returned now
       and last Meter.note_lag(lag) returned _
       and lag == now - step_due
   }
@@ -127,19 +128,24 @@ fn run_visit(shoppers: Shoppers, name: Str, visit: Size, due: MonotonicTime, sta
     ended_visit == visit and Meter.record.calls.size == Shoppers.send.calls.size
   }
 
+  // Heavy errors are timed by when requests end.
+  claim before Meter.record(_, _, into_level) {
+    last read_clock returned now and into_level == now - start
+  }
+
   // A request that couldn't be sent spoils the level.
   claim after Shoppers.visit returned :unsent(_) { Meter.note_fault called }
   claim before Shoppers.visit(_, _, visit_start, _) { visit_start == due }
 
   ending = shoppers.visit(name, due, event => match event {
     :leaving(lag) => Meter.note_lag(lag)
-    :ended(sample) => Meter.record(visit, sample, Clock.monotonic() - start)
+    :ended(sample) => Meter.record(visit, sample, read_clock() - start)
   })
 
   match ending {
     // A checkout is waited for even once the load has stopped, but then it can't finish the level.
     :completed | :failed(_, _) if tasks.is_canceled() => {}
-    :completed | :failed(_, _) => Meter.end_visit(visit, Clock.monotonic() - start)
+    :completed | :failed(_, _) => Meter.end_visit(visit, read_clock() - start)
     :unsent(reason) => Meter.note_fault(:unsent(reason))
     :interrupted => {}
   }

@@ -137,6 +137,16 @@ test "a script that doesn't work is reported, and not run at load" {
   })
 }
 
+test "a redirect is a failure, and isn't followed" {
+  with_plan(() => {
+    headers: List<(Text, Text)> = [("location", "/sign-in")]
+    set_peer_behavior("store", Behavior { path: "/carts", response: :status(307), headers })
+    since = checkpoint()
+    expect run_capacity("search").stdout.contains("step cart: status 307")
+    expect since.outgoing_calls("POST /sign-in").is_empty()
+  })
+}
+
 test "a checkout that gives no clear answer is listed with its cart, and never sent again" {
   (status, body) = each((0, ""), (500, "oops"), (201, "<html>"), (402, `{"id": 1}`))
   with_plan(() => {
@@ -277,6 +287,22 @@ test "shoppers keep their own carts when their visits overlap and overtake each 
     Peers.slow_visits = ["1-3", "1-4", "1-20"]
     run = run_capacity("search")
     expect run.exit_code == 0 and row(run, "checkout") is [100, 0, 0, ..]
+  })
+}
+
+test "hundreds of open visits don't hold up the timetable" {
+  with_plan(one_busy_level, () => {
+    edit_plan(`"timeout_ms":2000`, `"timeout_ms":15000`)
+    run = search_with(1s, _ => set_peer("store", :stall))
+    expect run.stdout.contains("missed its targets, first at cart")
+    expect row(run, "cart") == [100, 100, 100, 15_000, 15_000, 15_000, 200]
+  })
+}
+
+test "a level ends with its last measured visit, and doesn't wait for the next to be due" {
+  with_plan(`{"visits_per_minute": {"start": 1, "max": 1}}`, () => {
+    expect start_command(command_line("search")).wait_for_exit(61s) == 0
+    expect arrivals(1).size == 2
   })
 }
 

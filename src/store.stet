@@ -7,11 +7,18 @@ import ./template { Values, fill }
 pub type Store { api: web.Client, pub readonly address: Text }
 
 pub fn Store.new(url: Url, timeout: Duration) -> Store {
+  // A failure is counted and not hidden by a retry, and nothing but the plan limits a request.
+  claim if succeeds {
+    result.api.retry is none
+      and result.api.max_rate is none
+      and result.api.network is none
+      and result.api.timeout == timeout
+  }
+
   site = web.site(url)
   address = site.address_of("/") else panic("a site has an address")
   if Str(url).contains("?") { fail error.other("the store's URL can't have a query") }
 
-  // With no `retry`, a failure is counted and not hidden.
   Store { api: web.Client { site, timeout }, address: address.trim_suffix("/") }
 }
 

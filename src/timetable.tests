@@ -10,8 +10,11 @@ test "visits are evenly spaced, and measured only after the warm-up" {
 }
 
 test "the warm-up lasts at least as long as a shopper's pauses" {
-  plan = sample_plan(`{"level": {"warm_up_s": 0}}`)
+  var plan = sample_plan(`{"level": {"warm_up_s": 0}}`)
   expect Timetable(plan, 6000).warm_up_visits == 10
+
+  plan.steps[2].pause_ms = 250ms
+  expect Timetable(plan, 6000).warm_up_visits == 35
 }
 
 test "every rate has a measured visit, and doesn't drift" (rate: Rate) {

@@ -68,8 +68,8 @@ pub fn Shoppers.visit(self, name: Str, start: MonotonicTime, observe: fn(Event))
   :completed
 }
 
-// Claims name this, to tell a visit's readings of the clock from the HTTP client's.
-fn read_clock() -> MonotonicTime {
+// Claims name this, to tell the worker's readings of the clock from the HTTP client's.
+pub fn read_clock() -> MonotonicTime {
   claim last Clock.monotonic returned now and result == now
 
   Clock.monotonic()
@@ -93,6 +93,9 @@ fn Shoppers.send(
   claim before Store.send(_, _, _, _) {
     not step.keep.has("order") or last Orders.note returned true
   } except [on_leaving]
+
+  // A write that's lost is counted, and not sent again.
+  claim before Store.send(_, _, _, effect) { effect is :once | :by_method } except [on_leaving]
 
   // The time is read once the request has ended.
   claim after Store.send returned _ { read_clock returned _ } except [on_leaving]
