@@ -16,6 +16,44 @@ test "what was noted is there for the next run, with or without a rewrite" {
     == entry("b", :placed).line() + entry("c", :unconfirmed).line()
 }
 
+fn saved_visits() -> List<Text> { Book.parse(io.read("orders/cleanup.jsonl")).entries.keys() }
+
+test "after a failed write, no entry is accepted until a rewrite has saved them all" {
+  with Orders = Journal.open("orders") {
+    Disk.write_at.answer_next(:failed(:full))
+    expect not Orders.note(entry("a", :placed)) and not Orders.note(entry("b", :placed))
+    expect Orders.failure() is not none
+
+    rewrite("orders")
+    expect Orders.failure() is none and Orders.note(entry("c", :placed))
+    expect saved_visits() == ["a", "b", "c"]
+  }
+}
+
+test "a rewrite that fails at any point is reported, and loses no entry that's accepted" {
+  with Orders = Journal.open("orders") {
+    expect Orders.note(entry("a", :placed))
+    Fs.failing_calls = [each(0..20)]
+    rewrite("orders")
+    Fs.failing_calls = []
+
+    // The file that was open may have been replaced by now.
+    is_accepted = Orders.note(entry("b", :placed))
+    expect is_accepted == (Orders.failure() is none)
+    expect saved_visits().join(" ") == if is_accepted { "a b" } else { "a" }
+  }
+}
+
+test "a rewritten list outlasts a power cut" {
+  with Orders = Journal.open("orders") {
+    expect Orders.note(entry("a", :placed))
+    rewrite("orders")
+  }
+
+  Disk.restart(each(0..9))
+  expect saved_visits() == ["a"]
+}
+
 test "two runs can't share a folder" {
   _first = Journal.open("orders")
   expect Journal.open("orders") fails io.Error { reason: :busy, .. }

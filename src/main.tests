@@ -98,6 +98,56 @@ test "cleanup gives up on a store that has hung" {
   })
 }
 
+test "orders that the store refuses, or a few that hang, don't keep the rest from being canceled" {
+  with_plan(() => {
+    // The store has never heard of the first 16.
+    ids = List.filled_by(40, order => "{order}")
+    write_file(list, ids.map(order => listed(order)).join(""))
+    Peers.open_orders.extend(ids[16..])
+    set_peer_behavior("store", Behavior { path: "/orders/0/", response: :stall })
+    expect run_capacity("cleanup").stdout.starts_with("Canceled 24 test orders.")
+    expect Peers.open_orders.is_empty() and listed_entries().size == 16
+  })
+}
+
+test "cleanup outlasts a short outage" {
+  with_plan(() => {
+    Peers.open_orders.add("1")
+    write_file(list, listed("1"))
+    set_peer("store", :status(503))
+    process = start_command(command_line("cleanup"))
+    wait(9s)
+    set_peer("store", :ok)
+    expect process.wait_for_exit(2s) == 0 and Peers.open_orders.is_empty()
+  })
+}
+
+test "after a signal, cleanup's list has just the orders that are still open" {
+  with_plan(() => {
+    ids = List.filled_by(20, order => "{order}")
+    write_file(list, ids.map(order => listed(order)).join(""))
+    Peers.open_orders.extend(ids)
+    set_peer("store", :slow(1s))
+    process = start_command(command_line("cleanup"))
+    wait(500ms)
+    process.signal(:int)
+    wait(1m)
+    expect process.exit_code() == 130 and Peers.open_orders == Set.of(ids[16..])
+    expect Set.of(listed_entries().map(entry => text_of(entry.values["order"])))
+      == Peers.open_orders
+  })
+}
+
+test "a damaged line alone is still something to clean up" {
+  with_plan(() => {
+    torn = concat([`{"visit":"`, [u8(0xc3)], "\n"])  // in the middle of a character
+    write_file(list, torn)
+    run = run_capacity("cleanup")
+    expect run.exit_code == 4 and run.stdout.contains("1 on damaged lines")
+    expect scenarios.read_file_bytes(list) == torn
+  })
+}
+
 test "--orders chooses the list" {
   with_plan(() => {
     Peers.open_orders.extend(["1", "2"])
@@ -661,6 +711,15 @@ test "after a kill, every order is listed, and cleanup cancels those whose ids h
     expect run_capacity("cleanup").stdout.starts_with("Canceled 4 test orders.")
     expect Peers.open_orders == Set.of(["6"])
     expect listed_entries() is [entry] and entry.values.get("cart")?.text() == `"c/5"`
+  })
+}
+
+test "a later search neither cancels nor overwrites the orders of one that was killed" {
+  with_one_level(() => {
+    _ = search_with(3s, process => process.signal(:kill))
+    left = Peers.open_orders.keys()
+    expect left.size > 0 and run_capacity("search").exit_code == 4
+    expect Peers.open_orders == Set.of(left) and listed_entries().size == left.size
   })
 }
 
