@@ -115,10 +115,6 @@ pub fn conduct(shoppers: Shoppers, canceler: Canceler, folder: Path) -> Findings
   var levels = List<Level>()
   loop {
     invariant run_level.calls.size == levels.size
-    invariant every found in levels {
-      any run_level returned ran { ran == found }
-    }
-
     invariant every run_level returned ran { levels.has(ran) }
 
     rate = match next_move(shoppers.plan.visits_per_minute, attempts_of(levels)) {

@@ -55,7 +55,11 @@ pub fn Book.contents(self) -> List<u8> {
   contents
 }
 
-pub fn Book.is_empty(self) -> Bool { @entries.is_empty() and @damaged_lines.is_empty() }
+pub fn Book.is_empty(self) -> Bool {
+  claim result == (@entries.size + @damaged_lines.size == 0)
+
+  @entries.is_empty() and @damaged_lines.is_empty()
+}
 
 // Returns the orders to cancel at this store, of the visits whose ids have this prefix.
 pub fn Book.cancelable(self, store: Str, visit_prefix: Str) -> List<Entry> {

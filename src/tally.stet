@@ -37,6 +37,9 @@ pub type Tally {
   claim every method { identical(@plan, old @plan) and @timetable == old @timetable }
 
 pub fn Tally.new(take plan: Plan, timetable: Timetable) -> Tally {
+  claim identical(result.plan, old plan) and result.timetable == timetable
+  claim result.samples.is_empty() and result.begun_visits == 0 and result.measured_ended == 0
+
   Tally { breakers: List.filled(plan.steps.size, Breaker()), plan, timetable }
 }
 
@@ -113,6 +116,9 @@ pub fn Tally.record(edit self, visit: Size, sample: Sample, now: Duration) {
 // A level ends early if the worker has fallen short, or if errors are heavy.
 pub fn Tally.is_over(self) -> Bool {
   claim if @fault is not none or @tripped_step is not none { result }
+  claim if @fault is none and @tripped_step is none {
+    result == (@measured_ended == @timetable.measured_visits)
+  }
 
   @fault is not none or @tripped_step is not none or @measured_ended == @timetable.measured_visits
 }

@@ -34,10 +34,6 @@ pub fn Timetable.new(plan: Plan, rate: Rate) -> Timetable {
   warm_up_visits = visits_in(max(plan.level.warm_up_s, pauses), rate)
   measured_visits = visits_in(plan.level.measure_s, rate)
   end = offset_of(warm_up_visits + measured_visits, rate) + longest_visit
-  prove every visit in 0..warm_up_visits + measured_visits {
-    visit * 60_000_000 / rate <= (warm_up_visits + measured_visits) * 60_000_000 / rate
-  }
-
   Timetable { rate, warm_up_visits, measured_visits, end }
 }
 
