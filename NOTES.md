@@ -32,6 +32,12 @@
 - The percentile is by nearest rank, over all of a step's measured requests, including failed ones.
 - A level ends at the worker's first shortfall, even in the warm-up. No step is blamed for it, and the
   search goes on below that rate.
+- A visit that's overdue by more than `max_lag_ms` when a measured one ends is a shortfall too. A
+  level doesn't pass if a signal stopped its load before its last measured visit had ended.
+- Heavy errors are judged on stretches that don't overlap. Each ends as soon as it has `over_s` and
+  `min_requests`, so a burst that's split between two may not count.
+- Trial and recovery visits go one at a time, whatever the plan's rates. Recovery visits have a
+  second's pause between them.
 - A request that places an order is always waited for, even after Ctrl-C. A second Ctrl-C ends the
   program at once, and leaves the list for `cleanup`.
 - A checkout with no id that was never sent, or got a 4xx or a 503 with Retry-After, is taken to have

@@ -50,7 +50,7 @@ id as `order`,** or the order isn't tracked. There are no cookies or sign-in.
 | `level`: `warm_up_s`, `measure_s` | 10, 30 | How long each part of a level lasts |
 | `timeout_ms` | 10000 | The limit for each request |
 | `recovery`: `rest_s`, `healthy_visits`, `max_wait_s` | 10, 3, 120 | After the rest, this many single visits in a row have to meet every target, or the search is aborted |
-| `heavy_errors`: `percent`, `over_s`, `min_requests` | 50, 2, 10 | Errors are heavy if this share of one step's requests fail, over at least this time and this many |
+| `heavy_errors`: `percent`, `over_s`, `min_requests` | 50, 2, 10 | Errors are heavy if this share of one step's requests fail, in a stretch of at least this time and this many |
 | … `abort` | `"search"` | With `"level"`, the search goes on at a lower rate |
 | `worker`: `max_lag_ms`, `max_open_visits` | 100, 10000 | A level isn't generated in full if a request leaves later than this, or a visit finds this many open |
 
@@ -58,20 +58,45 @@ Each open request needs a file descriptor, so raise `ulimit -n` for high rates.
 
 ## What's proved
 
-- No level is outside the plan's rates or beyond its number of levels. None starts until the trial
-  visit or the recovery check has succeeded, and none follows heavy errors unless the plan says so.
-  Those checks themselves, and noticing heavy errors, are only tested.
-- Given which levels passed, the best rate is the highest of them, and the next rate is above all
-  that passed and below all that failed.
-- A level passes just when no shortfall or heavy errors were noted, all its measured visits ended,
-  and each step's counts meet the targets. A late request or a visit without room is noted as a
-  shortfall, and a recorded timeout counts as both slow and failed. Timing the requests, and feeding
-  them and each step's target into those counts, are only tested.
-- An order's request is sent at most once, and only after the list has accepted a line for it. If
-  an id was read from the reply, the list is then given it.
-- Only orders that are listed as placed at this store are picked for canceling, and canceling takes
-  one off the list only after a status that confirms it. The list's file is only tested.
+The numbers are those of the rules in NOTES.md. The proofs about requests, visits and levels say
+what may happen, and in what order. That the search goes on to run them at all is only tested.
 
-The rest is tested too: the timetable, delay from the due time, carrying each shopper's cart, the first
-step to suffer, and the report. The tests run the whole command against a simulated store, with
-signals, kills, a frozen worker, a full disk and lost replies, and against the demo store in real time.
+1. **The result.** The best rate is the highest of the levels that were run and passed. The next rate
+   is above all that passed and below all that failed. A level passes just when it has no shortfall
+   or heavy errors, as many measured visits ended as its timetable has, and each step's own recorded
+   requests meet its own targets. The first step to suffer comes from the lowest rate at which the
+   store failed, and is the first there to have heavy errors, or else to overrun its allowance.
+   *Only tested:* the printed report, with its medians and percentiles.
+2. **A level in full.** Just before each of a level's requests, its lag is taken from when it was due.
+   Too much lag, a visit without room, or a request that the worker couldn't send is a shortfall, and
+   a shortfall is never forgotten. *Only tested:* passing each visit to its own task, and that a level
+   can't pass once its load has stopped.
+3. **A slow store.** Visit n is due n / rate minutes into its level, to the microsecond. Visits are
+   handed out in order, with none skipped. A later step is due when the one before it has ended and
+   its pause is over. A recorded delay runs from then until after the request's end, and a visit
+   counts as ended only if all its requests were recorded. Running out of time, even partway through
+   a reply, is a timeout. A measured timeout stays in the statistics, as both slow and failed. The
+   HTTP client is set up with no retries, rate limit or rationing of connections. *Only tested:* that
+   waits really last until the due time, that open visits don't hold up new ones, and that the
+   warm-up covers a visit's pauses.
+4. **Orders.** An order's request is sent at most once, and only after the list has accepted a line
+   for it. If an id was read from the reply, the list is then given it. The orders picked for
+   canceling are exactly those listed as placed at this store, and in a search just those whose
+   visit's id begins with the run's. Canceling takes one off the list only after a status that
+   confirms it. A search makes a pass of canceling between levels and at its end, and its exit code
+   is 4 just when something is still listed, unless a signal ends it. *Only tested:* that a pass gets
+   through all that it picked, that runs and visits have different ids, and the list's file.
+5. **Your limits.** No level is outside the plan's rates or beyond its number of levels. The first
+   follows a trial visit whose every step succeeded. Each later one follows `healthy_visits` visits in
+   a row whose every step succeeded within its target. Errors are heavy just when the plan's share of
+   a stretch of one step's requests failed or timed out. The timetable then hands out no more visits,
+   and no level follows unless the plan says so. *Only tested:* the length of the rest, giving up on
+   a recovery, and stopping the visits that are under way.
+6. **Carts.** Carrying each shopper's cart from step to step is only tested.
+
+The plan's ranges are checked when it's read. The clock, and what the HTTP client says happened to a
+request, are taken on trust.
+
+The tests run the whole command against a simulated store, with signals, kills, a frozen worker, a
+full disk, lost and stalled replies and hung TLS handshakes. They also run it against the demo store
+in real time, once with too few file descriptors. No test uses real TLS.
