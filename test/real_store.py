@@ -2,6 +2,7 @@
 """Runs the built program, $PROGRAM, against the demo store over real sockets and in real time."""
 import atexit
 import contextlib
+import http.server
 import json
 import os
 import pathlib
@@ -9,6 +10,7 @@ import resource
 import signal
 import subprocess
 import sys
+import threading
 import time
 import urllib.request
 
@@ -37,9 +39,9 @@ def limit_open_files():
     resource.setrlimit(resource.RLIMIT_NOFILE, (64, 64))
 
 
-def start_search(measure_s, before_start=None, **rates):
+def start_search(measure_s, before_start=None, changes={}, **rates):
     """Starts the demo's plan, with targets that leave room for a busy machine."""
-    plan = json.loads((demo / "plan.json").read_text())
+    plan = json.loads((demo / "plan.json").read_text()) | changes
     for step in plan["steps"]:
         step["target_ms"] = 1500
     plan["visits_per_minute"] = rates
@@ -60,6 +62,31 @@ def expect_end(search, exit_code, *lines):
     assert stats()["open"] == 0, output
     assert pathlib.Path("test-orders/cleanup.jsonl").read_text() == ""
 
+
+class DropsFirstTries(http.server.BaseHTTPRequestHandler):
+    """Hangs up on every other visit, but would answer a second try. Unlike the simulated store, it
+    keeps its connections open, and only a request on a reused one might be sent again."""
+
+    protocol_version = "HTTP/1.1"
+    paths = []
+
+    def do_GET(self):
+        is_first_try = self.path not in self.paths
+        self.paths.append(self.path)
+        if is_first_try and self.path[-1] in "13579":
+            self.close_connection = True
+        else:
+            self.wfile.write(b"HTTP/1.1 200 OK\r\nContent-Length: 0\r\n\r\n")
+
+
+with http.server.ThreadingHTTPServer(("127.0.0.1", int(port)), DropsFirstTries) as server:
+    threading.Thread(target=server.serve_forever, daemon=True).start()
+    only_browse = {"steps": [{"name": "browse", "request": {"path": "/${visit}"}}], "cancel": None}
+    search = start_search(1, changes=only_browse, min=600, start=600, max=600)
+    output, _ = search.communicate(timeout=120)
+    server.shutdown()
+    assert "Best passing rate: none\nFirst step to suffer: browse" in output, output
+    assert len(set(DropsFirstTries.paths)) == len(DropsFirstTries.paths)
 
 # This store serves 600 visits a minute.
 with store(checkout_ms=100):
