@@ -24,6 +24,10 @@ pub fn Store.new(url: Url, timeout: Duration) -> Store {
 
 // A request that can't be written with these values is :invalid.
 pub fn Store.send(self, request: Request, values: Values, effect: web.Effect) -> web.SendResult {
+  // Whatever its method, the client may not send a request again and report only the second try.
+  claim before web.Client.send(_, _, call) { call.effect is :once }
+  claim web.Client.send.calls.size <= 1
+
   @fill_and_send(request, values, effect) catch missing { :invalid("{missing.name} has no value") }
 }
 
