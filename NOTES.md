@@ -25,8 +25,9 @@
 - Before any load, one of three trial visits has to succeed, and its order has to be canceled if the
   plan has a `cancel`. Otherwise the search is aborted.
 - A later step is due when the step before it has ended and its own pause is over.
-- A visit stops at its first failed request. Redirects count as failures, and a failed request isn't
-  retried, though a GET or HEAD is sent again if a reused connection had just been closed.
+- A visit stops at its first failed request. Redirects count as failures, and a failed request is
+  never sent again. Shoppers share connections, which are reused if they've been idle for up to 4 s.
+  If the store closes one just as a request is sent, that request has failed.
 - A warm-up lasts at least as long as a visit's pauses. A level measures the visits that are due in
   its measuring time, and keeps the load up until they've all ended.
 - The percentile is by nearest rank, over all of a step's measured requests, including failed ones.

@@ -76,9 +76,9 @@ what may happen, and in what order. That the search goes on to run them at all i
    its pause is over. A recorded delay runs from then until after the request's end, and a visit
    counts as ended only if all its requests were recorded. Running out of time, even partway through
    a reply, is a timeout. A measured timeout stays in the statistics, as both slow and failed. The
-   HTTP client is set up with no retries, rate limit or rationing of connections. *Only tested:* that
-   waits really last until the due time, that open visits don't hold up new ones, and that the
-   warm-up covers a visit's pauses.
+   HTTP client is told to send each request just once, with no rate limit or rationing of
+   connections. *Only tested:* that waits really last until the due time, that open visits don't
+   hold up new ones, and that the warm-up covers a visit's pauses.
 4. **Orders.** An order's request is sent at most once, and only after the list has accepted a line
    for it. If an id was read from the reply, the list is then given it. The orders picked for
    canceling are exactly those listed as placed at this store, and in a search just those whose

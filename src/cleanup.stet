@@ -57,17 +57,17 @@ pub fn Canceler.cancel_once(self) -> Int {
 type CancelResult = canceled | refused | no_answer
 
 fn Canceler.cancel(self, request: Request, entry: Entry) -> CancelResult {
-  claim before Store.send(_, _, values, _) { identical(values, entry.values) }
+  claim before Store.send(_, _, values) { identical(values, entry.values) }
 
   // An order leaves the list only once the store has confirmed its cancellation.
   claim before Orders.note(noted) {
     noted.visit == entry.visit
-      and last Store.send(_, _, _, _) returned sent
+      and last Store.send(_, _, _) returned sent
       and sent.status() is some(status)
       and (200 <= status <= 299 or @plan.already_canceled_statuses.any(listed => listed == status))
   }
 
-  match @store.send(request, entry.values, :by_method) {
+  match @store.send(request, entry.values) {
     :response(response) if @confirms(response.status) => {
       // If this isn't saved, a later cleanup only cancels the order again.
       _ = Orders.note(Entry { state: :cleared, store: entry.store, visit: entry.visit })

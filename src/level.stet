@@ -100,7 +100,7 @@ fn hand_over(
 
 fn run_visit(shoppers: Shoppers, name: Str, visit: Size, due: MonotonicTime, start: MonotonicTime) {
   // Just before each request, the level is told how long ago it was due.
-  claim before Store.send(_, _, _, _) {
+  claim before Store.send(_, _, _) {
     Meter.note_lag.calls.size == Store.send.calls.size + 1
       and last sleep_until(step_due) returned true
       and last read_clock returned now

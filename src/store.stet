@@ -7,7 +7,7 @@ import ./template { Values, fill }
 pub type Store { api: web.Client, pub readonly address: Text }
 
 pub fn Store.new(url: Url, timeout: Duration) -> Store {
-  // A failure is counted and not hidden by a retry, and nothing but the plan limits a request.
+  // A failure is counted and not hidden by a retry, and the plan sets a request's time limit.
   claim if succeeds {
     result.api.retry is none
       and result.api.max_rate is none
@@ -23,20 +23,15 @@ pub fn Store.new(url: Url, timeout: Duration) -> Store {
 }
 
 // A request that can't be written with these values is :invalid.
-pub fn Store.send(self, request: Request, values: Values, effect: web.Effect) -> web.SendResult {
+pub fn Store.send(self, request: Request, values: Values) -> web.SendResult {
   // Whatever its method, the client may not send a request again and report only the second try.
   claim before web.Client.send(_, _, call) { call.effect is :once }
   claim web.Client.send.calls.size <= 1
 
-  @fill_and_send(request, values, effect) catch missing { :invalid("{missing.name} has no value") }
+  @fill_and_send(request, values) catch missing { :invalid("{missing.name} has no value") }
 }
 
-fn Store.fill_and_send(
-  self,
-  request: Request,
-  values: Values,
-  effect: web.Effect,
-) -> web.SendResult {
+fn Store.fill_and_send(self, request: Request, values: Values) -> web.SendResult {
   filled_path = fill(request.path, :path, values)
   path = @api.site.path_to(@address + filled_path)
     else return :invalid("{filled_path} isn't a valid path")
@@ -46,6 +41,6 @@ fn Store.fill_and_send(
     method: request.method,
     headers: headers.map(header => (header.0[..], header.1[..])),
     body: if request.body is none { :empty } else { :bytes("application/json", body) },
-    effect,
+    effect: :once,
   })
 }

@@ -90,12 +90,9 @@ fn Shoppers.send(
   on_leaving: fn(),
 ) -> (SendResult, MonotonicTime) {
   // A step that keeps an order's id can't go round the list.
-  claim before Store.send(_, _, _, _) {
+  claim before Store.send(_, _, _) {
     not step.keep.has("order") or last Orders.note returned true
   } except [on_leaving]
-
-  // A write that's lost is counted, and not sent again.
-  claim before Store.send(_, _, _, effect) { effect is :once | :by_method } except [on_leaving]
 
   // The time is read once the request has ended.
   claim after Store.send returned _ { read_clock returned _ } except [on_leaving]
@@ -104,7 +101,7 @@ fn Shoppers.send(
   if step.places_order() { return @place_order(step, id, edit values, on_leaving) }
 
   on_leaving()
-  sent = @store.send(step.request, values, :by_method)
+  sent = @store.send(step.request, values)
   ended = read_clock()
   keep_values(step, sent, edit values)
   (sent, ended)
@@ -118,18 +115,15 @@ fn Shoppers.place_order(
   on_leaving: fn(),
 ) -> (SendResult, MonotonicTime) {
   // The attempt is in the file before it's sent, so that a kill can't lose it.
-  claim before Store.send(_, _, _, effect) {
-    effect is :once
-      and last Orders.note(entry) returned true
-      and entry.visit == id
-      and entry.state is :unconfirmed
+  claim before Store.send(_, _, _) {
+    last Orders.note(entry) returned true and entry.visit == id and entry.state is :unconfirmed
   } except [on_leaving]
 
   claim Store.send.calls.size <= 1 except [on_leaving]
 
   // If the reply had the order's id, the list is left with it.
   claim if values.has(order_name) {
-    after Store.send(_, _, _, _) returned _ {
+    after Store.send(_, _, _) returned _ {
       last Orders.note(entry) returned _
         and entry.visit == id
         and entry.state is not :cleared
@@ -146,7 +140,7 @@ fn Shoppers.place_order(
   // Only the reply has the order's id, so wait for it even if the level is stopped. The request's
   // own timeout still applies.
   on_leaving()
-  sent = tasks.uncanceled(forever, () => @store.send(step.request, values, :once))
+  sent = tasks.uncanceled(forever, () => @store.send(step.request, values))
   ended = read_clock()
   keep_values(step, sent, edit values)
 
