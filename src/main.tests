@@ -236,6 +236,15 @@ test "no load is run if the trial's order can't be canceled" {
   })
 }
 
+test "a wrong path's 404 isn't taken to mean that the trial's order is already gone" {
+  with_one_level(`{"already_canceled_statuses": [404]}`, () => {
+    edit_plan("/orders/", "/order/")
+    run = run_capacity("search")
+    expect run.exit_code == 4 and run.stdout.starts_with("Aborted: the trial visit's order")
+    expect Peers.orders_placed == 1 and listed_entries().size == 1
+  })
+}
+
 test "a plan with no cancel lists every order" {
   with_one_level(`{"cancel": null}`, () => {
     expect run_capacity("search").stdout.contains("Best passing rate: 120")
