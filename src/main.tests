@@ -245,6 +245,35 @@ test "a wrong path's 404 isn't taken to mean that the trial's order is already g
   })
 }
 
+test "no load is run, and no order forgotten, if the store refuses every cancel" (
+  refusal: u8,
+  others: List<u8>,
+  is_listed: Bool,
+) {
+  var statuses = others.map(other => 400 + Int(other % 100))
+  status = 400 + Int(refusal % 100)
+  if is_listed { statuses.push(status) }
+
+  with_one_level("\{\"already_canceled_statuses\": {statuses}\}", () => {
+    set_peer_behavior("store", Behavior { path: "/orders/", response: :status(status) })
+    expect run_capacity("search").exit_code == 4 and arrivals(1).is_empty()
+    expect_open_orders_listed()
+  })
+}
+
+test "once the trial's order has been canceled, later ones may be gone already" {
+  with_one_level(`{"already_canceled_statuses": [404]}`, () => {
+    expect search_with(3s, _ => Peers.open_orders.clear()).exit_code == 0
+  })
+}
+
+test "the plan can say that a redirect confirms a cancel, even the trial's" {
+  with_one_level(`{"already_canceled_statuses": [303]}`, () => {
+    set_peer_behavior("store", Behavior { path: "/orders/", response: :status(303) })
+    expect run_capacity("search").exit_code == 0
+  })
+}
+
 test "a plan with no cancel lists every order" {
   with_one_level(`{"cancel": null}`, () => {
     expect run_capacity("search").stdout.contains("Best passing rate: 120")
