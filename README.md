@@ -45,7 +45,7 @@ id as `order`,** or the order isn't tracked. There are no cookies or sign-in.
 | `visits_per_minute`: `start`, `max`, `min` | needed, needed, 1 | The first rate, and the range |
 | … `growth_percent`, `precision_percent`, `max_levels` | 50, 5, 12 | The rate grows by this much until a level fails, or halves until one passes. The gap is then bisected until it's this narrow |
 | `cancel` | none | The request that cancels `${order}`. Without it, orders are only listed |
-| `already_canceled_statuses` | none | Statuses besides 2xx that mean an order is gone, such as `[409]` |
+| `already_canceled_statuses` | none | Statuses besides 2xx that mean an order is gone, such as `[409]`. A search believes a 4xx only once it has run a level, and so has seen the `cancel` work. `cleanup` always does, so with 404 here, check the `cancel`'s path |
 | `targets`: `percentile`, `max_error_percent` | 95, 1 | In every step, this share of requests has to be within its target, and at most this share may fail |
 | `level`: `warm_up_s`, `measure_s` | 10, 30 | How long each part of a level lasts |
 | `timeout_ms` | 10000 | The limit for each request |

@@ -9,7 +9,13 @@ const batch_size = 16
 const rounds = 3
 const pause_between_rounds = 5s
 
-pub data Canceler { plan: read Plan, store: read Store, visit_prefix: Str }
+pub data Canceler {
+  plan: read Plan,
+  store: read Store,
+  visit_prefix: Str,
+  // The trial's order is new, so a 4xx means that the cancel is wrong, and not that it's gone.
+  is_trial: Bool = false,
+}
 
 // Tries each order a few times, and returns how many it canceled.
 pub fn Canceler.cancel_all(self) -> Int {
@@ -65,6 +71,7 @@ fn Canceler.cancel(self, request: Request, entry: Entry) -> CancelResult {
       and last Store.send(_, _, _) returned sent
       and sent.status() is some(status)
       and (200 <= status <= 299 or @plan.already_canceled_statuses.any(listed => listed == status))
+      and (status < 400 or not @is_trial)
   }
 
   match @store.send(request, entry.values) {
@@ -79,5 +86,6 @@ fn Canceler.cancel(self, request: Request, entry: Entry) -> CancelResult {
 }
 
 fn Canceler.confirms(self, status: u16) -> Bool {
+  if @is_trial and status >= 400 { return false }
   200 <= status <= 299 or @plan.already_canceled_statuses.any(listed => listed == status)
 }

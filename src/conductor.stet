@@ -108,7 +108,7 @@ pub fn conduct(shoppers: Shoppers, canceler: Canceler, folder: Path) -> Findings
   }
 
   // A cancel that doesn't work is found out on one order, and not on thousands.
-  var orders_canceled = canceler.cancel_all()
+  var orders_canceled = Canceler { ..canceler, is_trial: true }.cancel_all()
   if tasks.is_canceled() { return Findings { stop: :interrupted, orders_canceled } }
   if not canceler.is_done() { return Findings { stop: :cannot_cancel, orders_canceled } }
 

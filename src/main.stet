@@ -100,7 +100,8 @@ fn search_command(plan: Plan, store: Store, folder: Path) -> Exit {
   findings = conduct(Shoppers { plan, store, run_id }, canceler, folder)
   Console.print(report.conclusion(plan, findings))
 
-  canceled = findings.orders_canceled + tasks.uncanceled(forever, () => canceler.cancel_all())
+  last_canceler = Canceler { ..canceler, is_trial: findings.levels.is_empty() }
+  canceled = findings.orders_canceled + tasks.uncanceled(forever, () => last_canceler.cancel_all())
   if not report_cleanup(canceled, folder) { return :orders_left }
   if findings.stop is not :finished(_) { return :aborted }
   if findings.levels.any(level => level.verdict is :passed) { :success } else { :nothing_passed }
