@@ -110,6 +110,25 @@ test "orders that the store refuses, or a few that hang, don't keep the rest fro
   })
 }
 
+// Lists this many open orders, of which some hang when they're canceled.
+fn expect_cleanup_to_get_past(hanging: [Text], count: Size) {
+  with_plan(() => {
+    ids = List.filled_by(count, order => "{order}")
+    write_file(list, ids.map(order => listed(order)).join(""))
+    Peers.open_orders.extend(ids)
+    for order in hanging {
+      set_peer_behavior("store", Behavior { path: "/orders/{order}/", response: :stall })
+    }
+
+    expect run_capacity("cleanup").stdout.starts_with("Canceled {count - hanging.size} test orders")
+    expect Set.of(listed_entries().map(entry => text_of(entry.values["order"]))) == Set.of(hanging)
+  })
+}
+
+test "16 orders that hang at the top of the list don't keep the rest from being canceled" {
+  expect_cleanup_to_get_past(List.filled_by(16, order => "{order}"), 50)
+}
+
 test "cleanup outlasts a short outage" {
   with_plan(() => {
     Peers.open_orders.add("1")
