@@ -129,6 +129,11 @@ test "16 orders that hang at the top of the list don't keep the rest from being 
   expect_cleanup_to_get_past(List.filled_by(16, order => "{order}"), 50)
 }
 
+test "wherever a stretch of orders hangs, cleanup cancels all the others" (from: u8, length: u8) {
+  hanging = List.filled_by(Int(length % 32), order => "{(Int(from) + order) % 64}")
+  expect_cleanup_to_get_past(hanging, 64)
+}
+
 test "cleanup outlasts a short outage" {
   with_plan(() => {
     Peers.open_orders.add("1")
