@@ -44,8 +44,8 @@
 - A checkout with no id that was never sent, or got a 4xx or a 503 with Retry-After, is taken to have
   placed nothing. An id in an error's body is listed as unconfirmed, and never canceled.
 - A search cancels only its own orders. `cleanup` cancels those of any run whose store had exactly
-  the same address. Each makes up to three passes, 5 s apart, and 16 orders at a time. A pass ends
-  if all 16 time out.
+  the same address. Each makes up to three passes, 5 s apart, and 16 orders at a time, in a random
+  order. A pass ends if all 16 time out.
 - The list survives a kill at any time, but is only synced between levels and at the end. A power
   cut can lose the lines since then. A damaged line is kept and reported.
 - If the list can't be written, no more orders are placed and the search is aborted. If it can't be

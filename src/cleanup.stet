@@ -1,4 +1,5 @@
 // Cancels the listed orders. One that can't be canceled stays on the list.
+import random
 import tasks
 import ./journal { Orders }
 import ./orders { Entry }
@@ -45,8 +46,13 @@ pub fn Canceler.cancel_once(self) -> Int {
   }
 
   request = @plan.cancel else return 0
+
+  // In the list's order, a batch of stuck orders would end every pass at the same place.
+  var shuffled = @remaining(), rng = random.new(Random.bytes(8).load_le64(0))
+  rng.shuffle(edit shuffled)
+
   var canceled = 0
-  for batch in @remaining().chunks(batch_size) {
+  for batch in shuffled.chunks(batch_size) {
     if tasks.is_canceled() { break }
 
     // A batch is finished even after Ctrl-C, or orders that it had canceled would stay listed.
