@@ -661,6 +661,18 @@ test "no order is placed that can't be listed, and the list is printed if it can
   })
 }
 
+fn expect_full_disk_to_abort(after: Duration) {
+  with_plan(() => {
+    start = Clock.now()
+    run = search_with(after, _ => set_disk_fault(:full))
+    expect lines_with(run, "Aborted") == ["Aborted: the cleanup list couldn't be written."]
+    expect Clock.now() - start <= after + 12s  // It may first finish a rest of 10 s.
+    expect Peers.open_orders.is_empty()
+  })
+}
+
+test "a disk that fills between levels isn't blamed on the store" { expect_full_disk_to_abort(12s) }
+
 // ## Recovery
 
 // The first level leaves a minute's work in the checkout's line.
