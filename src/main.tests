@@ -673,6 +673,10 @@ fn expect_full_disk_to_abort(after: Duration) {
 
 test "a disk that fills between levels isn't blamed on the store" { expect_full_disk_to_abort(12s) }
 
+test "whenever the disk fills, the search soon stops, and says why" (tenths: u8) {
+  expect_full_disk_to_abort(1s + 100ms * tenths)  // from the first level into the second
+}
+
 // ## Recovery
 
 // The first level leaves a minute's work in the checkout's line.
