@@ -129,6 +129,10 @@ pub fn conduct(shoppers: Shoppers, canceler: Canceler, folder: Path) -> Findings
 
       match await_recovery(shoppers, levels.size) {
         :ready => {}
+        // No probe can check out while the list can't be written, which isn't the store's fault.
+        :not_ready(_) if Orders.failure() is not none => {
+          return Findings { levels, stop: :list_failed, orders_canceled }
+        }
         :not_ready(reason) => return Findings {
           levels,
           stop: :no_recovery(reason),

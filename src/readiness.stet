@@ -1,5 +1,6 @@
 // Single visits that check whether the store is ready for a level.
 import tasks
+import ./journal { Orders }
 import ./statistics { Sample }
 import ./visit { Ending, Shoppers }
 
@@ -43,6 +44,7 @@ pub fn await_recovery(shoppers: Shoppers, level: Int) -> Readiness {
     match probe(shoppers, "probe-{level}-{probes}") {
       :ready => healthy_in_a_row += 1
       :not_ready(reason) if Clock.monotonic() >= deadline => return :not_ready(reason)
+      :not_ready(reason) if Orders.failure() is not none => return :not_ready(reason)
       :not_ready(_) => healthy_in_a_row = 0
       :interrupted => return :interrupted
     }
