@@ -1,4 +1,4 @@
-import ./samples { sample_plan }
+import ./samples { plan_text, sample_plan }
 
 test "visits are evenly spaced, and measured only after the warm-up" {
   timetable = Timetable(sample_plan(), 120)
@@ -26,4 +26,22 @@ test "every rate has a measured visit, and doesn't drift" (rate: Rate) {
 test "the longest level fits at the highest rate" {
   plan = sample_plan(`{"level": {"warm_up_s": 86400, "measure_s": 86400}}`)
   expect Timetable(plan, 60_000_000).offset(172_800_000_000) == 48h
+}
+
+// Gives each of the three steps this pause.
+fn expect_refusal_or_timetable(pause: Duration, rate: Rate) {
+  text = plan_text()
+    .replace(`"pause_ms":100,`, "")
+    .replace(`"target_ms"`, "\"pause_ms\":{pause.ms()},\"target_ms\"")
+  accepted = plan.parse(text) catch _ {
+    expect pause * 3 > 24h
+    return
+  }
+
+  timetable = Timetable(accepted, rate)
+  expect timetable.offset(timetable.warm_up_visits) is some(offset) and offset >= pause * 3
+}
+
+test "long pauses don't overflow the timetable" {
+  expect_refusal_or_timetable(each(8h, 15h), 60_000_000)
 }
