@@ -45,3 +45,7 @@ fn expect_refusal_or_timetable(pause: Duration, rate: Rate) {
 test "long pauses don't overflow the timetable" {
   expect_refusal_or_timetable(each(8h, 15h), 60_000_000)
 }
+
+test "every plan that's accepted has a timetable" (minutes: u16, rate: Rate) {
+  expect_refusal_or_timetable(1m * minutes, rate)
+}
