@@ -52,5 +52,5 @@
   saved at the end, it's printed.
 - Only one run at a time can use a folder of orders.
 - A body's string that's just `${name}` becomes a number if the store sent a number.
-- Rates go up to 60,000,000 a minute, and a setting in seconds up to a day. A reply over 16 MiB is a
-  failure.
+- Rates go up to 60,000,000 a minute, and a setting in seconds up to a day, as do a visit's pauses
+  in all. A reply over 16 MiB is a failure.

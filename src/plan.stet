@@ -89,13 +89,17 @@ fn refuse(take message: Text) -> never { fail Invalid { message } }
 fn check_steps(plan: Plan) {
   if plan.steps.is_empty() { refuse("there are no steps") }
 
-  var seen = Set<Text>()
+  var seen = Set<Text>(), pauses = 0s
   for step in plan.steps {
+    pauses += step.pause_ms
     if not seen.add(step.name) { refuse("two steps are named {step.name}") }
     if step.target_ms >= plan.timeout_ms {
       refuse("step {step.name}: target_ms must be below timeout_ms")
     }
   }
+
+  // A warm-up lasts at least this long.
+  if Period.of(pauses) is none { refuse("the steps' pauses add up to more than a day") }
 
   if plan.cancel is not none and not plan.places_orders() {
     refuse("there's a cancel, but no step keeps a value named {order_name}")
