@@ -38,11 +38,12 @@ It's 4 in place of 0, 1 or 3 if anything is left on the cleanup list.
 
 `"keep": {"cart": "cart.id"}` takes a value from a step's JSON reply, and later requests use it as
 `${cart}`. `${visit}` is a unique id for the visit. **The step that places an order has to keep its
-id as `order`,** or the order isn't tracked. There are no cookies or sign-in.
+id as `order`,** or the order isn't tracked. There are no cookies or sign-in, and a request with
+an `Authorization`, `Cookie` or `Host` header can't be sent.
 
 | Setting | Default | Meaning |
 |-|-|-|
-| `visits_per_minute`: `start`, `max`, `min` | needed, needed, 1 | The first rate, and the range |
+| `visits_per_minute`: `start`, `max`, `min` | needed, needed, 1 | The first level's rate, and the range. Trial and recovery visits go one at a time, whatever these are |
 | … `growth_percent`, `precision_percent`, `max_levels` | 50, 5, 12 | The rate grows by this much until a level fails, or halves until one passes. The gap is then bisected until it's this narrow |
 | `cancel` | none | The request that cancels `${order}`. Without it, orders are only listed |
 | `already_canceled_statuses` | none | Statuses besides 2xx that mean an order is gone, such as `[409]`. A search believes a 4xx only once it has run a level, and so has seen the `cancel` work. `cleanup` always does, so with 404 here, check the `cancel`'s path |
@@ -50,7 +51,7 @@ id as `order`,** or the order isn't tracked. There are no cookies or sign-in.
 | `level`: `warm_up_s`, `measure_s` | 10, 30 | How long each part of a level lasts |
 | `timeout_ms` | 10000 | The limit for each request |
 | `recovery`: `rest_s`, `healthy_visits`, `max_wait_s` | 10, 3, 120 | After the rest, this many single visits in a row have to meet every target, or the search is aborted |
-| `heavy_errors`: `percent`, `over_s`, `min_requests` | 50, 2, 10 | Errors are heavy if this share of one step's requests fail, in a stretch of at least this time and this many |
+| `heavy_errors`: `percent`, `over_s`, `min_requests` | 50, 2, 10 | Errors are heavy if this share of one step's requests fail, in a stretch of at least this time and this many. Stretches don't overlap, so a short burst may not count |
 | … `abort` | `"search"` | With `"level"`, the search goes on at a lower rate |
 | `worker`: `max_lag_ms`, `max_open_visits` | 100, 10000 | A level isn't generated in full if a request leaves later than this, or a visit finds this many open |
 
@@ -66,7 +67,7 @@ what may happen, and in what order. That the search goes on to run them at all i
    or heavy errors, as many measured visits ended as its timetable has, and each step's own recorded
    requests meet its own targets. The first step to suffer comes from the lowest rate at which the
    store failed, and is the first there to have heavy errors, or else to overrun its allowance.
-   *Only tested:* the printed report, with its medians and percentiles.
+   *Only tested:* the printed report, with its medians and percentiles, and exit codes 0 to 3.
 2. **A level in full.** Just before each of a level's requests, its lag is taken from when it was due.
    Too much lag, a visit without room, or a request that the worker couldn't send is a shortfall, and
    a shortfall is never forgotten. *Only tested:* passing each visit to its own task, and that a level
@@ -84,8 +85,10 @@ what may happen, and in what order. That the search goes on to run them at all i
    canceling are exactly those listed as placed at this store, and in a search just those whose
    visit's id begins with the run's. Canceling takes one off the list only after a status that
    confirms it. A search makes a pass of canceling between levels and at its end, and its exit code
-   is 4 just when something is still listed, unless a signal ends it. *Only tested:* that a pass gets
-   through all that it picked, that runs and visits have different ids, and the list's file.
+   is 4 just when something is still listed, unless a signal ends it. *Only tested:* that an order is
+   listed as placed and not as unconfirmed, that no level runs until the trial's order is canceled,
+   that a pass gets through all that it picked, that runs and visits have different ids, and the
+   list's file.
 5. **Your limits.** No level is outside the plan's rates or beyond its number of levels. The first
    follows a trial visit whose every step succeeded. Each later one follows `healthy_visits` visits in
    a row whose every step succeeded within its target. Errors are heavy just when the plan's share of
@@ -95,7 +98,7 @@ what may happen, and in what order. That the search goes on to run them at all i
 6. **Carts.** Carrying each shopper's cart from step to step is only tested.
 
 The plan's ranges are checked when it's read. The clock, and what the HTTP client says happened to a
-request, are taken on trust.
+request, are taken on trust. So is a status that confirms a cancel, or that refuses a checkout.
 
 The tests run the whole command against a simulated store, with signals, kills, a frozen worker, a
 full disk, lost and stalled replies and hung TLS handshakes. They also run it against the demo store
