@@ -8,7 +8,25 @@
   doesn't cover it. It's listed as unconfirmed, with its cart, for someone to look up.
 - **Does "first step to suffer" mean first in the script, in time or as the load rises?** It's taken
   from the lowest rate at which the store failed. There it's the step with heavy errors, or else the
-  one that first had more slow or failed requests than the whole level allowed it.
+  one that first had more slow or failed requests than the whole level allowed it. Only measured
+  visits count, and pauses bring them to later steps later. So of two steps that miss, the earlier in
+  the script may be named though the other slowed down first. The alternative is to measure every
+  step over the same span of time.
+- **Should `cleanup` believe `already_canceled_statuses` before any cancel has succeeded?** It does,
+  so that it can clear a list whose orders have all gone. But with 404 listed and a wrong path, it
+  empties the list and cancels nothing. A search that has run a level believes them too, even from a
+  store that says 404 because it's yet to save the order.
+- **Can a checkout that gets a 4xx have placed an order?** It's taken not to have, so such an order
+  isn't listed. The alternative lists every refused checkout as unconfirmed.
+- **Should more errors count as heavy?** A burst that's split between two stretches may not, and nor
+  do 30% at each of four steps, which fail three visits in four. The alternatives are a sliding
+  stretch, and counting failed visits.
+- **Should trial and recovery visits keep to the plan's `max`?** They don't, so a plan of under 60 a
+  minute can get more than that between levels. Spacing them out would lengthen each recovery.
+- **Who's blamed when it's unclear?** If a hung store uses up the worker's open visits or descriptors
+  before a request times out, no step is named, and the report says that the store may serve more. If
+  the worker freezes while nothing is due, a reply's wait counts against the store. Neither makes a
+  level pass. The alternatives are to judge the open requests too, and to give the worker a heartbeat.
 
 ## Rules that must always hold
 1. The rate that I'm given is the highest one that was really run and met every target.
@@ -42,7 +60,8 @@
 - A request that places an order is always waited for, even after Ctrl-C. A second Ctrl-C ends the
   program at once, and leaves the list for `cleanup`.
 - A checkout with no id that was never sent, or got a 4xx or a 503 with Retry-After, is taken to have
-  placed nothing. An id in an error's body is listed as unconfirmed, and never canceled.
+  placed nothing, though not after a 408 or a 499. An id in an error's body is listed as unconfirmed,
+  and never canceled.
 - A search cancels only its own orders. `cleanup` cancels those of any run whose store had exactly
   the same address. Each makes up to three passes, 5 s apart, and 16 orders at a time, in a random
   order. A pass ends if all 16 time out.
@@ -51,6 +70,8 @@
 - If the list can't be written, no more orders are placed and the search is aborted. If it can't be
   saved at the end, it's printed.
 - Only one run at a time can use a folder of orders.
+- Nothing is kept from a reply that isn't UTF-8, or that repeats a name in an object.
+- A TLS handshake times out after 10 s, even if `timeout_ms` is longer.
 - A body's string that's just `${name}` becomes a number if the store sent a number.
 - Rates go up to 60,000,000 a minute, and a setting in seconds up to a day, as do a visit's pauses
   in all. A reply over 16 MiB is a failure.
