@@ -1,11 +1,6 @@
 # Notes
 
 ## Open questions
-- **Do heavy errors abort the level or the whole search?** SPEC.md could mean either. By default
-  they abort the whole search, which is safer for the store. But a store that collapses just above
-  its capacity then ends the search before it has narrowed, so a plan can choose the level instead.
-- **What about an order that the worker never learns of,** as when a checkout times out? SPEC.md
-  doesn't cover it. It's listed as unconfirmed, with its cart, for someone to look up.
 - **Does "first step to suffer" mean first in the script, in time or as the load rises?** It's taken
   from the lowest rate at which the store failed. There it's the step with heavy errors, or else the
   one that first had more slow or failed requests than the whole level allowed it. Only measured
@@ -14,19 +9,10 @@
   step over the same span of time.
 - **Should `cleanup` believe `already_canceled_statuses` before any cancel has succeeded?** It does,
   so that it can clear a list whose orders have all gone. But with 404 listed and a wrong path, it
-  empties the list and cancels nothing. A search that has run a level believes them too, even from a
-  store that says 404 because it's yet to save the order.
-- **Can a checkout that gets a 4xx have placed an order?** It's taken not to have, so such an order
-  isn't listed. The alternative lists every refused checkout as unconfirmed.
-- **Should more errors count as heavy?** A burst that's split between two stretches may not, and nor
-  do 30% at each of four steps, which fail three visits in four. The alternatives are a sliding
-  stretch, and counting failed visits.
-- **Should trial and recovery visits keep to the plan's `max`?** They don't, so a plan of under 60 a
-  minute can get more than that between levels. Spacing them out would lengthen each recovery.
+  empties the list and cancels nothing.
 - **Who's blamed when it's unclear?** If a hung store uses up the worker's open visits or descriptors
-  before a request times out, no step is named, and the report says that the store may serve more. If
-  the worker freezes while nothing is due, a reply's wait counts against the store. Neither makes a
-  level pass. The alternatives are to judge the open requests too, and to give the worker a heartbeat.
+  before a request times out, no step is named, and the report says that the store may serve more.
+  The alternative is to judge the open requests too.
 
 ## Rules that must always hold
 1. The rate that I'm given is the highest one that was really run and met every target.
@@ -53,15 +39,21 @@
   search goes on below that rate.
 - A visit that's overdue by more than `max_lag_ms` when a measured one ends is a shortfall too. A
   level doesn't pass if a signal stopped its load before its last measured visit had ended.
-- Heavy errors are judged on stretches that don't overlap. Each ends as soon as it has `over_s` and
-  `min_requests`, so a burst that's split between two may not count.
+- If the worker freezes while nothing is due, a reply's wait may count against the store.
+- Heavy errors abort the whole search, unless the plan chooses the level.
+- Heavy errors are judged by step, on stretches that don't overlap. Each ends as soon as it has
+  `over_s` and `min_requests`, so a burst that's split between two may not count, and nor may
+  failures that are spread over several steps.
 - Trial and recovery visits go one at a time, whatever the plan's rates. Recovery visits have a
   second's pause between them.
 - A request that places an order is always waited for, even after Ctrl-C. A second Ctrl-C ends the
   program at once, and leaves the list for `cleanup`.
+- A checkout with no clear answer, as when it times out, is listed as unconfirmed, with its cart.
 - A checkout with no id that was never sent, or got a 4xx or a 503 with Retry-After, is taken to have
-  placed nothing, though not after a 408 or a 499. An id in an error's body is listed as unconfirmed,
-  and never canceled.
+  placed nothing and isn't listed, though not after a 408 or a 499. An id in an error's body is listed
+  as unconfirmed, and never canceled.
+- A search believes a 4xx in `already_canceled_statuses` once its trial's cancel has worked, even from
+  a store that's yet to save the order. It believes none if it ends before it has a level to report.
 - A search cancels only its own orders. `cleanup` cancels those of any run whose store had exactly
   the same address. Each makes up to three passes, 5 s apart, and 16 orders at a time, in a random
   order. A pass ends if all 16 time out.
