@@ -79,6 +79,33 @@ test "the plan can say which statuses mean that an order is already gone" {
   })
 }
 
+// Lists this many placed orders, and returns their ids.
+fn list_orders(count: Size) -> List<Text> {
+  ids = List.filled_by(count, order => "{order}")
+  write_file(list, ids.map(order => listed(order)).join(""))
+  ids
+}
+
+const not_believed = "No cancel has worked, so already_canceled_statuses wasn't believed.\n"
+
+// What `cleanup` ends with when it has canceled nothing, and leaves one kind of line on the list.
+fn nothing_canceled(left: Str, reason: Str = "") -> CommandResult {
+  CommandResult {
+    exit_code: 4,
+    stdout: "Canceled 0 test orders.\n{reason}Left for cleanup, in {list}:\n  {left}\n",
+  }
+}
+
+test "cleanup doesn't take a wrong path's 404 to mean that the orders have gone" {
+  with_plan(`{"already_canceled_statuses": [404]}`, () => {
+    edit_plan("/orders/", "/order/")
+    Peers.open_orders.extend(list_orders(13))
+    before = read_file(list)
+    expect run_capacity("cleanup") == nothing_canceled("13 placed and not canceled", not_believed)
+    expect read_file(list) == before and Peers.open_orders.size == 13
+  })
+}
+
 test "an order's id can't steer the cancellation to another path" {
   with_plan(() => {
     write_file(list, listed(each("..", ".", "../carts")))
