@@ -16,6 +16,8 @@ pub shared data FakeStore {
   order_carts: Map<Text, Text> = Map(),
   open_at_arrival: Map<Text, Size> = Map(),  // how many orders were open as each visit began
   open_orders: Set<Text> = Set(),
+  cancel_statuses: Map<Text, List<Int>> = Map(),  // given to an order's cancels, the last one first
+  cancel_answers: List<(Text, Int)> = [],         // each cancel's order, and the status that it got
 }
 
 pub FakeStore is Peers {
@@ -28,9 +30,7 @@ pub FakeStore is Peers {
       }
       ["GET", "shop", "find"] => FakeResponse { body: "<html>" }
       ["POST", "orders"] => @check_out(request)
-      ["POST", "orders", order, "cancel"] => {
-        FakeResponse { status: if @open_orders.swap_remove(order) { 200 } else { 404 } }
-      }
+      ["POST", "orders", order, "cancel"] => @cancel(order)
       else => FakeResponse { status: 404 }
     }
   }
@@ -60,6 +60,13 @@ fn FakeStore.check_out(edit self, request: PeerRequest) -> FakeResponse {
   @busy_until = max(@busy_until, request.at) + @checkout_time
   delay = @busy_until - request.at
   FakeResponse { status: 201, body: "\{\"id\": {@orders_placed}\}", delay_ms: delay.ms() }
+}
+
+fn FakeStore.cancel(edit self, order: Str) -> FakeResponse {
+  status = @cancel_statuses.get_or_insert(order, []).pop()
+    else if @open_orders.swap_remove(order) { 200 } else { 404 }
+  @cancel_answers.push((order, status))
+  FakeResponse { status }
 }
 
 // The TLS of a store that's too busy to finish any handshake from this time on.

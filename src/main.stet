@@ -108,6 +108,11 @@ fn search_command(plan: Plan, store: Store, folder: Path) -> Exit {
 }
 
 fn cleanup_command(plan: Plan, store: Store, folder: Path) -> Exit {
+  // The list isn't touched until the store has answered some cancel with a status below 400.
+  claim before Orders.note(_) {
+    any Store.send returned sent { sent.status() is some(status) and status < 400 }
+  }
+
   canceled = Canceler { plan, store, visit_prefix: "" }.cancel_all()
   if report_cleanup(canceled, folder) { :success } else { :orders_left }
 }

@@ -106,6 +106,39 @@ test "cleanup doesn't take a wrong path's 404 to mean that the orders have gone"
   })
 }
 
+table Answer        | status: Int {
+  listed_not_found  | 404
+  listed_conflict   | 409
+  unlisted_gone     | 410
+  unlisted_redirect | 302
+  broken            | 500
+  listed_redirect   | 303
+  done              | 200
+}
+
+// Each order has an answer for each of its three tries.
+test "cleanup believes a listed 4xx just when some cancel works, whichever comes first" (
+  answers: List<[Answer; 3]>,
+) {
+  with_plan(`{"already_canceled_statuses": [303, 404, 409]}`, () => {
+    ids = list_orders(answers.size)
+    for position, order in ids {
+      Peers.cancel_statuses[order] = answers[position].map(answer => answer.status)
+    }
+
+    run = run_capacity("cleanup")
+    given = Peers.cancel_answers
+    worked = given.filter(((_, status)) => status is 200 | 303).map(((order, _)) => order)
+    gone = given.filter(((_, status)) => status is 404 | 409).map(((order, _)) => order)
+    left = ids.filter(order => worked.is_empty() or not (worked.has(order) or gone.has(order)))
+    expect Set.of(listed_entries().map(entry => entry.line()))
+      == Set.of(left.map(order => listed(order)))
+    expect run.stdout.starts_with("Canceled {ids.size - left.size} test order")
+    expect run.stdout.contains(not_believed) == (worked.is_empty() and not gone.is_empty())
+    expect run.exit_code == if left.is_empty() { 0 } else { 4 }
+  })
+}
+
 test "an order's id can't steer the cancellation to another path" {
   with_plan(() => {
     write_file(list, listed(each("..", ".", "../carts")))
