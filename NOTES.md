@@ -7,9 +7,6 @@
   visits count, and pauses bring them to later steps later. So of two steps that miss, the earlier in
   the script may be named though the other slowed down first. The alternative is to measure every
   step over the same span of time.
-- **Should `cleanup` believe `already_canceled_statuses` before any cancel has succeeded?** It does,
-  so that it can clear a list whose orders have all gone. But with 404 listed and a wrong path, it
-  empties the list and cancels nothing.
 - **Who's blamed when it's unclear?** If a hung store uses up the worker's open visits or descriptors
   before a request times out, no step is named, and the report says that the store may serve more.
   The alternative is to judge the open requests too.
@@ -20,7 +17,7 @@
 3. A slow store can't hide. Visits start on the timetable whatever it does, delay counts from when a
    request was due, and timeouts stay in the statistics.
 4. Every test order that the worker learns of is canceled or listed for cleanup, and nobody else's
-   order is canceled.
+   order is canceled. No order leaves the list on a 4xx in a run in which no cancel has worked.
 5. My store gets no more than I allowed. The search keeps to my rates and my number of levels, stops
    on heavy errors, and starts no level until the store has recovered from the last.
 6. Each shopper uses their own cart.
@@ -54,6 +51,8 @@
   as unconfirmed, and never canceled.
 - A search believes a 4xx in `already_canceled_statuses` once its trial's cancel has worked, even from
   a store that's yet to save the order. It believes none if it ends before it has a level to report.
+- `cleanup` believes such a 4xx if any cancel of the same run gets a status below 400 that confirms
+  it, earlier or later. Until then the order stays listed as placed, and is tried in each pass.
 - A search cancels only its own orders. `cleanup` cancels those of any run whose store had exactly
   the same address. Each makes up to three passes, 5 s apart, and 16 orders at a time, in a random
   order. A pass ends if all 16 time out.

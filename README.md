@@ -27,6 +27,15 @@ that an earlier run left:
 An `unconfirmed` line is a checkout that got no clear answer. Look its cart up in the store, and then
 delete the line.
 
+A 4xx can't tell a wrong cancel from an order that has gone. So `cleanup` believes one that's in
+`already_canceled_statuses` only if some cancel works in the same run. Otherwise those orders stay
+listed, and it says:
+
+    No cancel has worked, so already_canceled_statuses wasn't believed.
+
+That's also the answer for a list whose orders have all gone. Check the plan's `cancel`, and if it's
+right, delete those lines.
+
 The exit code is 0 if a rate passed, 1 if none did, 2 if it couldn't start, and 3 if it was aborted.
 It's 4 in place of 0, 1 or 3 if anything is left on the cleanup list.
 
@@ -46,7 +55,7 @@ an `Authorization`, `Cookie` or `Host` header can't be sent.
 | `visits_per_minute`: `start`, `max`, `min` | needed, needed, 1 | The first level's rate, and the range. Trial and recovery visits go one at a time, whatever these are |
 | … `growth_percent`, `precision_percent`, `max_levels` | 50, 5, 12 | The rate grows by this much until a level fails, or halves until one passes. The gap is then bisected until it's this narrow |
 | `cancel` | none | The request that cancels `${order}`. Without it, orders are only listed |
-| `already_canceled_statuses` | none | Statuses besides 2xx that mean an order is gone, such as `[409]`. A search believes a 4xx only once it has run a level, and so has seen the `cancel` work. `cleanup` always does, so with 404 here, check the `cancel`'s path |
+| `already_canceled_statuses` | none | Statuses besides 2xx that mean an order is gone, such as `[409]`. A 4xx is believed only in a run in which a cancel has worked, and never of a search's trial |
 | `targets`: `percentile`, `max_error_percent` | 95, 1 | In every step, this share of requests has to be within its target, and at most this share may fail |
 | `level`: `warm_up_s`, `measure_s` | 10, 30 | How long each part of a level lasts |
 | `timeout_ms` | 10000 | The limit for each request |
@@ -84,11 +93,12 @@ what may happen, and in what order. That the search goes on to run them at all i
    for it. If an id was read from the reply, the list is then given it. The orders picked for
    canceling are exactly those listed as placed at this store, and in a search just those whose
    visit's id begins with the run's. Canceling takes one off the list only after a status that
-   confirms it. A search makes a pass of canceling between levels and at its end, and its exit code
-   is 4 just when something is still listed, unless a signal ends it. *Only tested:* that an order is
-   listed as placed and not as unconfirmed, that no level runs until the trial's order is canceled,
-   that a pass gets through all that it picked, that runs and visits have different ids, and the
-   list's file.
+   confirms it, and only once some cancel of that run has got a status below 400. A search makes a
+   pass of canceling between levels and at its end, and its exit code is 4 just when something is
+   still listed, unless a signal ends it. *Only tested:* that an order is listed as placed and not as
+   unconfirmed, that no level runs until the trial's order is canceled, that a pass gets through all
+   that it picked, that a 4xx is believed once a cancel has worked, that runs and visits have
+   different ids, and the list's file.
 5. **Your limits.** No level is outside the plan's rates or beyond its number of levels. The first
    follows a trial visit whose every step succeeded. Each later one follows `healthy_visits` visits in
    a row whose every step succeeded within its target. Errors are heavy just when the plan's share of

@@ -18,15 +18,30 @@ pub data Canceler {
   is_trial: Bool = false,
 }
 
-// Tries each order a few times, and returns how many it canceled.
-pub fn Canceler.cancel_all(self) -> Int {
-  var canceled = @cancel_once()
+// What the cancels of one run have come to so far.
+pub type Progress {
+  pub readonly canceled: Int = 0,
+  // A 4xx can't tell a wrong cancel from an order that has gone, so none is believed before this.
+  pub readonly has_worked: Bool = false,
+  doubted: Map<Text, Entry> = Map(),  // by visit, the orders whose listed 4xx isn't yet believed
+}
+  claim every visit, entry in @doubted { entry.visit == visit }
+
+pub fn Progress.new() -> Progress {
+  claim not result.has_worked and result.doubted.is_empty()
+
+  Progress {}
+}
+
+pub fn Progress.has_doubts(self) -> Bool { not @doubted.is_empty() }
+
+// Tries each order a few times.
+pub fn Canceler.cancel_all(self, edit progress: Progress) {
+  @cancel_once(edit progress)
   for _ in 1..rounds {
     if @is_done() or tasks.sleep(pause_between_rounds) is not :woke { break }
-    canceled += @cancel_once()
+    @cancel_once(edit progress)
   }
-
-  canceled
 }
 
 // Whether there's no order left that it should cancel.
@@ -34,10 +49,10 @@ pub fn Canceler.is_done(self) -> Bool { @plan.cancel is none or @remaining().is_
 
 fn Canceler.remaining(self) -> List<Entry> { Orders.cancelable(@store.address, @visit_prefix) }
 
-// Tries each order once, and returns how many it canceled.
-pub fn Canceler.cancel_once(self) -> Int {
+// Tries each order once.
+pub fn Canceler.cancel_once(self, edit progress: Progress) {
   // Nobody else's order is canceled.
-  claim before Canceler.cancel(_, _, entry) {
+  claim before Canceler.cancel(_, _, entry, _) {
     any Orders.cancelable(address, visit_prefix) returned own {
       address == @store.address
         and visit_prefix == @visit_prefix
@@ -45,30 +60,80 @@ pub fn Canceler.cancel_once(self) -> Int {
     }
   }
 
-  request = @plan.cancel else return 0
+  // No order leaves the list in a run in which no cancel has worked.
+  claim before Orders.note(_) { (old progress).has_worked or some_cancel_worked() }
+  claim if progress.has_worked { (old progress).has_worked or some_cancel_worked() }
+
+  // An order is only doubted after an answer to its own cancel.
+  claim every visit, _ in progress.doubted {
+    (old progress).doubted.has(visit) or was_doubted(visit)
+  }
+
+  request = @plan.cancel else return
 
   // In the list's order, a batch of stuck orders would end every pass at the same place.
   var shuffled = @remaining(), rng = random.new(Random.bytes(8).load_le64(0))
   rng.shuffle(edit shuffled)
 
-  var canceled = 0
   for batch in shuffled.chunks(batch_size) {
+    invariant if progress.has_worked { (old progress).has_worked or some_cancel_worked() }
+    invariant every visit, _ in progress.doubted {
+      (old progress).doubted.has(visit) or was_doubted(visit)
+    }
+
     if tasks.is_canceled() { break }
 
     // A batch is finished even after Ctrl-C, or orders that it had canceled would stay listed.
-    results = tasks.uncanceled(forever, () => tasks.map(batch, entry => @cancel(request, entry)))
-    canceled += results.count(result => result is :canceled)
+    results = tasks.uncanceled(forever, () => {
+      tasks.map(batch, entry => @cancel(request, entry, progress.has_worked))
+    })
+
+    prove every result in results {
+      if result is :canceled { some_cancel_worked() }
+    }
+
+    prove every position, result in results {
+      if result is :doubted { was_doubted(batch[position].visit) }
+    }
+
+    for position, result in results { progress.add(batch[position], result) }
 
     // A store that has hung would make every other batch wait out the timeout too.
     if results.all(result => result is :no_answer) { break }
   }
 
-  canceled
+  if progress.has_worked { progress.believe_doubted() }
 }
 
-type CancelResult = canceled | refused | no_answer
+pub spec fn some_cancel_worked() -> Bool {
+  any Store.send returned sent { sent.status() is some(status) and status < 400 }
+}
 
-fn Canceler.cancel(self, request: Request, entry: Entry) -> CancelResult {
+spec fn was_doubted(visit: Str) -> Bool {
+  any Canceler.cancel(_, _, entry, _) returned :doubted { entry.visit == visit }
+}
+
+// An order is `gone` if its listed 4xx was believed, and `doubted` if it wasn't.
+type CancelResult = canceled | gone | doubted | refused | no_answer
+
+fn Progress.add(edit self, entry: Entry, result: CancelResult) {
+  if result is :canceled { @has_worked = true }
+  if result is :doubted { @doubted[entry.visit] = entry }
+  if result is :canceled | :gone {
+    @canceled += 1
+    _ = @doubted.swap_remove(entry.visit)
+  }
+}
+
+fn Progress.believe_doubted(edit self) {
+  claim before Orders.note(noted) { (old @doubted).has(noted.visit) }
+
+  for _, entry in @doubted { clear(entry) }
+  @canceled += @doubted.size
+  @doubted = Map()
+}
+
+fn Canceler.cancel(self, request: Request, entry: Entry, has_worked: Bool) -> CancelResult {
   claim before Store.send(_, _, values) { identical(values, entry.values) }
 
   // An order leaves the list only once the store has confirmed its cancellation.
@@ -77,18 +142,31 @@ fn Canceler.cancel(self, request: Request, entry: Entry) -> CancelResult {
       and last Store.send(_, _, _) returned sent
       and sent.status() is some(status)
       and (200 <= status <= 299 or @plan.already_canceled_statuses.any(listed => listed == status))
-      and (status < 400 or not @is_trial)
+      and (status < 400 or has_worked and not @is_trial)
+  }
+
+  claim if result is :canceled { some_cancel_worked() }
+  claim if result is :doubted {
+    last Store.send returned sent
+      and sent.status() is some(status)
+      and @plan.already_canceled_statuses.any(listed => listed == status)
+      and not @is_trial
   }
 
   match @store.send(request, entry.values) {
     :response(response) if @confirms(response.status) => {
-      // If this isn't saved, a later cleanup only cancels the order again.
-      _ = Orders.note(Entry { state: :cleared, store: entry.store, visit: entry.visit })
-      :canceled
+      if response.status >= 400 and not has_worked { return :doubted }
+      clear(entry)
+      if response.status < 400 { :canceled } else { :gone }
     }
     :timed_out | :not_sent(:timed_out) | :canceled(_) => :no_answer
     else => :refused
   }
+}
+
+// If this isn't saved, a later cleanup only cancels the order again.
+fn clear(entry: Entry) {
+  _ = Orders.note(Entry { state: :cleared, store: entry.store, visit: entry.visit })
 }
 
 fn Canceler.confirms(self, status: u16) -> Bool {

@@ -1,6 +1,6 @@
 // Conducts a whole search: the levels, and what happens between them.
 import tasks
-import ./cleanup { Canceler }
+import ./cleanup { Canceler, Progress }
 import ./journal { Orders }
 import ./level { Level, run_level }
 import ./readiness { await_recovery, try_script }
@@ -18,7 +18,7 @@ pub type Stop =
   | list_failed
   | interrupted
 
-pub data Findings { levels: List<Level> = [], stop: Stop, orders_canceled: Int = 0 }
+pub data Findings { levels: List<Level> = [], stop: Stop }
 
 pub fn Findings.best_passing_rate(self) -> Rate? {
   claim if result is some(best) {
@@ -60,7 +60,12 @@ fn attempts_of(levels: [Level]) -> List<Attempt> {
 }
 
 // `folder` has the cleanup list.
-pub fn conduct(shoppers: Shoppers, canceler: Canceler, folder: Path) -> Findings {
+pub fn conduct(
+  shoppers: Shoppers,
+  canceler: Canceler,
+  edit progress: Progress,
+  folder: Path,
+) -> Findings {
   // The store gets no more than the plan allows.
   claim before run_level(_, _, rate) {
     shoppers.plan.visits_per_minute.min <= rate <= shoppers.plan.visits_per_minute.max
@@ -108,37 +113,35 @@ pub fn conduct(shoppers: Shoppers, canceler: Canceler, folder: Path) -> Findings
   }
 
   // A cancel that doesn't work is found out on one order, and not on thousands.
-  var orders_canceled = Canceler { ..canceler, is_trial: true }.cancel_all()
-  if tasks.is_canceled() { return Findings { stop: :interrupted, orders_canceled } }
-  if not canceler.is_done() { return Findings { stop: :cannot_cancel, orders_canceled } }
+  Canceler { ..canceler, is_trial: true }.cancel_all(edit progress)
+  if tasks.is_canceled() { return Findings { stop: :interrupted } }
+  if not canceler.is_done() { return Findings { stop: :cannot_cancel } }
 
   var levels = List<Level>()
   loop {
     invariant run_level.calls.size == levels.size
     invariant every run_level returned ran { levels.has(ran) }
+    invariant shoppers.plan.heavy_errors.abort is :level
+      or every run_level returned ran { ran.verdict is not :heavy_errors(_) }
 
     rate = match next_move(shoppers.plan.visits_per_minute, attempts_of(levels)) {
       :run(next) => next
-      :finish(reason) => return Findings { levels, stop: :finished(reason), orders_canceled }
+      :finish(reason) => return Findings { levels, stop: :finished(reason) }
     }
 
     if not levels.is_empty() {
       // Orders are canceled between levels, where that work can't disturb a measurement.
-      orders_canceled += canceler.cancel_once()
+      canceler.cancel_once(edit progress)
       tasks.uncanceled(forever, () => journal.rewrite(folder))
 
       match await_recovery(shoppers, levels.size) {
         :ready => {}
         // No probe can check out while the list can't be written, which isn't the store's fault.
         :not_ready(_) if Orders.failure() is not none => {
-          return Findings { levels, stop: :list_failed, orders_canceled }
+          return Findings { levels, stop: :list_failed }
         }
-        :not_ready(reason) => return Findings {
-          levels,
-          stop: :no_recovery(reason),
-          orders_canceled,
-        }
-        :interrupted => return Findings { levels, stop: :interrupted, orders_canceled }
+        :not_ready(reason) => return Findings { levels, stop: :no_recovery(reason) }
+        :interrupted => return Findings { levels, stop: :interrupted }
       }
     }
 
@@ -152,7 +155,7 @@ pub fn conduct(shoppers: Shoppers, canceler: Canceler, folder: Path) -> Findings
       levels.push(level)
     }
 
-    if stop is some(reason) { return Findings { levels, stop: reason, orders_canceled } }
+    if stop is some(reason) { return Findings { levels, stop: reason } }
   }
 }
 

@@ -9,7 +9,7 @@ import sockets
 import system
 import tasks
 import web { Http }
-import ./cleanup { Canceler }
+import ./cleanup { Canceler, Progress }
 import ./conductor { conduct }
 import ./journal { Journal, Orders }
 import ./plan { Plan }
@@ -46,6 +46,7 @@ data CannotStart { message: Text }
 claim never uses network except [Store.send]
 claim never uses Store.send except [Shoppers.send, Canceler.cancel]
 claim never uses Canceler.cancel except [Canceler.cancel_once]
+claim never uses cleanup.clear except [Canceler.cancel, Progress.believe_doubted]
 
 fn main() -> u8 {
   options = cli.read<Options>("capacity") catch e { return cli.report(e) }
@@ -87,7 +88,7 @@ fn run(options: Options) -> Exit {
 
 fn search_command(plan: Plan, store: Store, folder: Path) -> Exit {
   // A search picks its orders by its own id. An empty one would match every run's.
-  claim before conduct(shoppers, canceler, _) {
+  claim before conduct(shoppers, canceler, _, _) {
     canceler.visit_prefix == shoppers.run_id and shoppers.run_id.size == 12
   }
 
@@ -97,24 +98,24 @@ fn search_command(plan: Plan, store: Store, folder: Path) -> Exit {
 
   run_id = codec.hex(Random.bytes(6))
   canceler = Canceler { plan, store, visit_prefix: run_id }
-  findings = conduct(Shoppers { plan, store, run_id }, canceler, folder)
+  var progress = Progress()
+  findings = conduct(Shoppers { plan, store, run_id }, canceler, edit progress, folder)
   Console.print(report.conclusion(plan, findings))
 
   last_canceler = Canceler { ..canceler, is_trial: findings.levels.is_empty() }
-  canceled = findings.orders_canceled + tasks.uncanceled(forever, () => last_canceler.cancel_all())
-  if not report_cleanup(canceled, folder) { return :orders_left }
+  tasks.uncanceled(forever, () => last_canceler.cancel_all(edit progress))
+  if not report_cleanup(progress, folder) { return :orders_left }
   if findings.stop is not :finished(_) { return :aborted }
   if findings.levels.any(level => level.verdict is :passed) { :success } else { :nothing_passed }
 }
 
 fn cleanup_command(plan: Plan, store: Store, folder: Path) -> Exit {
   // The list isn't touched until the store has answered some cancel with a status below 400.
-  claim before Orders.note(_) {
-    any Store.send returned sent { sent.status() is some(status) and status < 400 }
-  }
+  claim before Orders.note(_) { cleanup.some_cancel_worked() }
 
-  canceled = Canceler { plan, store, visit_prefix: "" }.cancel_all()
-  if report_cleanup(canceled, folder) { :success } else { :orders_left }
+  var progress = Progress()
+  Canceler { plan, store, visit_prefix: "" }.cancel_all(edit progress)
+  if report_cleanup(progress, folder) { :success } else { :orders_left }
 }
 
 fn read_plan(path: Path) -> Plan {
@@ -133,10 +134,10 @@ fn open_journal(folder: Path) -> Journal {
 }
 
 // Saves the cleanup list, says what's on it, and returns whether it's empty.
-fn report_cleanup(canceled: Int, folder: Path) -> Bool {
+fn report_cleanup(progress: Progress, folder: Path) -> Bool {
   tasks.uncanceled(forever, () => journal.rewrite(folder))
   left = Orders.book()
   list_name = "{journal.list_path(folder)}"
-  Console.print(report.cleanup_summary(canceled, left, list_name, Orders.failure()))
+  Console.print(report.cleanup_summary(progress, left, list_name, Orders.failure()))
   left.is_empty()
 }

@@ -72,13 +72,6 @@ test "an order stays listed until the store confirms its cancellation" {
   })
 }
 
-test "the plan can say which statuses mean that an order is already gone" {
-  with_plan(`{"already_canceled_statuses": [404]}`, () => {
-    write_file(list, listed("1"))
-    expect run_capacity("cleanup").exit_code == 0
-  })
-}
-
 // Lists this many placed orders, and returns their ids.
 fn list_orders(count: Size) -> List<Text> {
   ids = List.filled_by(count, order => "{order}")
@@ -103,6 +96,52 @@ test "cleanup doesn't take a wrong path's 404 to mean that the orders have gone"
     before = read_file(list)
     expect run_capacity("cleanup") == nothing_canceled("13 placed and not canceled", not_believed)
     expect read_file(list) == before and Peers.open_orders.size == 13
+  })
+}
+
+test "the plan can say which statuses mean that an order is already gone" (open: u8) {
+  with_plan(`{"already_canceled_statuses": [404]}`, () => {
+    Peers.open_orders.add(list_orders(40)[Int(open % 40)])
+    expect run_capacity("cleanup")
+      == CommandResult { stdout: "Canceled 40 test orders.\nNothing is left to clean up.\n" }
+    expect read_file(list) == "" and Peers.open_orders.is_empty()
+    expect Peers.cancel_answers.size == 40
+  })
+}
+
+test "orders that have all gone stay listed, with the reason only if their status is listed" {
+  (statuses, reason) = each(("[409]", not_believed), ("[]", ""))
+  with_plan("\{\"already_canceled_statuses\": {statuses}\}", () => {
+    _ = list_orders(5)
+    set_peer("store", :status(409))
+    expect run_capacity("cleanup") == nothing_canceled("5 placed and not canceled", reason)
+    expect listed_entries().size == 5
+  })
+}
+
+test "cleanup doesn't speak of a 4xx if it had nothing to send" {
+  with_plan(`{"already_canceled_statuses": [404]}`, () => {
+    expect run_capacity("cleanup")
+      == CommandResult { stdout: "Canceled 0 test orders.\nNothing is left to clean up.\n" }
+
+    write_file(list, listed("7", :unconfirmed))
+    expect run_capacity("cleanup") == nothing_canceled("1 unconfirmed, to look up in the store")
+
+    write_file(list, listed("7", store: "http://127.0.0.1:2"))
+    expect run_capacity("cleanup") == nothing_canceled("1 placed and not canceled")
+
+    write_file("plan.json", plan_text(`{"already_canceled_statuses": [404], "cancel": null}`))
+    write_file(list, listed("7"))
+    expect run_capacity("cleanup") == nothing_canceled("1 placed and not canceled")
+  })
+}
+
+test "orders that got a 404 while no cancel worked are tried again, and counted once" {
+  with_plan(`{"already_canceled_statuses": [404]}`, () => {
+    Peers.open_orders.extend(list_orders(40))
+    for order in Peers.open_orders.keys() { Peers.cancel_statuses[order] = [404] }
+    expect run_capacity("cleanup").stdout.starts_with("Canceled 40 test orders.\nNothing")
+    expect Peers.open_orders.is_empty()
   })
 }
 
@@ -150,7 +189,7 @@ test "an order's id can't steer the cancellation to another path" {
 
 test "cleanup gives up on a store that has hung" {
   with_plan(() => {
-    write_file(list, List.filled_by(100, order => listed("{order}")).join(""))
+    _ = list_orders(100)
     set_peer("store", :stall)
     since = checkpoint()
     expect run_capacity("cleanup").stdout.contains("100 placed and not canceled")
@@ -161,9 +200,7 @@ test "cleanup gives up on a store that has hung" {
 test "orders that the store refuses, or a few that hang, don't keep the rest from being canceled" {
   with_plan(() => {
     // The store has never heard of the first 16.
-    ids = List.filled_by(40, order => "{order}")
-    write_file(list, ids.map(order => listed(order)).join(""))
-    Peers.open_orders.extend(ids[16..])
+    Peers.open_orders.extend(list_orders(40)[16..])
     set_peer_behavior("store", Behavior { path: "/orders/0/", response: :stall })
     expect run_capacity("cleanup").stdout.starts_with("Canceled 24 test orders.")
     expect Peers.open_orders.is_empty() and listed_entries().size == 16
@@ -173,9 +210,7 @@ test "orders that the store refuses, or a few that hang, don't keep the rest fro
 // Lists this many open orders, of which some hang when they're canceled.
 fn expect_cleanup_to_get_past(hanging: [Text], count: Size) {
   with_plan(() => {
-    ids = List.filled_by(count, order => "{order}")
-    write_file(list, ids.map(order => listed(order)).join(""))
-    Peers.open_orders.extend(ids)
+    Peers.open_orders.extend(list_orders(count))
     for order in hanging {
       set_peer_behavior("store", Behavior { path: "/orders/{order}/", response: :stall })
     }
@@ -208,9 +243,7 @@ test "cleanup outlasts a short outage" {
 
 test "after a signal, cleanup's list has just the orders that are still open" {
   with_plan(() => {
-    ids = List.filled_by(20, order => "{order}")
-    write_file(list, ids.map(order => listed(order)).join(""))
-    Peers.open_orders.extend(ids)
+    Peers.open_orders.extend(list_orders(20))
     set_peer("store", :slow(1s))
     process = start_command(command_line("cleanup"))
     wait(500ms)
@@ -325,6 +358,7 @@ test "a wrong path's 404 isn't taken to mean that the trial's order is already g
     edit_plan("/orders/", "/order/")
     run = run_capacity("search")
     expect run.exit_code == 4 and run.stdout.starts_with("Aborted: the trial visit's order")
+    expect run.stdout.ends_with(nothing_canceled("1 placed and not canceled").stdout)
     expect Peers.orders_placed == 1 and listed_entries().size == 1
   })
 }

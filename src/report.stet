@@ -1,5 +1,6 @@
 // Words what the command prints.
 import unicode
+import ./cleanup { Progress }
 import ./conductor { Findings, Stop }
 import ./level { Level }
 import ./orders { Book }
@@ -89,8 +90,12 @@ fn stop_text(stop: Stop) -> Text {
 }
 
 // `failure` says why the list couldn't be saved, and then it's printed in full.
-pub fn cleanup_summary(canceled: Int, left: Book, list_name: Str, failure: Text?) -> Text {
-  var lines: List<Text> = ["Canceled {canceled.with_noun("test order", "test orders")}."]
+pub fn cleanup_summary(progress: Progress, left: Book, list_name: Str, failure: Text?) -> Text {
+  var lines: List<Text> = ["Canceled {progress.canceled.with_noun("test order", "test orders")}."]
+  if progress.has_doubts() {
+    lines.push("No cancel has worked, so already_canceled_statuses wasn't believed.")
+  }
+
   if failure is some(reason) { lines.push("The cleanup list couldn't be saved: {reason}") }
   if left.is_empty() { return (lines + ["Nothing is left to clean up."]).join("\n") }
 
