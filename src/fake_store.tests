@@ -4,10 +4,15 @@ import sim
 import tls { Tls }
 import server/scenarios { FakeResponse, PeerRequest, Peers }
 
+// In this part of the first level, the store takes this long over a step's requests.
+pub data Slowdown { step: Text, from: Duration = 0s, until: Duration = 1h, delay: Duration = 300ms }
+
 pub shared data FakeStore {
   checkout_response: FakeResponse? = none,  // given in place of taking an order
   checkout_time: Duration = 0s,  // Checkouts take this long each, and wait in one line.
   slow_visits: List<Text> = [],  // Their carts take a second. They're named without the run's id.
+  slowdowns: List<Slowdown> = [],
+  level_start: Moment? = none,  // when the first level's first visit browsed
   busy_until: Moment = Moment.epoch(),
   arrivals: Map<Text, Moment> = Map(),  // when each visit began
   cart_owners: Map<Text, Text> = Map(),
@@ -23,17 +28,30 @@ pub shared data FakeStore {
 pub FakeStore is Peers {
   fn respond(edit self, request: PeerRequest) -> FakeResponse {
     match request.route {
-      ["POST", "carts"] => @open_cart(request)
+      ["GET", "products", visit] => {
+        if visit.cut('-').1 == "1-0" { @level_start = request.at }
+        @slowed("browse", request, FakeResponse {})
+      }
+      ["POST", "carts"] => @slowed("cart", request, @open_cart(request))
       ["POST", "carts", cart, "items"] => {
         expect @cart_owners.get(cart) == request.header("x-shopper")  // It's their own cart.
-        FakeResponse {}
+        @slowed("add", request, FakeResponse {})
       }
       ["GET", "shop", "find"] => FakeResponse { body: "<html>" }
-      ["POST", "orders"] => @check_out(request)
+      ["POST", "orders"] => @slowed("checkout", request, @check_out(request))
       ["POST", "orders", order, "cancel"] => @cancel(order)
       else => FakeResponse { status: 404 }
     }
   }
+}
+
+fn FakeStore.slowed(self, step: Str, request: PeerRequest, response: FakeResponse) -> FakeResponse {
+  start = @level_start else return response
+  slowdown = @slowdowns.first_where(slowdown => {
+    slowdown.step == step and slowdown.from <= request.at - start < slowdown.until
+  }) else return response
+
+  FakeResponse { ..response, delay_ms: response.delay_ms + slowdown.delay.ms() }
 }
 
 fn FakeStore.open_cart(edit self, request: PeerRequest) -> FakeResponse {

@@ -8,7 +8,7 @@ import server/scenarios {
   run_command, set_peer, set_peer_behavior, set_disk_fault, start_command, main_host, wait,
   write_file,
 }
-import ./fake_store { FakeStore, HangingTls }
+import ./fake_store { FakeStore, HangingTls, Slowdown }
 import ./orders { Entry }
 import ./samples { plan_text }
 import ./search
@@ -591,6 +591,49 @@ test "a level doesn't pass if a request couldn't be sent" {
     })
 
     expect run.stdout.contains("not generated in full, as a request couldn't be sent (step add:")
+  })
+}
+
+// ## Which step is named
+
+// Visits are 50 ms apart, and each step's target is 150 ms.
+const four_steps = `
+  {
+    "steps": [
+      {"name": "browse", "target_ms": 150, "request": {"path": "/products/${visit}"}},
+      {"name": "cart", "target_ms": 150, "keep": {"cart": "cart.id"},
+       "request": {"method": "POST", "path": "/carts", "body": {"shopper": "${visit}"}}},
+      {"name": "add", "target_ms": 150,
+       "request": {"method": "POST", "path": "/carts/${cart}/items",
+                   "headers": {"x-shopper": "${visit}"}}},
+      {"name": "checkout", "target_ms": 150, "keep": {"order": "id"},
+       "request": {"method": "POST", "path": "/orders",
+                   "body": {"cart": "${cart}", "shopper": "${visit}"}}}
+    ],
+    "visits_per_minute": {"min": 1200, "start": 1200, "max": 1200},
+    "level": {"warm_up_s": 5, "measure_s": 10},
+    "timeout_ms": 5000
+  }
+  `
+
+fn pause_before(step: Str, pause: Duration) {
+  edit_plan("\"name\":\"{step}\"", "\"name\":\"{step}\",\"pause_ms\":{pause.ms()}")
+}
+
+fn expect_first_to_suffer(run: CommandResult, step: Str) {
+  expect lines_with(run, "Level")
+    == ["Level 1, 1,200 visits a minute: missed its targets, first at {step}"]
+  expect lines_with(run, "First") == ["First step to suffer: {step}, at 1,200 visits a minute"]
+}
+
+test "the step that slowed first is named, even if a pause keeps the measured visits from it" {
+  (first, second) = each(("checkout", "browse"), ("browse", "checkout"))
+  with_plan(four_steps, () => {
+    pause_before("checkout", 5s)
+    Peers.slowdowns = [Slowdown { step: first, from: 6s }, Slowdown { step: second, from: 8s }]
+    run = run_capacity("search")
+    expect_first_to_suffer(run, first)
+    for step in ["browse", "cart", "add", "checkout"] { expect row(run, step)[0] == 200 }
   })
 }
 
