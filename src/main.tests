@@ -637,6 +637,31 @@ test "the step that slowed first is named, even if a pause keeps the measured vi
   })
 }
 
+type StepName = browse | cart | add | checkout
+type Tenths = Int where 0 <= it <= 20
+
+test "wherever the pause is, the first step to slow down in the measuring time is named" (
+  paused: StepName,
+  pause: Tenths,
+  first: StepName,
+  first_after: Tenths,
+  second: StepName,
+  second_after: Tenths,
+) {
+  with_plan(four_steps, () => {
+    edit_plan(`"warm_up_s":5,"measure_s":10`, `"warm_up_s":1,"measure_s":3`)
+    pause_before(paused.name, 100ms * pause)
+
+    // A step overruns its allowance with its fourth slow request, so 300 ms is a clear lead.
+    from = max(1s, 100ms * pause) + 100ms * first_after
+    Peers.slowdowns = [
+      Slowdown { step: first.name, from },
+      Slowdown { step: second.name, from: from + 300ms + 100ms * second_after },
+    ]
+    expect_first_to_suffer(run_capacity("search"), first.name)
+  })
+}
+
 // ## A whole search
 
 fn lines_with(run: CommandResult, prefix: Str) -> List<Text> {
