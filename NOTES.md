@@ -1,12 +1,6 @@
 # Notes
 
 ## Open questions
-- **Does "first step to suffer" mean first in the script, in time or as the load rises?** It's taken
-  from the lowest rate at which the store failed. There it's the step with heavy errors, or else the
-  one that first had more slow or failed requests than the whole level allowed it. Only measured
-  visits count, and pauses bring them to later steps later. So of two steps that miss, the earlier in
-  the script may be named though the other slowed down first. The alternative is to measure every
-  step over the same span of time.
 - **Who's blamed when it's unclear?** If a hung store uses up the worker's open visits or descriptors
   before a request times out, no step is named, and the report says that the store may serve more.
   The alternative is to judge the open requests too.
@@ -21,6 +15,7 @@
 5. My store gets no more than I allowed. The search keeps to my rates and my number of levels, stops
    on heavy errors, and starts no level until the store has recovered from the last.
 6. Each shopper uses their own cart.
+7. A step that met its targets is never blamed for missing them.
 
 ## Other rules
 - Before any load, one of three trial visits has to succeed, and its order has to be canceled if the
@@ -32,6 +27,10 @@
 - A warm-up lasts at least as long as a visit's pauses. A level measures the visits that are due in
   its measuring time, and keeps the load up until they've all ended.
 - The percentile is by nearest rank, over all of a step's measured requests, including failed ones.
+- The first step to suffer is taken from the lowest rate at which the store failed. There it's the
+  step with heavy errors. Or else, of those that missed their targets, it's the one that first had
+  more slow or failed requests than its measured ones allow it. That counts every request that ends
+  once the measuring time has begun, whichever visit it belongs to.
 - A level ends at the worker's first shortfall, even in the warm-up. No step is blamed for it, and the
   search goes on below that rate.
 - A visit that's overdue by more than `max_lag_ms` when a measured one ends is a shortfall too. A

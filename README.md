@@ -18,6 +18,10 @@ It takes about a minute, prints a table for each level, and ends much like this:
     Canceled 692 test orders.
     Nothing is left to clean up.
 
+Of the steps that miss their targets, the first to suffer is the one that first has more slow or
+failed requests than it's allowed. That counts every request that ends after the warm-up, so the
+order in which steps slowed during the warm-up isn't seen.
+
 Ctrl-C ends the load, cancels the orders and reports what was found so far. Orders that may still be
 open are listed in test-orders/cleanup.jsonl, or in the folder that `--orders` names. To cancel those
 that an earlier run left:
@@ -75,7 +79,8 @@ what may happen, and in what order. That the search goes on to run them at all i
    is above all that passed and below all that failed. A level passes just when it has no shortfall
    or heavy errors, as many measured visits ended as its timetable has, and each step's own recorded
    requests meet its own targets. The first step to suffer comes from the lowest rate at which the
-   store failed, and is the first there to have heavy errors, or else to overrun its allowance.
+   store failed, and is the first there to have heavy errors. Or else it's the first to overrun its
+   allowance among those that missed their targets, counting any visit's requests after the warm-up.
    *Only tested:* the printed report, with its medians and percentiles, and exit codes 0 to 3.
 2. **A level in full.** Just before each of a level's requests, its lag is taken from when it was due.
    Too much lag, a visit without room, or a request that the worker couldn't send is a shortfall, and
@@ -106,6 +111,8 @@ what may happen, and in what order. That the search goes on to run them at all i
    and no level follows unless the plan says so. *Only tested:* the length of the rest, giving up on
    a recovery, and stopping the visits that are under way.
 6. **Carts.** Carrying each shopper's cart from step to step is only tested.
+7. **Blame.** A step that's named for missing its targets did miss them, in its own measured
+   requests. *Only tested:* that the report prints that step's name.
 
 The plan's ranges are checked when it's read. The clock, and what the HTTP client says happened to a
 request, are taken on trust. So is a status that confirms a cancel, or that refuses a checkout.

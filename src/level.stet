@@ -128,7 +128,7 @@ fn run_visit(shoppers: Shoppers, name: Str, visit: Size, due: MonotonicTime, sta
     ended_visit == visit and Meter.record.calls.size == Shoppers.send.calls.size
   }
 
-  // Heavy errors are timed by when requests end.
+  // Heavy errors and setbacks are timed by when requests end.
   claim before Meter.record(_, _, into_level) {
     last read_clock returned now and into_level == now - start
   }

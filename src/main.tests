@@ -637,6 +637,19 @@ test "the step that slowed first is named, even if a pause keeps the measured vi
   })
 }
 
+test "a step that was only slow for visits that aren't measured is never blamed" {
+  with_plan(four_steps, () => {
+    pause_before("checkout", 5s)
+    Peers.slowdowns = [Slowdown { step: "checkout", from: 6s, until: 8s }]
+    if each(true, false) {
+      Peers.slowdowns.push(Slowdown { step: "browse", from: 8s })
+      expect_first_to_suffer(run_capacity("search"), "browse")
+    } else {
+      expect run_capacity("search").stdout.starts_with("Level 1, 1,200 visits a minute: passed\n")
+    }
+  })
+}
+
 type StepName = browse | cart | add | checkout
 type Tenths = Int where 0 <= it <= 20
 

@@ -50,16 +50,14 @@ pub fn Counts.meet(self, targets: Targets) -> Bool {
     and @failed * all_units <= @requests * targets.max_error_percent.units
 }
 
-// Whether the first `ended` of a level's samples have more of this step's slow or failed requests
-// than the whole level allows it.
-pub spec fn has_suffered(plan: Plan, samples: [Sample], step: Int, ended: Int) -> Bool {
-  require 0 <= step < plan.steps.size and 0 <= ended <= samples.size
+// Whether `seen` has more of this step's slow or failed requests than its measured ones allow it.
+spec fn is_over_allowance(plan: Plan, measured: [Sample], seen: [Sample], step: Int) -> Bool {
+  require 0 <= step < plan.steps.size
 
-  requests = samples.count(sample => sample.step == step)
-  slow_count(samples[..ended], step, plan.steps[step].target_ms) * 10_000
+  requests = measured.count(sample => sample.step == step)
+  slow_count(seen, step, plan.steps[step].target_ms) * 10_000
       > requests * (10_000 - plan.targets.percentile.units)
-    or failed_count(samples[..ended], step) * 10_000
-      > requests * plan.targets.max_error_percent.units
+    or failed_count(seen, step) * 10_000 > requests * plan.targets.max_error_percent.units
 }
 
 spec fn slow_count(samples: [Sample], step: Int, target: Duration) -> Int {
@@ -72,60 +70,90 @@ spec fn failed_count(samples: [Sample], step: Int) -> Int {
   samples.count(sample => sample.step == step and sample.outcome is not :ok)
 }
 
-pub spec fn misses_targets(plan: Plan, samples: [Sample], step: Int) -> Bool {
-  0 <= step < plan.steps.size and has_suffered(plan, samples, step, samples.size)
+pub spec fn misses_targets(plan: Plan, measured: [Sample], step: Int) -> Bool {
+  0 <= step < plan.steps.size and is_over_allowance(plan, measured, measured, step)
+}
+
+// Whether `setbacks` has at least as many of each step's slow and failed requests as were measured.
+pub spec fn covers(plan: Plan, measured: [Sample], setbacks: [Sample]) -> Bool {
+  every step in 0..plan.steps.size {
+    target = plan.steps[step].target_ms
+    slow_count(measured, step, target) <= slow_count(setbacks, step, target)
+      and failed_count(measured, step) <= failed_count(setbacks, step)
+  }
+}
+
+// Whether the step missed its targets, and the first `ended` setbacks put it over its allowance.
+spec fn has_suffered(
+  plan: Plan,
+  measured: [Sample],
+  setbacks: [Sample],
+  step: Int,
+  ended: Int,
+) -> Bool {
+  require 0 <= ended <= setbacks.size
+
+  misses_targets(plan, measured, step)
+    and is_over_allowance(plan, measured, setbacks[..ended], step)
 }
 
 // The step missed its targets, and no other had suffered at a time when it hadn't.
-pub spec fn suffered_first(plan: Plan, samples: [Sample], step: Int) -> Bool {
-  misses_targets(plan, samples, step) and every ended in 0..=samples.size {
-    has_suffered(plan, samples, step, ended)
-      or every other in 0..plan.steps.size { not has_suffered(plan, samples, other, ended) }
-  }
-}
-
-proof fn suffering_lasts(plan: Plan, samples: [Sample], step: Int, earlier: Int, later: Int) {
-  about has_suffered(plan, samples, step, earlier), has_suffered(plan, samples, step, later)
-
-  require 0 <= step < plan.steps.size and 0 <= earlier <= later <= samples.size
-
-  claim if has_suffered(plan, samples, step, earlier) { has_suffered(plan, samples, step, later) }
-}
-
-// Of the steps that miss their targets, returns the one that first had more slow or failed requests
-// than the whole level allows it. The samples are in the order that they ended.
-pub fn first_to_suffer(plan: Plan, samples: [Sample]) -> Size? {
-  claim if result is some(step) {
-    suffered_first(plan, samples, step)
-  } else {
-    every step in 0..plan.steps.size { not misses_targets(plan, samples, step) }
-  }
-
-  var totals = List.filled(plan.steps.size, 0)
-  for ended, sample in samples {
-    invariant totals.size == plan.steps.size
-    invariant every step, total in totals {
-      total == samples[..ended].count(each => each.step == step)
+pub spec fn suffered_first(plan: Plan, measured: [Sample], setbacks: [Sample], step: Int) -> Bool {
+  misses_targets(plan, measured, step) and every ended in 0..=setbacks.size {
+    has_suffered(plan, measured, setbacks, step, ended) or every other in 0..plan.steps.size {
+      not has_suffered(plan, measured, setbacks, other, ended)
     }
+  }
+}
 
-    totals[sample.step] += 1
+proof fn suffering_lasts(
+  plan: Plan,
+  measured: [Sample],
+  setbacks: [Sample],
+  step: Int,
+  earlier: Int,
+  later: Int,
+) {
+  about has_suffered(plan, measured, setbacks, step, earlier),
+    has_suffered(plan, measured, setbacks, step, later)
+
+  require 0 <= earlier <= later <= setbacks.size
+
+  claim if has_suffered(plan, measured, setbacks, step, earlier) {
+    has_suffered(plan, measured, setbacks, step, later)
+  }
+}
+
+// Of the steps whose measured requests miss their targets, returns the one that first had more
+// setbacks than those allow it. Setbacks are slow or failed requests, in the order that they ended.
+pub fn first_to_suffer(plan: Plan, measured: [Sample], setbacks: [Sample]) -> Size? {
+  proved require covers(plan, measured, setbacks)
+
+  claim if result is some(step) {
+    suffered_first(plan, measured, setbacks, step)
+  } else {
+    every step in 0..plan.steps.size { not misses_targets(plan, measured, step) }
   }
 
+  totals =
+    List.filled_by(plan.steps.size, step => counts_of(measured, step, plan.steps[step].target_ms))
   var so_far = List.filled(plan.steps.size, Counts {})
-  for ended, sample in samples {
+  for ended, sample in setbacks {
     invariant so_far.size == plan.steps.size
     invariant every step in 0..plan.steps.size {
-      so_far[step].slow == slow_count(samples[..ended], step, plan.steps[step].target_ms)
-        and so_far[step].failed == failed_count(samples[..ended], step)
+      so_far[step].slow == slow_count(setbacks[..ended], step, plan.steps[step].target_ms)
+        and so_far[step].failed == failed_count(setbacks[..ended], step)
     }
 
-    invariant every step in 0..plan.steps.size { not has_suffered(plan, samples, step, ended) }
+    invariant every step in 0..plan.steps.size {
+      not has_suffered(plan, measured, setbacks, step, ended)
+    }
 
     edit counts = so_far[sample.step]
     counts.add(sample, plan.steps[sample.step].target_ms)
-    if not Counts { ..counts, requests: totals[sample.step] }.meet(plan.targets) {
-      return sample.step
-    }
+    total = totals[sample.step]
+    is_over = not Counts { ..counts, requests: total.requests }.meet(plan.targets)
+    if is_over and not total.meet(plan.targets) { return sample.step }
   }
 
   none

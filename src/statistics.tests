@@ -20,15 +20,22 @@ test "a delay at the target is on time, and a timeout is both slow and failed" {
   expect counts_of(samples, 0, 200ms) == Counts { requests: 10, slow: 3, failed: 6 }
 }
 
+fn first_among(samples: [Sample]) -> Size? { first_to_suffer(sample_plan(), samples, samples) }
+
 test "the first step to suffer is the first to go over its allowance" {
   healthy = repeated(100, 0, 1ms) + repeated(100, 1, 1ms) + repeated(100, 2, 1ms)
   outlier = repeated(1, 0, 1s)
-  expect first_to_suffer(sample_plan(), outlier + healthy) is none
-  expect first_to_suffer(
-    sample_plan(),
-    outlier + repeated(6, 2, 1s) + repeated(50, 0, 1s) + healthy,
-  ) == 2
-  expect first_to_suffer(sample_plan(), healthy + repeated(2, 1, 1ms, :error)) == 1
+  expect first_among(outlier + healthy) is none
+  expect first_among(outlier + repeated(6, 2, 1s) + repeated(50, 0, 1s) + healthy) == 2
+  expect first_among(healthy + repeated(2, 1, 1ms, :error)) == 1
+}
+
+test "requests that weren't measured don't add to a step's allowance" {
+  (unmeasured, first): (Size, Size) = each((5, 0), (6, 2))  // Each step is allowed 5.
+  slow = repeated(6, 0, 1s) + repeated(6, 2, 1s)
+  measured = slow + repeated(94, 0, 1ms) + repeated(94, 2, 1ms)
+  setbacks = repeated(unmeasured, 2, 1s) + slow + repeated(900, 2, 1s)
+  expect first_to_suffer(sample_plan(), measured, setbacks) == first
 }
 
 test "the percentile that's shown is within the target just when the step passes" (

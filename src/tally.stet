@@ -18,6 +18,9 @@ pub type Tally {
   plan: Plan,
   timetable: Timetable,
   samples: List<Sample> = [],  // the measured visits' requests, as they ended
+  // The slow or failed requests of any visit, as they ended, since the measuring time began. Pauses
+  // bring the measured visits to later steps later, so those can't show which step slowed first.
+  setbacks: List<Sample> = [],
   breakers: List<Breaker>,
   begun_visits: Size = 0,
   open_visits: Int = 0,
@@ -26,12 +29,14 @@ pub type Tally {
   tripped_step: Size? = none,
 }
   claim @breakers.size == @plan.steps.size
+  claim statistics.covers(@plan, @samples, @setbacks)
 
   // A shortfall or heavy errors are never forgotten, and no recorded request is dropped.
   claim every method {
     (old @fault is none or @fault == old @fault)
       and (old @tripped_step is none or @tripped_step == old @tripped_step)
       and (old @samples).is_prefix_of(@samples)
+      and (old @setbacks).is_prefix_of(@setbacks)
   }
 
   claim every method { identical(@plan, old @plan) and @timetable == old @timetable }
@@ -39,6 +44,7 @@ pub type Tally {
 pub fn Tally.new(take plan: Plan, timetable: Timetable) -> Tally {
   claim identical(result.plan, old plan) and result.timetable == timetable
   claim result.samples.is_empty() and result.begun_visits == 0 and result.measured_ended == 0
+  claim result.setbacks.is_empty()
 
   Tally { breakers: List.filled(plan.steps.size, Breaker()), plan, timetable }
 }
@@ -94,6 +100,16 @@ pub fn Tally.record(edit self, visit: Size, sample: Sample, now: Duration) {
   claim @samples
     == if @timetable.is_measured(visit) { old @samples + [sample] } else { old @samples }
 
+  // From the start of the measuring time, it's a setback if it's slow or failed, whatever its
+  // visit.
+  claim @setbacks
+    == if (@timetable.is_measured(visit) or now >= @timetable.warm_up)
+        and (sample.delay > @plan.steps[sample.step].target_ms or sample.outcome is not :ok) {
+          old @setbacks + [sample]
+        } else {
+          old @setbacks
+        }
+
   // Measured or not, it counts toward heavy errors, and only those of its own step.
   spec stretch = (old @breakers)[sample.step].stretch
     + [breaker.Ended { at: now, is_failure: sample.outcome is :error | :timeout }]
@@ -108,7 +124,12 @@ pub fn Tally.record(edit self, visit: Size, sample: Sample, now: Duration) {
     step == sample.step or other.stretch == (old @breakers)[step].stretch
   }
 
-  if @timetable.is_measured(visit) { @samples.push(sample) }
+  is_measured = @timetable.is_measured(visit)
+  if is_measured { @samples.push(sample) }
+
+  went_badly = sample.is_slow(@plan.steps[sample.step].target_ms) or sample.is_failure()
+  if went_badly and (is_measured or now >= @timetable.warm_up) { @setbacks.push(sample) }
+
   is_heavy = @breakers[sample.step].add(@plan.heavy_errors, now, sample.is_failure())
   if is_heavy and @tripped_step is none { @tripped_step = sample.step }
 }
@@ -140,7 +161,7 @@ pub fn Tally.verdict(self) -> Verdict {
   claim if result is :missed(step) {
     @fault is none
       and @measured_ended == @timetable.measured_visits
-      and statistics.suffered_first(@plan, @samples, step)
+      and statistics.suffered_first(@plan, @samples, @setbacks, step)
   }
 
   claim if result is :not_generated(_) {
@@ -155,7 +176,8 @@ pub fn Tally.verdict(self) -> Verdict {
 
   for step in 0..@plan.steps.size {
     if not @meets_targets(step) {
-      return :missed(first_to_suffer(@plan, @samples) else panic("a step that missed has suffered"))
+      first = first_to_suffer(@plan, @samples, @setbacks)
+      return :missed(first else panic("a step that missed has suffered"))
     }
   }
 

@@ -46,6 +46,19 @@ test "each step is held to its own target" {
   expect tally.verdict() == if excess == 0s { :passed } else { :missed(step) }
 }
 
+test "a warm-up visit's request shows which step suffered first, if it ends in the measuring time" {
+  // The first measured visit is due at 2 s, which is after the measuring time has begun.
+  (now, first): (Duration, Size) = each((1800ms - 1us, 0), (1800ms, 2))
+  (delay, outcome): (Duration, Outcome) = each((1s, :ok), (1ms, :error))
+  var tally = new_tally(`{"level": {"warm_up_s": 1.8, "measure_s": 5}}`)
+  tally.record(0, Sample { step: 1, delay, outcome }, 1800ms)  // It goes on to meet its targets.
+  tally.record(1, Sample { step: 2, delay, outcome }, now)
+  tally.record(4, Sample { step: 0, delay, outcome }, 2s)
+  tally.shop(0, 13)
+  tally.shop(13, 14, delay: 1s)
+  expect tally.verdict() == :missed(first)
+}
+
 test "one late request spoils a level, even in the warm-up" {
   var tally = new_tally()
   tally.note_lag(100ms)

@@ -7,7 +7,13 @@ const micros_per_minute = 60_000_000
 
 // Visits are numbered from 0. Those of the warm-up come first, and then the measured ones. More
 // follow, to keep the load up for as long as a measured one may still be under way.
-pub data Timetable { rate: Rate, warm_up_visits: Int, measured_visits: Int, end: Duration }
+pub data Timetable {
+  rate: Rate,
+  warm_up: Duration,  // The measuring time starts after this.
+  warm_up_visits: Int,
+  measured_visits: Int,
+  end: Duration,
+}
 
 pub fn Timetable.new(plan: Plan, rate: Rate) -> Timetable {
   claim result.rate == rate
@@ -15,6 +21,10 @@ pub fn Timetable.new(plan: Plan, rate: Rate) -> Timetable {
   // The warm-up and the measuring each have enough visits to last their time.
   claim result.warm_up_visits * 60_000_000 >= plan.level.warm_up_s.micros() * rate
   claim result.measured_visits == (plan.level.measure_s.micros() * rate).ceil_div(60_000_000)
+
+  // The measured visits begin with the first that's due in the measuring time.
+  claim result.warm_up >= plan.level.warm_up_s
+  claim result.warm_up_visits == (result.warm_up.micros() * rate).ceil_div(60_000_000)
 
   // No level could pass on no visits, or end before a measured one was due.
   claim result.measured_visits >= 1
@@ -31,10 +41,11 @@ pub fn Timetable.new(plan: Plan, rate: Rate) -> Timetable {
   }
 
   // The last step gets no load until the first shopper has sat through every pause.
-  warm_up_visits = visits_in(max(plan.level.warm_up_s, pauses), rate)
+  warm_up = max(plan.level.warm_up_s, pauses)
+  warm_up_visits = visits_in(warm_up, rate)
   measured_visits = visits_in(plan.level.measure_s, rate)
   end = offset_of(warm_up_visits + measured_visits, rate) + longest_visit
-  Timetable { rate, warm_up_visits, measured_visits, end }
+  Timetable { rate, warm_up, warm_up_visits, measured_visits, end }
 }
 
 // How many visits are due before this much time has passed.

@@ -14,7 +14,7 @@ test "the warm-up lasts at least as long as a shopper's pauses" {
   expect Timetable(plan, 6000).warm_up_visits == 10
 
   plan.steps[2].pause_ms = 250ms
-  expect Timetable(plan, 6000).warm_up_visits == 35
+  expect Timetable(plan, 6000).warm_up_visits == 35 and Timetable(plan, 6000).warm_up == 350ms
 }
 
 test "every rate has a measured visit, and doesn't drift" (rate: Rate) {
