@@ -616,6 +616,15 @@ const four_steps = `
   }
   `
 
+// The level has 20 visits of warm-up, and 60 measured ones.
+fn with_short_level(max_open_visits: Int = 10_000, scene: fn()) {
+  with_plan(four_steps, () => {
+    edit_plan(`"warm_up_s":5,"measure_s":10`, `"warm_up_s":1,"measure_s":3`)
+    edit_plan(`"level"`, "\"worker\":\{\"max_open_visits\":{max_open_visits}\},\"level\"")
+    scene()
+  })
+}
+
 fn pause_before(step: Str, pause: Duration) {
   edit_plan("\"name\":\"{step}\"", "\"name\":\"{step}\",\"pause_ms\":{pause.ms()}")
 }
@@ -661,8 +670,7 @@ test "wherever the pause is, the first step to slow down in the measuring time i
   second: StepName,
   second_after: Tenths,
 ) {
-  with_plan(four_steps, () => {
-    edit_plan(`"warm_up_s":5,"measure_s":10`, `"warm_up_s":1,"measure_s":3`)
+  with_short_level(() => {
     pause_before(paused.name, 100ms * pause)
 
     // A step overruns its allowance with its fourth slow request, so 300 ms is a clear lead.
@@ -672,6 +680,32 @@ test "wherever the pause is, the first step to slow down in the measuring time i
       Slowdown { step: second.name, from: from + 300ms + 100ms * second_after },
     ]
     expect_first_to_suffer(run_capacity("search"), first.name)
+  })
+}
+
+const not_generated = "Level 1, 1,200 visits a minute: not generated in full, as"
+const crowded = "{not_generated} the worker reached max_open_visits"
+const may_serve_more = "The store may serve more: 1,200 visits a minute wasn't generated in full."
+
+fn may_be_the_limit(step: Str) -> Text {
+  "The store may be the limit: {step} had overdue requests at 1,200 visits a minute."
+}
+
+fn expect_shortfall(run: CommandResult, level_line: Str, hint: Str) {
+  expect lines_with(run, "Level") == [level_line] and lines_with(run, "The store") == [hint]
+  expect run.stdout.contains("Best passing rate: none\nFirst step to suffer: none seen\n")
+}
+
+test "a store that hangs until the worker has no room isn't said to serve more" {
+  with_short_level(max_open_visits: 60, () => {
+    Peers.slowdowns = [Slowdown { step: "add", delay: 1m }]
+    run = run_capacity("search")
+    expect_shortfall(
+      run,
+      "{crowded}, with 57 requests overdue, most at add",
+      may_be_the_limit("add"),
+    )
+    expect run.exit_code == 1 and row(run, "add") == [0, 0, 0, 150]
   })
 }
 
