@@ -709,6 +709,49 @@ test "a store that hangs until the worker has no room isn't said to serve more" 
   })
 }
 
+type Room = Int where 1 <= it <= 70
+
+test "wherever the store hangs, a worker with no room counts just the requests that are overdue" (
+  hung: StepName,
+  pause: Tenths,
+  room: Room,
+) {
+  with_short_level(max_open_visits: room, () => {
+    pause_before(hung.name, 25ms + 100ms * pause)
+    Peers.slowdowns = [Slowdown { step: hung.name, delay: 1m }]
+    run = run_capacity("search")
+
+    // No visit ends, so the level does when the one numbered `room` is due.
+    waits = List.filled_by(room, visit => 50ms * (room - visit) - 25ms - 100ms * pause)
+    match waits.count(waited => waited > 150ms) {
+      0 => expect_shortfall(run, crowded, may_serve_more)
+      count => {
+        requests = if count == 1 { "1 request" } else { "{count} requests" }
+        line = "{crowded}, with {requests} overdue, most at {hung.name}"
+        expect_shortfall(run, line, may_be_the_limit(hung.name))
+      }
+    }
+  })
+}
+
+test "overdue requests are counted if descriptors run out, but not if a request is denied" {
+  is_exhausted = each(true, false)
+  with_short_level(() => {
+    Peers.slowdowns = [Slowdown { step: "add", delay: 1m }]
+    run = search_with(500ms, _ => {
+      wait((Peers.level_start else panic("no level")) + 1975ms - Clock.now())
+      Net.connect.answer_next(if is_exhausted { :too_many } else { :denied })
+    })
+
+    [line] = lines_with(run, "{not_generated} a request couldn't be sent (step browse: ")
+      else panic("{run.stdout}")
+    expect line.ends_with(
+      if is_exhausted { "), with 37 requests overdue, most at add" } else { ")" }
+    )
+    expect_shortfall(run, line, if is_exhausted { may_be_the_limit("add") } else { may_serve_more })
+  })
+}
+
 // ## A whole search
 
 fn lines_with(run: CommandResult, prefix: Str) -> List<Text> {
