@@ -1,9 +1,9 @@
 # Notes
 
 ## Open questions
-- **Who's blamed when it's unclear?** If a hung store uses up the worker's open visits or descriptors
-  before a request times out, no step is named, and the report says that the store may serve more.
-  The alternative is to judge the open requests too.
+- **Should heavy errors outrank overdue requests?** Checkouts are waited for after a level has ended.
+  So if hung ones fill the worker and then time out, they can still be heavy errors. The level's line
+  then says that, with no count of overdue requests, and the search is aborted as rule 5 asks.
 
 ## Rules that must always hold
 1. The rate that I'm given is the highest one that was really run and met every target.
@@ -33,7 +33,11 @@
   once the measuring time has begun, whichever visit it belongs to.
 - A level ends at the worker's first shortfall, even in the warm-up. No step is blamed for it, and the
   search goes on below that rate.
-- A visit that's overdue by more than `max_lag_ms` when a measured one ends is a shortfall too. A
+- If that shortfall is of open visits or file descriptors, the level's line counts the requests that
+  are overdue at that moment, including the warm-up's. It names the step with the most, or the earlier
+  on a tie. Running out of ports or of memory to connect counts too, as the worker can't tell them
+  from descriptors.
+- A visit that's late by more than `max_lag_ms` when a measured one ends is a shortfall too. A
   level doesn't pass if a signal stopped its load before its last measured visit had ended.
 - If the worker freezes while nothing is due, a reply's wait may count against the store.
 - Heavy errors abort the whole search, unless the plan chooses the level.

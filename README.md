@@ -70,6 +70,15 @@ an `Authorization`, `Cookie` or `Host` header can't be sent.
 
 Each open request needs a file descriptor, so raise `ulimit -n` for high rates.
 
+A store that hangs can use up the worker's open visits or file descriptors. So a level that ends that
+way counts its overdue requests: those that are still open, and longer past their due time than their
+step's target. If the lowest level that didn't pass had any, the report has this in place of "The
+store may serve more":
+
+    The store may be the limit: add had overdue requests at 1,200 visits a minute.
+
+That's a hint, since one overdue request is enough for it.
+
 ## What's proved
 
 The numbers are those of the rules in NOTES.md. The proofs about requests, visits and levels say
@@ -84,8 +93,10 @@ what may happen, and in what order. That the search goes on to run them at all i
    *Only tested:* the printed report, with its medians and percentiles, and exit codes 0 to 3.
 2. **A level in full.** Just before each of a level's requests, its lag is taken from when it was due.
    Too much lag, a visit without room, or a request that the worker couldn't send is a shortfall, and
-   a shortfall is never forgotten. *Only tested:* passing each visit to its own task, and that a level
-   can't pass once its load has stopped.
+   a shortfall is never forgotten. Of the requests that a level has as open when it runs out of room,
+   it counts just the overdue ones, and names the earliest step that has the most. *Only tested:*
+   passing each visit to its own task, that a level can't pass once its load has stopped, which
+   requests it has as open and at what moment, and recognizing a lack of file descriptors.
 3. **A slow store.** Visit n is due n / rate minutes into its level, to the microsecond. Visits are
    handed out in order, with none skipped. A later step is due when the one before it has ended and
    its pause is over. A recorded delay runs from then until after the request's end, and a visit
@@ -119,4 +130,4 @@ request, are taken on trust. So is a status that confirms a cancel, or that refu
 
 The tests run the whole command against a simulated store, with signals, kills, a frozen worker, a
 full disk, lost and stalled replies and hung TLS handshakes. They also run it against the demo store
-in real time, once with too few file descriptors. No test uses real TLS.
+in real time, and with too few file descriptors. No test uses real TLS.

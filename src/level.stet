@@ -14,7 +14,8 @@ shared port Meter = Tally {
   begin_visit,
   end_visit,
   note_lag,
-  note_fault,
+  begin_request,
+  note_unsent,
   record,
   is_over,
   verdict,
@@ -82,8 +83,9 @@ fn follow_timetable(
     due = start + offset
     if not sleep_until(due) or not tasks.yield_now() { return }
 
-    Meter.note_lag(read_clock() - due)
-    if Meter.is_over() or not Meter.begin_visit() { return level_is_over.wake_all() }
+    now = read_clock()
+    Meter.note_lag(now - due)
+    if Meter.is_over() or not Meter.begin_visit(now - start) { return level_is_over.wake_all() }
     if not hand_over(visit, due, launch) { return }
     visit += 1
   }
@@ -106,6 +108,15 @@ fn run_visit(shoppers: Shoppers, name: Str, visit: Size, due: MonotonicTime, sta
       and last read_clock returned now
       and last Meter.note_lag(lag) returned _
       and lag == now - step_due
+  }
+
+  // It's then open, under its own step and due time.
+  claim before Store.send(_, _, _) { Meter.begin_request.calls.size == Store.send.calls.size + 1 }
+  claim before Meter.begin_request(open_visit, step, due_into_level) {
+    open_visit == visit
+      and step == Meter.record.calls.size
+      and last sleep_until(step_due) returned true
+      and due_into_level == step_due - start
   }
 
   // A request's delay runs from when it was due to when it ended.
@@ -134,11 +145,14 @@ fn run_visit(shoppers: Shoppers, name: Str, visit: Size, due: MonotonicTime, sta
   }
 
   // A request that couldn't be sent spoils the level.
-  claim after Shoppers.visit returned :unsent(_) { Meter.note_fault called }
+  claim after Shoppers.visit returned :unsent(_) { Meter.note_unsent called }
   claim before Shoppers.visit(_, _, visit_start, _) { visit_start == due }
 
   ending = shoppers.visit(name, due, event => match event {
-    :leaving(lag) => Meter.note_lag(lag)
+    :leaving(step, step_due) => {
+      Meter.begin_request(visit, step, step_due - start)
+      Meter.note_lag(read_clock() - step_due)
+    }
     :ended(sample) => Meter.record(visit, sample, read_clock() - start)
   })
 
@@ -146,7 +160,7 @@ fn run_visit(shoppers: Shoppers, name: Str, visit: Size, due: MonotonicTime, sta
     // A checkout is waited for even once the load has stopped, but then it can't finish the level.
     :completed | :failed(_, _) if tasks.is_canceled() => {}
     :completed | :failed(_, _) => Meter.end_visit(visit, read_clock() - start)
-    :unsent(reason) => Meter.note_fault(:unsent(reason))
+    :unsent(unsent) => Meter.note_unsent(visit, unsent, read_clock() - start)
     :interrupted => {}
   }
 

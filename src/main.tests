@@ -709,6 +709,25 @@ test "a store that hangs until the worker has no room isn't said to serve more" 
   })
 }
 
+test "a worker with no room is still the limit if nothing is overdue" {
+  with_short_level(max_open_visits: 2, () => {
+    Peers.slowdowns = [Slowdown { step: "add", delay: 120ms }]
+    expect_shortfall(run_capacity("search"), crowded, may_serve_more)
+  })
+}
+
+// Checkouts are waited for once the level has ended, so they still time out.
+test "hung checkouts that fill the worker can still be heavy errors, which abort the search" {
+  with_short_level(max_open_visits: 60, () => {
+    Peers.slowdowns = [Slowdown { step: "checkout", delay: 1m }]
+    run = run_capacity("search")
+    expect lines_with(run, "Level")
+      == ["Level 1, 1,200 visits a minute: aborted on heavy errors at checkout"]
+    expect run.stdout.contains("Aborted on heavy errors.")
+      and lines_with(run, "The store").is_empty()
+  })
+}
+
 type Room = Int where 1 <= it <= 70
 
 test "wherever the store hangs, a worker with no room counts just the requests that are overdue" (
@@ -717,6 +736,7 @@ test "wherever the store hangs, a worker with no room counts just the requests t
   room: Room,
 ) {
   with_short_level(max_open_visits: room, () => {
+    edit_plan(`"level"`, `"heavy_errors":{"min_requests":999},"level"`)
     pause_before(hung.name, 25ms + 100ms * pause)
     Peers.slowdowns = [Slowdown { step: hung.name, delay: 1m }]
     run = run_capacity("search")

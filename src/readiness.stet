@@ -91,7 +91,7 @@ fn readiness_after(shoppers: Shoppers, ending: Ending) -> Readiness {
   match ending {
     :completed => :ready
     :failed(step, reason) => :not_ready("step {shoppers.plan.steps[step].name}: {reason}")
-    :unsent(reason) => :not_ready(reason)
+    :unsent(unsent) => :not_ready(unsent.reason)
     :interrupted => :interrupted
   }
 }

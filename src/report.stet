@@ -37,17 +37,24 @@ fn verdict_text(plan: Plan, verdict: Verdict) -> Text {
     :passed => "passed"
     :missed(step) => "missed its targets, first at {plan.steps[step].name}"
     :heavy_errors(step) => "aborted on heavy errors at {plan.steps[step].name}"
-    :not_generated(shortfall) => "not generated in full, as {shortfall_text(shortfall)}"
+    :not_generated(shortfall) =>
+      "not generated in full, as {shortfall_text(shortfall)}{overdue_text(plan, shortfall)}"
   }
 }
 
 fn shortfall_text(shortfall: Shortfall) -> Text {
   match shortfall {
     :late(lag) => "the worker fell {delay_text(lag)} behind"
-    :unsent(reason) => "a request couldn't be sent ({reason})"
-    :crowded => "the worker reached max_open_visits"
+    :unsent(reason) | :exhausted(reason, _) => "a request couldn't be sent ({reason})"
+    :crowded(_) => "the worker reached max_open_visits"
     :unfinished => "it was cut short"
   }
+}
+
+fn overdue_text(plan: Plan, shortfall: Shortfall) -> Text {
+  overdue = shortfall.overdue() else return ""
+  requests = overdue.requests.with_noun("request", "requests")
+  ", with {requests} overdue, most at {plan.steps[overdue.most_at].name}"
 }
 
 pub fn conclusion(plan: Plan, findings: Findings) -> Text {
@@ -63,8 +70,16 @@ pub fn conclusion(plan: Plan, findings: Findings) -> Text {
   })
 
   failures = findings.levels.filter(level => level.verdict is not :passed)
-  if failures.min_by(level => level.rate) is some(lowest) and lowest.verdict is :not_generated(_) {
-    lines.push("The store may serve more: {rate_text(lowest.rate)} wasn't generated in full.")
+  if failures.min_by(level => level.rate) is some(lowest)
+      and lowest.verdict is :not_generated(shortfall) {
+    rate = rate_text(lowest.rate)
+    lines.push(match shortfall.overdue() {
+      some(overdue) => {
+        step = plan.steps[overdue.most_at].name
+        "The store may be the limit: {step} had overdue requests at {rate}."
+      }
+      none => "The store may serve more: {rate} wasn't generated in full."
+    })
   }
 
   if not plan.places_orders() {

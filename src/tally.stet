@@ -3,13 +3,29 @@ import ./breaker { Breaker }
 import ./plan { Plan }
 import ./statistics { Sample, StepSummary, counts_of, first_to_suffer, summarize }
 import ./timetable { Timetable }
+import ./visit { Unsent }
+
+// The open requests that are past their steps' targets, and the step that has the most of them.
+pub data Overdue { requests: Int, most_at: Size }
 
 // How the worker failed to generate a level in full.
 pub type Shortfall =
-  | late(Duration)  // A request left this long after it was due.
-  | unsent(Text)    // The worker couldn't send a request, for this reason.
-  | crowded         // A visit couldn't start, because too many others were still open.
-  | unfinished      // The level was stopped before its measured visits had ended.
+  | late(Duration)             // A request left this long after it was due.
+  | unsent(Text)               // The worker couldn't send a request, for this reason.
+  | exhausted(Text, Overdue?)  // The same, for lack of a file descriptor, a port or memory.
+  | crowded(Overdue?)          // A visit couldn't start, because too many others were still open.
+  | unfinished                 // The level was stopped before its measured visits had ended.
+
+// What was overdue as the worker ran out of room, which a store that hangs can make it do.
+pub fn Shortfall.overdue(self) -> Overdue? {
+  match self {
+    :exhausted(_, overdue) | :crowded(overdue) => overdue
+    :late(_) | :unsent(_) | :unfinished => none
+  }
+}
+
+// `due` is a time into the level.
+data OpenRequest { step: Size, due: Duration }
 
 // A step is given by its position in the plan.
 pub type Verdict = passed | missed(step: Size) | heavy_errors(step: Size) | not_generated(Shortfall)
@@ -24,6 +40,7 @@ pub type Tally {
   breakers: List<Breaker>,
   begun_visits: Size = 0,
   open_visits: Int = 0,
+  open_requests: Map<Size, OpenRequest> = Map(),  // by visit
   measured_ended: Int = 0,
   fault: Shortfall? = none,
   tripped_step: Size? = none,
@@ -44,19 +61,22 @@ pub type Tally {
 pub fn Tally.new(take plan: Plan, timetable: Timetable) -> Tally {
   claim identical(result.plan, old plan) and result.timetable == timetable
   claim result.samples.is_empty() and result.begun_visits == 0 and result.measured_ended == 0
-  claim result.setbacks.is_empty()
+  claim result.setbacks.is_empty() and result.open_requests.is_empty()
 
   Tally { breakers: List.filled(plan.steps.size, Breaker()), plan, timetable }
 }
 
 // Returns false if there's no room for the visit. It can't wait for any, since that would let a
 // slow store move the timetable.
-pub fn Tally.begin_visit(edit self) -> Bool {
+pub fn Tally.begin_visit(edit self, now: Duration) -> Bool {
   claim result == (old @open_visits < @plan.worker.max_open_visits)
   claim if not result or old @fault is not none { @fault is not none }
+  claim if not result and old @fault is none {
+    @fault is some(:crowded(found)) and @has_overdue(found, now)
+  }
 
   if @open_visits >= @plan.worker.max_open_visits {
-    @note_fault(:crowded)
+    @note_fault(:crowded(@overdue(now)))
     return false
   }
 
@@ -88,14 +108,73 @@ pub fn Tally.note_lag(edit self, lag: Duration) {
   if lag > @plan.worker.max_lag_ms { @note_fault(:late(lag)) }
 }
 
-pub fn Tally.note_fault(edit self, take fault: Shortfall) {
+fn Tally.note_fault(edit self, take fault: Shortfall) {
   claim @fault is not none
 
   if @fault is none { @fault = fault }
 }
 
+// Notes that a visit is sending a request, which was due at this time into the level.
+pub fn Tally.begin_request(edit self, visit: Size, step: Size, due: Duration) {
+  claim @open_requests.get(visit) == OpenRequest { step, due }
+
+  @open_requests[visit] = OpenRequest { step, due }
+}
+
+// Notes that a visit's request couldn't be sent, at this time into the level.
+pub fn Tally.note_unsent(edit self, visit: Size, unsent: Unsent, now: Duration) {
+  claim @fault is not none and not @open_requests.has(visit)
+  claim if old @fault is none {
+    if unsent.is_exhausted {
+      @fault is some(:exhausted(_, found)) and @has_overdue(found, now)
+    } else {
+      @fault is some(:unsent(_))
+    }
+  }
+
+  _ = @open_requests.swap_remove(visit)
+
+  // Thousands may fail at once, and only the first needs the open requests counted.
+  if @fault is not none { return }
+  if not unsent.is_exhausted { return @note_fault(:unsent(unsent.reason)) }
+  @note_fault(:exhausted(unsent.reason, @overdue(now)))
+}
+
+fn Tally.overdue(self, now: Duration) -> Overdue? {
+  claim @has_overdue(result, now)
+
+  open = @open_requests.values()
+  counts = List.filled_by(@plan.steps.size, step => {
+    target = @plan.steps[step].target_ms
+    open.count(request => request.step == step and now - request.due > target)
+  })
+
+  most_at = try counts.find_max_by(count => count)
+  if counts[most_at] > 0 { Overdue { requests: counts.sum(), most_at } } else { none }
+}
+
+// Whether `found` counts every overdue request, and names the earliest step that has the most.
+spec fn Tally.has_overdue(self, found: Overdue?, now: Duration) -> Bool {
+  counts = range_list(0, @plan.steps.size).map(step => @open_requests.values().count(request => {
+    request.step == step and now - request.due > @plan.steps[step].target_ms
+  }))
+
+  match found {
+    none => counts.sum() == 0
+    some(overdue) => overdue.requests == counts.sum()
+      and overdue.requests > 0
+      and overdue.most_at < counts.size
+      and every step, count in counts {
+        count < counts[overdue.most_at]
+          or count == counts[overdue.most_at] and overdue.most_at <= step
+      }
+  }
+}
+
 // Records a request of this visit, which ended at this time into the level.
 pub fn Tally.record(edit self, visit: Size, sample: Sample, now: Duration) {
+  claim not @open_requests.has(visit)
+
   // Whatever its outcome, a request is in the statistics just when its visit is measured.
   claim @samples
     == if @timetable.is_measured(visit) { old @samples + [sample] } else { old @samples }
@@ -124,6 +203,7 @@ pub fn Tally.record(edit self, visit: Size, sample: Sample, now: Duration) {
     step == sample.step or other.stretch == (old @breakers)[step].stretch
   }
 
+  _ = @open_requests.swap_remove(visit)
   is_measured = @timetable.is_measured(visit)
   if is_measured { @samples.push(sample) }
 

@@ -10,8 +10,8 @@ fn new_tally(changes: Str = `{}`) -> Tally {
 // Runs these visits one after another. Only their checkouts can be slow or fail.
 fn Tally.shop(edit self, from: Size, to: Size, delay: Duration = 1ms, outcome: Outcome = :ok) {
   for visit in from..to {
-    expect @begin_visit()
     now = 500ms * visit
+    expect @begin_visit(now)
     @record(visit, Sample { step: 0, delay: 1ms, outcome: :ok }, now)
     @record(visit, Sample { step: 1, delay: 1ms, outcome: :ok }, now)
     @record(visit, Sample { step: 2, delay, outcome }, now)
@@ -75,19 +75,47 @@ test "a level can't end with a visit overdue" {
   (now, verdict) = each((7100ms, Verdict.passed), (7101ms, Verdict.not_generated(:late(101ms))))
   var tally = new_tally()
   tally.shop(0, 13)
-  expect tally.begin_visit()
+  expect tally.begin_visit(6500ms)
   tally.end_visit(13, now)  // Visit 14 was due at 7 s.
   expect tally.verdict() == verdict
 }
 
 test "one visit that finds no room ends a level, and spoils it" {
   var tally = new_tally(`{"worker": {"max_open_visits": 1}}`)
-  expect tally.begin_visit() and not tally.begin_visit()
+  expect tally.begin_visit(0s) and not tally.begin_visit(500ms)
   expect tally.is_over()
 
   tally.end_visit(0, 1s)
   tally.shop(2, 14, delay: each(1ms, 1s))
-  expect tally.verdict() == :not_generated(:crowded)
+  expect tally.verdict() == :not_generated(:crowded(none))
+}
+
+const no_descriptor = Unsent { reason: "none left", is_exhausted: true }
+
+// What's overdue if the worker runs out of descriptors at 1 s, with these requests open.
+fn overdue_among(requests: [(Size, Duration)]) -> Overdue? {
+  var tally = new_tally()
+  for visit, request in requests { tally.begin_request(visit, request.0, request.1) }
+
+  // Neither a request that has ended nor the one that can't be sent is open.
+  tally.begin_request(20, 0, 0s)
+  tally.record(20, Sample { step: 0, delay: 900ms, outcome: :ok }, 900ms)
+  tally.begin_request(21, 0, 0s)
+  tally.note_unsent(21, no_descriptor, 1s)
+
+  tally.note_unsent(22, no_descriptor, 9s)  // The level has already ended.
+  :not_generated(shortfall) = tally.verdict() else panic("the level has a shortfall")
+  shortfall.overdue()
+}
+
+test "a request is overdue once it's past its own step's target" {
+  expect overdue_among([(0, 800ms), (2, 500ms)]) is none
+  expect overdue_among([(0, 800ms), (2, 500ms - 1us)]) == Overdue { requests: 1, most_at: 2 }
+}
+
+test "the step with the most overdue requests is named, and the earlier one on a tie" {
+  expect overdue_among([(0, 0s), (2, 0s), (2, 0s)]) == Overdue { requests: 3, most_at: 2 }
+  expect overdue_among([(2, 0s), (1, 1ms)]) == Overdue { requests: 2, most_at: 1 }
 }
 
 test "heavy errors end a level, counting those of the warm-up" {

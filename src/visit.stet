@@ -13,13 +13,16 @@ import ./template { Values, value_at }
 pub data Shoppers { plan: read Plan, store: read Store, run_id: Str }
 
 pub type Event =
-  | leaving(lag: Duration)  // A request is about to be sent, this long after it was due.
+  | leaving(step: Size, due: MonotonicTime)  // A request is about to be sent.
   | ended(Sample)
+
+// Why a request couldn't be sent. An exhausted worker has no file descriptor, port or memory left.
+pub data Unsent { reason: Text, is_exhausted: Bool }
 
 pub type Ending =
   | completed
   | failed(step: Size, reason: Text)
-  | unsent(reason: Text)  // The worker is at fault, and not the store.
+  | unsent(Unsent)  // The worker is at fault, and not the store.
   | interrupted
 
 // The first step is due at `start`, and each later one when the step before it has ended. A step's
@@ -50,7 +53,7 @@ pub fn Shoppers.visit(self, name: Str, start: MonotonicTime, observe: fn(Event))
     due += step.pause_ms
     if not sleep_until(due) { return :interrupted }
 
-    (sent, ended) = @send(step, id, edit values, () => observe(:leaving(read_clock() - due)))
+    (sent, ended) = @send(step, id, edit values, () => observe(:leaving(position, due)))
     delay = ended - due
     match classify(step, sent, values) {
       :ok => observe(:ended(Sample { step: position, delay, outcome: :ok }))
@@ -58,7 +61,10 @@ pub fn Shoppers.visit(self, name: Str, start: MonotonicTime, observe: fn(Event))
         observe(:ended(Sample { step: position, delay, outcome }))
         return :failed(position, reason)
       }
-      :unsent(reason) => return :unsent("step {step.name}: {reason}")
+      :unsent(reason) => {
+        is_exhausted = sent is :not_sent(:too_many)
+        return :unsent(Unsent { reason: "step {step.name}: {reason}", is_exhausted })
+      }
       :interrupted => return :interrupted
     }
 

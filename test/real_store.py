@@ -88,6 +88,29 @@ with http.server.ThreadingHTTPServer(("127.0.0.1", int(port)), DropsFirstTries) 
     assert "Best passing rate: none\nFirst step to suffer: browse" in output, output
     assert len(set(DropsFirstTries.paths)) == len(DropsFirstTries.paths)
 
+
+class HangsUnderLoad(http.server.BaseHTTPRequestHandler):
+    """Answers only the trial visit."""
+
+    released = threading.Event()
+
+    def do_GET(self):
+        if "trial" in self.path:
+            self.wfile.write(b"HTTP/1.0 200 OK\r\nContent-Length: 0\r\n\r\n")
+        else:
+            self.released.wait(120)
+
+
+# The worker runs out of file descriptors after about 3 s, when half of its requests are overdue.
+with http.server.ThreadingHTTPServer(("127.0.0.1", int(port)), HangsUnderLoad) as server:
+    threading.Thread(target=server.serve_forever, daemon=True).start()
+    search = start_search(30, limit_open_files, only_browse, min=1000, start=1000, max=1000)
+    output, _ = search.communicate(timeout=120)
+    HangsUnderLoad.released.set()
+    server.shutdown()
+    assert search.returncode == 1 and "requests overdue, most at browse\n" in output, output
+    assert "The store may be the limit: browse had overdue requests at 1,000" in output, output
+
 # This store serves 600 visits a minute.
 with store(checkout_ms=100):
     expect_end(
