@@ -1,21 +1,24 @@
 # Notes
 
 ## Open questions
-- **Should heavy errors outrank overdue requests?** Checkouts are waited for after a level has ended.
-  So if hung ones fill the worker and then time out, they can still be heavy errors. The level's line
-  then says that, with no count of overdue requests, and the search is aborted as rule 5 asks.
+None.
 
 ## Rules that must always hold
 1. The rate that I'm given is the highest one that was really run and met every target.
 2. A level that the worker couldn't generate in full never passes.
 3. A slow store can't hide. Visits start on the timetable whatever it does, delay counts from when a
    request was due, and timeouts stay in the statistics.
-4. Every test order that the worker learns of is canceled or listed for cleanup, and nobody else's
-   order is canceled. No order leaves the list on a 4xx in a run in which no cancel has worked.
+4. Every test order that the worker learns of is canceled or listed for cleanup, with its account,
+   even after a kill, and nobody else's order is canceled. No order leaves the list on a 4xx in a run
+   in which no cancel has worked, and a sign-in isn't a cancel.
 5. My store gets no more than I allowed. The search keeps to my rates and my number of levels, stops
    on heavy errors, and starts no level until the store has recovered from the last.
 6. Each shopper uses their own cart.
 7. A step that met its targets is never blamed for missing them.
+8. No two open visits have the same account, and no request carries another visit's or account's
+   cookies or values.
+9. No secret is printed or written to the cleanup list. The secrets are cookies, an account's columns
+   other than its id, and whatever sign-in steps keep.
 
 ## Other rules
 - Before any load, one of three trial visits has to succeed, and its order has to be canceled if the
@@ -33,10 +36,13 @@
   once the measuring time has begun, whichever visit it belongs to.
 - A level ends at the worker's first shortfall, even in the warm-up. No step is blamed for it, and the
   search goes on below that rate.
-- If that shortfall is of open visits or file descriptors, the level's line counts the requests that
-  are overdue at that moment, including the warm-up's. It names the step with the most, or the earlier
-  on a tie. Running out of ports or of memory to connect counts too, as the worker can't tell them
-  from descriptors.
+- If that shortfall is of open visits, accounts or file descriptors, the level's line counts the
+  requests that are overdue at that moment, including the warm-up's. It names the step with the most,
+  or the earlier on a tie. Running out of ports or of memory to connect counts too, as the worker
+  can't tell them from descriptors. If open visits and accounts run out together, it names
+  `max_open_visits`.
+- Heavy errors outrank overdue requests. Checkouts are waited for after a level has ended, so hung
+  ones that fill the worker and then time out can still be heavy errors, with no overdue count.
 - A visit that's late by more than `max_lag_ms` when a measured one ends is a shortfall too. A
   level doesn't pass if a signal stopped its load before its last measured visit had ended.
 - If the worker freezes while nothing is due, a reply's wait may count against the store.
@@ -59,11 +65,31 @@
 - A search cancels only its own orders. `cleanup` cancels those of any run whose store had exactly
   the same address. Each makes up to three passes, 5 s apart, and 16 orders at a time, in a random
   order. A pass ends if all 16 time out.
+- In each pass, the worker first signs in once for each account that has orders to cancel, 16 at a
+  time and in a random order. If all 16 time out, it gives up on the rest for that pass, and cancels
+  for those that have signed in. A sign-in starts with no cookies, skips pauses, and has the
+  `${visit}` of any of its orders. Orders with no account share one, with no columns.
+- An order whose sign-in fails gets no cancel, and is tried again in the next pass. One whose account
+  wasn't supplied gets none either, and isn't retried or waited for. "Couldn't sign in" counts the
+  orders that are left whose account is missing, or whose latest sign-in failed or was given up on.
+  `already_canceled_statuses` never applies to a sign-in.
+- If a listed value has the name of a column, or of something that a sign-in step keeps, as a token
+  in an older list may, the cancel uses the new value.
 - The list survives a kill at any time, but is only synced between levels and at the end. A power
   cut can lose the lines since then. A damaged line is kept and reported.
 - If the list can't be written, no more orders are placed and the search is aborted. If it can't be
   saved at the end, it's printed.
 - Only one run at a time can use a folder of orders.
+- Each visit, including trial and recovery ones, takes the account that's been free longest, at first
+  in the file's order, and holds it until it ends, however it ends.
+- The accounts' file is UTF-8 with commas. Blank lines are skipped, and cells aren't trimmed. It's
+  refused if it has no accounts, a row of the wrong length, an empty or repeated id or column name, or
+  a column named `visit`, `order` or anything that a step keeps.
+- Cookies go by name alone, and a later value replaces an earlier. A `Max-Age` of 0 or less removes
+  one, as does a past `Expires` with no `Max-Age`. That's judged as it arrives, so none runs out
+  during a visit. Other attributes are ignored, as are those two if they can't be read.
+- A cookie is malformed, and ignored, if it has no `=` or no name, has a control character or isn't
+  UTF-8.
 - Nothing is kept from a reply that isn't UTF-8, or that repeats a name in an object.
 - A TLS handshake times out after 10 s, even if `timeout_ms` is longer.
 - A body's string that's just `${name}` becomes a number if the store sent a number.
