@@ -51,8 +51,8 @@ It's 4 in place of 0, 1 or 3 if anything is left on the cleanup list.
 
 `"keep": {"cart": "cart.id"}` takes a value from a step's JSON reply, and later requests use it as
 `${cart}`. `${visit}` is a unique id for the visit. **The step that places an order has to keep its
-id as `order`,** or the order isn't tracked. There are no cookies or sign-in, and a request with
-an `Authorization`, `Cookie` or `Host` header can't be sent.
+id as `order`,** or the order isn't tracked. A request may have an `Authorization` header, but one
+with a `Cookie` or `Host` header can't be sent.
 
 | Setting | Default | Meaning |
 |-|-|-|

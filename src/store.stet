@@ -36,11 +36,24 @@ fn Store.fill_and_send(self, request: Request, values: Values) -> web.SendResult
   path = @api.site.path_to(@address + filled_path)
     else return :invalid("{filled_path} isn't a valid path")
   headers = request.headers.map((name, value) => (name, fill(value, :header, values)))
+  if refusal_of(headers) is some(reason) { return :invalid(reason) }
+
   body = if request.body is some(template) { fill(template.text(), :body, values) } else { "" }
   @api.send(path, web.Request {
     method: request.method,
     headers: headers.map(header => (header.0[..], header.1[..])),
     body: if request.body is none { :empty } else { :bytes("application/json", body) },
     effect: :once,
+    credential_headers: web.allow_credential_headers(),
   })
+}
+
+// Of the headers that the client takes for credentials, a plan may only have Authorization.
+fn refusal_of(headers: [(Text, Text)]) -> Text? {
+  for (name, value) in headers {
+    if name.equals_no_case_ascii("authorization") { continue }
+    web.Request { headers: [(name[..], value[..])] }.check() catch reason { return "{reason}" }
+  }
+
+  none
 }
