@@ -54,6 +54,9 @@ It's 4 in place of 0, 1 or 3 if anything is left on the cleanup list.
 id as `order`,** or the order isn't tracked. A request may have an `Authorization` header, but one
 with a `Cookie` or `Host` header can't be sent.
 
+Each visit starts with no cookies. It keeps those that its replies set, by name alone, and sends them
+all with its later requests.
+
 | Setting | Default | Meaning |
 |-|-|-|
 | `visits_per_minute`: `start`, `max`, `min` | needed, needed, 1 | The first level's rate, and the range. Trial and recovery visits go one at a time, whatever these are |

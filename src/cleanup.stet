@@ -4,6 +4,7 @@ import tasks
 import ./journal { Orders }
 import ./orders { Entry }
 import ./plan { Plan, Request }
+import ./session { Session }
 import ./store { Store }
 
 const batch_size = 16
@@ -134,7 +135,7 @@ fn Progress.believe_doubted(edit self) {
 }
 
 fn Canceler.cancel(self, request: Request, entry: Entry, has_worked: Bool) -> CancelResult {
-  claim before Store.send(_, _, values) { identical(values, entry.values) }
+  claim before Store.send(_, _, session) { identical(session.listed, entry.values) }
 
   // An order leaves the list only once the store has confirmed its cancellation.
   claim before Orders.note(noted) {
@@ -153,7 +154,7 @@ fn Canceler.cancel(self, request: Request, entry: Entry, has_worked: Bool) -> Ca
       and not @is_trial
   }
 
-  match @store.send(request, entry.values) {
+  match @store.send(request, Session(entry.visit).for_order(entry.values)) {
     :response(response) if @confirms(response.status) => {
       if response.status >= 400 and not has_worked { return :doubted }
       clear(entry)

@@ -23,6 +23,8 @@ pub shared data FakeStore {
   open_orders: Set<Text> = Set(),
   cancel_statuses: Map<Text, List<Int>> = Map(),  // given to an order's cancels, the last one first
   cancel_answers: List<(Text, Int)> = [],         // each cancel's order, and the status that it got
+  sets_cookies: Map<Text, List<Text>> = Map(),    // by step
+  cookies_seen: Map<Text, Set<Text>> = Map(),     // by step, each Cookie header, or "" for none
 }
 
 pub FakeStore is Peers {
@@ -30,19 +32,33 @@ pub FakeStore is Peers {
     match request.route {
       ["GET", "products", visit] => {
         if visit.cut('-').1 == "1-0" { @level_start = request.at }
-        @slowed("browse", request, FakeResponse {})
+        @finish("browse", request, FakeResponse {})
       }
-      ["POST", "carts"] => @slowed("cart", request, @open_cart(request))
+      ["POST", "carts"] => @finish("cart", request, @open_cart(request))
       ["POST", "carts", cart, "items"] => {
         expect @cart_owners.get(cart) == request.header("x-shopper")  // It's their own cart.
-        @slowed("add", request, FakeResponse {})
+        @finish("add", request, FakeResponse {})
       }
       ["GET", "shop", "find"] => FakeResponse { body: "<html>" }
-      ["POST", "orders"] => @slowed("checkout", request, @check_out(request))
-      ["POST", "orders", order, "cancel"] => @cancel(order)
+      ["POST", "orders"] => @finish("checkout", request, @check_out(request))
+      ["POST", "orders", order, "cancel"] => @finish("cancel", request, @cancel(order))
       else => FakeResponse { status: 404 }
     }
   }
+}
+
+fn FakeStore.finish(
+  edit self,
+  step: Str,
+  request: PeerRequest,
+  take response: FakeResponse,
+) -> FakeResponse {
+  @cookies_seen.get_or_insert(step, Set()).add(request.header("cookie") else "")
+  for cookie in @sets_cookies.get_or_insert(step, []) {
+    response.headers.push(("Set-Cookie", cookie))
+  }
+
+  @slowed(step, request, response)
 }
 
 fn FakeStore.slowed(self, step: Str, request: PeerRequest, response: FakeResponse) -> FakeResponse {

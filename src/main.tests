@@ -409,6 +409,17 @@ test "paths go below the store's address, and keep their queries" {
   })
 }
 
+test "a visit starts with no cookies and sends those that it's given, and a cancel has none" {
+  with_plan(one_busy_level, () => {
+    Peers.sets_cookies["cart"] = ["a=1; Path=/x; Secure", "b=2"]
+    Peers.sets_cookies["add"] = ["a=3", "b=; Max-Age=0"]
+    Peers.sets_cookies["cancel"] = ["c=4"]
+    expect run_capacity("search").exit_code == 0
+    expect ["cart", "add", "checkout", "cancel"].map(step => Peers.cookies_seen[step].keys())
+      == [[""], ["a=1; b=2"], ["a=3"], [""]]
+  })
+}
+
 // ## One level
 
 // The level has 4 visits of warm-up and then 10 measured ones, half a second apart.

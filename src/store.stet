@@ -2,7 +2,8 @@
 import error
 import web
 import ./plan { Request }
-import ./template { Values, fill }
+import ./session { Session }
+import ./template { fill }
 
 pub type Store { api: web.Client, pub readonly address: Text }
 
@@ -22,21 +23,23 @@ pub fn Store.new(url: Url, timeout: Duration) -> Store {
   Store { api: web.Client { site, timeout }, address: address.trim_suffix("/") }
 }
 
-// A request that can't be written with these values is :invalid.
-pub fn Store.send(self, request: Request, values: Values) -> web.SendResult {
+// A request that can't be written with the session's values is :invalid.
+pub fn Store.send(self, request: Request, session: Session) -> web.SendResult {
   // Whatever its method, the client may not send a request again and report only the second try.
   claim before web.Client.send(_, _, call) { call.effect is :once }
   claim web.Client.send.calls.size <= 1
 
-  @fill_and_send(request, values) catch missing { :invalid("{missing.name} has no value") }
+  @fill_and_send(request, session) catch missing { :invalid("{missing.name} has no value") }
 }
 
-fn Store.fill_and_send(self, request: Request, values: Values) -> web.SendResult {
+fn Store.fill_and_send(self, request: Request, session: Session) -> web.SendResult {
+  values = session.listed
   filled_path = fill(request.path, :path, values)
   path = @api.site.path_to(@address + filled_path)
     else return :invalid("{filled_path} isn't a valid path")
-  headers = request.headers.map((name, value) => (name, fill(value, :header, values)))
+  var headers = request.headers.map((name, value) => (name, fill(value, :header, values)))
   if refusal_of(headers) is some(reason) { return :invalid(reason) }
+  if session.cookie_header() is some(cookies) { headers.push(("cookie", cookies)) }
 
   body = if request.body is some(template) { fill(template.text(), :body, values) } else { "" }
   @api.send(path, web.Request {

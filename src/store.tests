@@ -1,12 +1,13 @@
-import json
 import web { Http }
 
 // Sends a request with this header. Returns the result, and the value that the store got.
 fn send_header(name: Text) -> (web.SendResult, Text?) {
   request = Request { path: "/", headers: Map.of_pairs([(name, Text(`Bearer ${visit}`))]) }
-  values: Values = Map.of_pairs([("visit", json.encode_raw("v1"))])
   var http = web.FakeHttp { replies: [web.reply(200)] }
-  sent = with Http = edit http { Store("http://store.example", 1s).send(request, values) }
+  sent = with Http = edit http {
+    Store("http://store.example", 1s).send(request, Session("v1"))
+  }
+
   (sent, http.sent.first()?.header(name))
 }
 

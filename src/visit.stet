@@ -1,13 +1,12 @@
 // One shopper's way through the plan's steps.
-import json
 import tasks
 import web { SendResult }
 import ./journal { Orders }
 import ./orders { Entry }
-import ./plan { Plan, Step, order_name, visit_name }
+import ./plan { Plan, Step, order_name }
+import ./session { Session }
 import ./statistics { Sample }
 import ./store { Store }
-import ./template { Values, value_at }
 
 // What all the visits of one run share. `run_id` begins each visit's id.
 pub data Shoppers { plan: read Plan, store: read Store, run_id: Str }
@@ -47,15 +46,15 @@ pub fn Shoppers.visit(self, name: Str, start: MonotonicTime, observe: fn(Event))
   claim (result is :unsent(_)) == (classify returned :unsent(_))
 
   id = "{@run_id}-{name}"
-  var values: Values = Map.of_pairs([(visit_name, json.encode_raw(id))])
+  var session = Session(id)
   var due = start
   for position, step in @plan.steps {
     due += step.pause_ms
     if not sleep_until(due) { return :interrupted }
 
-    (sent, ended) = @send(step, id, edit values, () => observe(:leaving(position, due)))
+    (sent, ended) = @send(step, id, edit session, () => observe(:leaving(position, due)))
     delay = ended - due
-    match classify(step, sent, values) {
+    match classify(step, sent, session) {
       :ok => observe(:ended(Sample { step: position, delay, outcome: :ok }))
       :failed(outcome, reason) => {
         observe(:ended(Sample { step: position, delay, outcome }))
@@ -87,12 +86,13 @@ pub fn sleep_until(due: MonotonicTime) -> Bool {
   if left > 0s { tasks.sleep(left) is :woke } else { not tasks.is_canceled() }
 }
 
-// Sends a step's request, and adds what it keeps to `values`. Returns the result, and when it came.
+// Sends a step's request, and adds what it keeps to `session`. Returns the result, and when it
+// came.
 fn Shoppers.send(
   self,
   step: Step,
   id: Str,
-  edit values: Values,
+  edit session: Session,
   on_leaving: fn(),
 ) -> (SendResult, MonotonicTime) {
   // A step that keeps an order's id can't go round the list.
@@ -104,12 +104,12 @@ fn Shoppers.send(
   claim after Store.send returned _ { read_clock returned _ } except [on_leaving]
   claim last read_clock returned now and result.1 == now except [on_leaving]
 
-  if step.places_order() { return @place_order(step, id, edit values, on_leaving) }
+  if step.places_order() { return @place_order(step, id, edit session, on_leaving) }
 
   on_leaving()
-  sent = @store.send(step.request, values)
+  sent = @store.send(step.request, session)
   ended = read_clock()
-  keep_values(step, sent, edit values)
+  session.keep(step, sent)
   (sent, ended)
 }
 
@@ -117,7 +117,7 @@ fn Shoppers.place_order(
   self,
   step: Step,
   id: Str,
-  edit values: Values,
+  edit session: Session,
   on_leaving: fn(),
 ) -> (SendResult, MonotonicTime) {
   // The attempt is in the file before it's sent, so that a kill can't lose it.
@@ -128,16 +128,16 @@ fn Shoppers.place_order(
   claim Store.send.calls.size <= 1 except [on_leaving]
 
   // If the reply had the order's id, the list is left with it.
-  claim if values.has(order_name) {
+  claim if session.listed.has(order_name) {
     after Store.send(_, _, _) returned _ {
       last Orders.note(entry) returned _
         and entry.visit == id
         and entry.state is not :cleared
-        and identical(entry.values, values)
+        and identical(entry.values, session.listed)
     }
   } except [on_leaving]
 
-  attempt = Entry { state: :unconfirmed, store: @store.address, visit: id, values }
+  attempt = Entry { state: :unconfirmed, store: @store.address, visit: id, values: session.listed }
   if not Orders.note(attempt) {
     _ = Orders.note(Entry { ..attempt, state: :cleared })
     return (:invalid("the cleanup list can't be written"), read_clock())
@@ -146,22 +146,14 @@ fn Shoppers.place_order(
   // Only the reply has the order's id, so wait for it even if the level is stopped. The request's
   // own timeout still applies.
   on_leaving()
-  sent = tasks.uncanceled(forever, () => @store.send(step.request, values))
+  sent = tasks.uncanceled(forever, () => @store.send(step.request, session))
   ended = read_clock()
-  keep_values(step, sent, edit values)
+  session.keep(step, sent)
 
   // If this isn't saved, the order is still listed in memory, and the search stops.
-  _ = Orders.note(Entry { ..attempt, state: order_state(sent, values.has(order_name)), values })
+  state = order_state(sent, session.listed.has(order_name))
+  _ = Orders.note(Entry { ..attempt, state, values: session.listed })
   (sent, ended)
-}
-
-fn keep_values(step: Step, sent: SendResult, edit values: Values) {
-  if step.keep.is_empty() { return }
-  :response(response) = sent else return
-  reply = json.parse(response.body) catch _ { return }  // `classify` reports what's missing.
-  for name, place in step.keep {
-    if value_at(reply, place) is some(value) { values[name] = value }
-  }
 }
 
 fn order_state(sent: SendResult, has_id: Bool) -> orders.State {
@@ -180,7 +172,7 @@ fn order_state(sent: SendResult, has_id: Bool) -> orders.State {
 
 type Result = ok | failed(statistics.Outcome, Text) | unsent(Text) | interrupted
 
-fn classify(step: Step, sent: SendResult, values: Values) -> Result {
+fn classify(step: Step, sent: SendResult, session: Session) -> Result {
   // Running out of time is a timeout, whether in connecting, in waiting or partway through a reply.
   claim (result is :failed(:timeout, _))
     == (sent is :timed_out | :not_sent(:timed_out)
@@ -193,7 +185,7 @@ fn classify(step: Step, sent: SendResult, values: Values) -> Result {
   claim (result is :ok)
     == (sent is :response(response)
       and 200 <= response.status <= 299
-      and every name, _ in step.keep { values.has(name) })
+      and every name, _ in step.keep { session.has(name) })
 
   // Anything else is an error, unless the worker itself stopped the request.
   claim (result is :interrupted) == (sent is :canceled(_))
@@ -203,7 +195,7 @@ fn classify(step: Step, sent: SendResult, values: Values) -> Result {
     :response(response) => {
       if not response.ok() { return :failed(:error, "status {response.status}") }
       for name, place in step.keep {
-        if not values.has(name) { return :failed(:error, "the reply has no {place}") }
+        if not session.has(name) { return :failed(:error, "the reply has no {place}") }
       }
 
       :ok
