@@ -1,6 +1,7 @@
 // Cancels the listed orders. One that can't be canceled stays on the list.
 import random
 import tasks
+import ./accounts { Accounts }
 import ./journal { Orders }
 import ./orders { Entry }
 import ./plan { Plan, Request }
@@ -154,7 +155,7 @@ fn Canceler.cancel(self, request: Request, entry: Entry, has_worked: Bool) -> Ca
       and not @is_trial
   }
 
-  match @store.send(request, Session(entry.visit).for_order(entry.values)) {
+  match @store.send(request, Session(entry.visit, none, Accounts.empty()).for_order(entry.values)) {
     :response(response) if @confirms(response.status) => {
       if response.status >= 400 and not has_worked { return :doubted }
       clear(entry)
@@ -167,7 +168,7 @@ fn Canceler.cancel(self, request: Request, entry: Entry, has_worked: Bool) -> Ca
 
 // If this isn't saved, a later cleanup only cancels the order again.
 fn clear(entry: Entry) {
-  _ = Orders.note(Entry { state: :cleared, store: entry.store, visit: entry.visit })
+  _ = Orders.note(Entry { ..entry, state: :cleared, values: Map() })
 }
 
 fn Canceler.confirms(self, status: u16) -> Bool {

@@ -3,11 +3,14 @@ import net
 import sim
 import tls { Tls }
 import server/scenarios { FakeResponse, PeerRequest, Peers }
+import ./fake_members { Members }
 
 // In this part of the first level, the store takes this long over a step's requests.
 pub data Slowdown { step: Text, from: Duration = 0s, until: Duration = 1h, delay: Duration = 300ms }
 
 pub shared data FakeStore {
+  has_members: Bool = false,  // Its customers have to sign in.
+  members: Members = Members {},
   checkout_response: FakeResponse? = none,  // given in place of taking an order
   checkout_time: Duration = 0s,  // Checkouts take this long each, and wait in one line.
   slow_visits: List<Text> = [],  // Their carts take a second. They're named without the run's id.
@@ -29,7 +32,16 @@ pub shared data FakeStore {
 
 pub FakeStore is Peers {
   fn respond(edit self, request: PeerRequest) -> FakeResponse {
+    if @has_members and @refusal_of(request) is some(status) { return @members.refuse(status) }
+
     match request.route {
+      ["POST", "login"] => {
+        if request.text_at("shopper").cut('-').1 == "1-0" {
+          @level_start = @level_start else request.at
+        }
+
+        @finish("login", request, @members.log_in(request))
+      }
       ["GET", "products", visit] => {
         if visit.cut('-').1 == "1-0" { @level_start = request.at }
         @finish("browse", request, FakeResponse {})
@@ -45,6 +57,16 @@ pub FakeStore is Peers {
       else => FakeResponse { status: 404 }
     }
   }
+}
+
+fn FakeStore.refusal_of(self, request: PeerRequest) -> Int? {
+  if request.route is ["POST", "login"] | ["POST", "orders", _, "cancel"] { return none }
+  email = @members.sender_of(request) else return 401
+  if request.route is ["POST", "carts", _, "items"] {
+    expect request.text_at("sku") == "secret-sku-{email}"
+  }
+
+  none
 }
 
 fn FakeStore.finish(
@@ -91,6 +113,10 @@ fn FakeStore.check_out(edit self, request: PeerRequest) -> FakeResponse {
   @orders_placed += 1
   @order_carts["{@orders_placed}"] = cart
   @open_orders.add("{@orders_placed}")
+  if @members.sender_of(request) is some(email) {
+    @members.order_owners["{@orders_placed}"] = email
+  }
+
   @busy_until = max(@busy_until, request.at) + @checkout_time
   delay = @busy_until - request.at
   FakeResponse { status: 201, body: "\{\"id\": {@orders_placed}\}", delay_ms: delay.ms() }

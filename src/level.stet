@@ -1,6 +1,7 @@
 // Runs one level of load: a task for each visit, started on the timetable.
 import queue { Queue }
 import tasks
+import ./pool { Lender }
 import ./search { Rate }
 import ./statistics { StepSummary }
 import ./store { Store }
@@ -27,6 +28,8 @@ const level_is_over = tasks.Notify.new()
 // The timetable's task hands visits to new tasks through a queue. If it fills, they start late.
 const handover_size = 1024
 
+data Handover { visit: Size, account: Text?, due: MonotonicTime }
+
 pub fn run_level(shoppers: Shoppers, number: Int, rate: Rate) -> Level {
   // The rate and the verdict that are reported are those of the load that was run.
   claim result.rate == rate
@@ -51,21 +54,20 @@ fn generate(shoppers: Shoppers, number: Int, timetable: Timetable) {
   start = read_clock()
 
   // Visits that are open when a level ends are cut short, which the verdict takes into account.
-  Queue<(Size, MonotonicTime)>.new(handover_size).feed_workers(
+  Queue<Handover>.new(handover_size).feed_workers(
     max_tasks: tasks.unlimited,
     launch => follow_timetable(timetable, start, launch),
-    ((visit, due)) => run_visit(shoppers, "{number}-{visit}", visit, due, start),
+    next => run_visit(shoppers, "{number}-{next.visit}", next.visit, next.account, next.due, start),
   ) catch queue.Unfinished(_) {}
+
+  // A visit that was still in the queue never ran, so it hasn't given its account back.
+  Lender.take_all_back()
 }
 
-fn follow_timetable(
-  timetable: Timetable,
-  start: MonotonicTime,
-  launch: fn(take (Size, MonotonicTime)) -> Bool,
-) {
+fn follow_timetable(timetable: Timetable, start: MonotonicTime, launch: fn(take Handover) -> Bool) {
   // Visits are handed over in order, with none left out, each after a wait for its own due time.
   // None starts once the level is over, as it is after heavy errors.
-  claim before hand_over(visit, due, _) {
+  claim before hand_over(visit, _, due, _) {
     visit == hand_over.calls.size
       and timetable.offset(visit) is some(offset)
       and due == start + offset
@@ -85,8 +87,11 @@ fn follow_timetable(
 
     now = read_clock()
     Meter.note_lag(now - due)
-    if Meter.is_over() or not Meter.begin_visit(now - start) { return level_is_over.wake_all() }
-    if not hand_over(visit, due, launch) { return }
+    if Meter.is_over() or not Meter.begin_visit(now - start, Lender.can_lend()) {
+      return level_is_over.wake_all()
+    }
+
+    if not hand_over(visit, Lender.lend(), due, launch) { return }
     visit += 1
   }
 }
@@ -94,13 +99,21 @@ fn follow_timetable(
 // A claim can name this call, where it can't name `launch`.
 fn hand_over(
   visit: Size,
+  account: Text?,
   due: MonotonicTime,
-  launch: fn(take (Size, MonotonicTime)) -> Bool,
+  launch: fn(take Handover) -> Bool,
 ) -> Bool {
-  launch((visit, due))
+  launch(Handover { visit, account, due })
 }
 
-fn run_visit(shoppers: Shoppers, name: Str, visit: Size, due: MonotonicTime, start: MonotonicTime) {
+fn run_visit(
+  shoppers: Shoppers,
+  name: Str,
+  visit: Size,
+  account: Text?,
+  due: MonotonicTime,
+  start: MonotonicTime,
+) {
   // Just before each request, the level is told how long ago it was due.
   claim before Store.send(_, _, _) {
     Meter.note_lag.calls.size == Store.send.calls.size + 1
@@ -146,9 +159,9 @@ fn run_visit(shoppers: Shoppers, name: Str, visit: Size, due: MonotonicTime, sta
 
   // A request that couldn't be sent spoils the level.
   claim after Shoppers.visit returned :unsent(_) { Meter.note_unsent called }
-  claim before Shoppers.visit(_, _, visit_start, _) { visit_start == due }
+  claim before Shoppers.visit(_, _, _, visit_start, _) { visit_start == due }
 
-  ending = shoppers.visit(name, due, event => match event {
+  ending = shoppers.visit(name, account, due, event => match event {
     :leaving(step, step_due) => {
       Meter.begin_request(visit, step, step_due - start)
       Meter.note_lag(read_clock() - step_due)
@@ -156,6 +169,7 @@ fn run_visit(shoppers: Shoppers, name: Str, visit: Size, due: MonotonicTime, sta
     :ended(sample) => Meter.record(visit, sample, read_clock() - start)
   })
 
+  Lender.take_back(account)
   match ending {
     // A checkout is waited for even once the load has stopped, but then it can't finish the level.
     :completed | :failed(_, _) if tasks.is_canceled() => {}

@@ -1,5 +1,5 @@
-// capacity search PLAN --store URL [--orders FOLDER]
-// capacity cleanup PLAN --store URL [--orders FOLDER]
+// capacity search PLAN --store URL [--accounts FILE] [--orders FOLDER]
+// capacity cleanup PLAN --store URL [--accounts FILE] [--orders FOLDER]
 import cli
 import client
 import codec
@@ -9,10 +9,12 @@ import sockets
 import system
 import tasks
 import web { Http }
+import ./accounts { Accounts }
 import ./cleanup { Canceler, Progress }
 import ./conductor { conduct }
 import ./journal { Journal, Orders }
 import ./plan { Plan }
+import ./pool { Lender, Pool }
 import ./report
 import ./store { Store }
 import ./visit { Shoppers }
@@ -20,8 +22,9 @@ import ./visit { Shoppers }
 // Finds the highest rate of shoppers at which a test store meets its response targets.
 data Options {
   command: Command,
-  store: cli.Setting,  // the test store's address
-  orders: cli.File?,   // the folder for the cleanup list (default: test-orders)
+  store: cli.Setting,   // the test store's address
+  accounts: cli.File?,  // the customers to shop as: CSV with a header row, and their ids first
+  orders: cli.File?,    // the folder for the cleanup list (default: test-orders)
 }
 
 type Command =
@@ -29,7 +32,10 @@ type Command =
   | cleanup(plan: cli.File)  // cancel the orders that earlier runs left on the cleanup list
 
 Options is cli.Cli {
-  command as "COMMAND", store as "--store URL", orders as "--orders FOLDER"
+  command as "COMMAND",
+  store as "--store URL",
+  accounts as "--accounts FILE",
+  orders as "--orders FOLDER"
 }
 
 table Exit       | code: u8 {
@@ -72,7 +78,7 @@ fn run(options: Options) -> Exit {
     :search(file) | :cleanup(file) => file
   }
 
-  plan = read_plan(plan_file.path())
+  (plan, accounts) = read_inputs(plan_file.path(), options.accounts?.path())
   url = settings.parse_url(options.store.setting())
     else fail CannotStart { message: "--store must be an http or https URL" }
   store = Store(url, plan.timeout_ms) catch e { fail CannotStart { message: e.operator_message() } }
@@ -80,13 +86,13 @@ fn run(options: Options) -> Exit {
 
   with Orders = open_journal(folder), Http = client.new_pool(handshake_limit: false, quiet: true) {
     match options.command {
-      :search(_) => search_command(plan, store, folder)
+      :search(_) => with Lender = Pool(accounts) { search_command(plan, store, accounts, folder) }
       :cleanup(_) => cleanup_command(plan, store, folder)
     }
   }
 }
 
-fn search_command(plan: Plan, store: Store, folder: Path) -> Exit {
+fn search_command(plan: Plan, store: Store, accounts: Accounts, folder: Path) -> Exit {
   // A search picks its orders by its own id. An empty one would match every run's.
   claim before conduct(shoppers, canceler, _, _) {
     canceler.visit_prefix == shoppers.run_id and shoppers.run_id.size == 12
@@ -99,7 +105,7 @@ fn search_command(plan: Plan, store: Store, folder: Path) -> Exit {
   run_id = codec.hex(Random.bytes(6))
   canceler = Canceler { plan, store, visit_prefix: run_id }
   var progress = Progress()
-  findings = conduct(Shoppers { plan, store, run_id }, canceler, edit progress, folder)
+  findings = conduct(Shoppers { plan, store, accounts, run_id }, canceler, edit progress, folder)
   Console.print(report.conclusion(plan, findings))
 
   last_canceler = Canceler { ..canceler, is_trial: findings.levels.is_empty() }
@@ -118,9 +124,20 @@ fn cleanup_command(plan: Plan, store: Store, folder: Path) -> Exit {
   if report_cleanup(progress, folder) { :success } else { :orders_left }
 }
 
-fn read_plan(path: Path) -> Plan {
-  source = io.read(path) catch e { fail CannotStart { message: "{e.unquoted()}" } }
-  plan.parse(source) catch e { fail CannotStart { message: "{path}: {e.message}" } }
+fn read_inputs(plan_path: Path, accounts_path: Path?) -> (Plan, Accounts) {
+  source = io.read(plan_path) catch e { fail CannotStart { message: "{e.unquoted()}" } }
+  supplied = if accounts_path is some(path) { read_accounts(path) } else { Accounts.empty() }
+  parsed = plan.parse(source, supplied.columns) catch e {
+    at_fault = if e.is_in_accounts and accounts_path is some(path) { path } else { plan_path }
+    fail CannotStart { message: "{at_fault}: {e.message}" }
+  }
+
+  (parsed, supplied)
+}
+
+fn read_accounts(path: Path) -> Accounts {
+  source = io.read_text(path) catch e { fail CannotStart { message: "{e.unquoted()}" } }
+  accounts.parse(source) catch e { fail CannotStart { message: "{path}: {e.message}" } }
 }
 
 fn open_journal(folder: Path) -> Journal {

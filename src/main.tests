@@ -8,6 +8,7 @@ import server/scenarios {
   run_command, set_peer, set_peer_behavior, set_disk_fault, start_command, main_host, wait,
   write_file,
 }
+import ./fake_members { accounts_csv }
 import ./fake_store { FakeStore, HangingTls, Slowdown }
 import ./orders { Entry }
 import ./samples { plan_text }
@@ -26,7 +27,10 @@ fn with_plan(changes: Str = `{}`, scene: fn()) {
   scenarios.run(main, autostart: false, files: [("plan.json", plan_text(changes))], scene)
 }
 
-fn command_line(command: Str) -> Text { "{command} plan.json --store {peer_address("store")}" }
+fn command_line(command: Str) -> Text {
+  accounts = if Peers.has_members { " --accounts accounts.csv" } else { "" }
+  "{command} plan.json --store {peer_address("store")}{accounts}"
+}
 
 fn run_capacity(command: Str) -> CommandResult { run_command(command_line(command)) }
 
@@ -1126,5 +1130,129 @@ test "whatever fails, every order is canceled or listed" {
 
     _ = run_capacity("cleanup")
     expect_open_orders_listed()
+  })
+}
+
+// ## Accounts
+
+// The level has 20 visits of warm-up and 60 measured ones, 50 ms apart.
+const member_plan = `
+  {
+    "steps": [
+      {"name": "login", "target_ms": 150, "keep": {"token": "token"},
+       "request": {"method": "POST", "path": "/login",
+                   "body": {"email": "${email}", "password": "${password}", "shopper": "${visit}"}}},
+      {"name": "cart", "target_ms": 150, "keep": {"cart": "cart.id"},
+       "request": {"method": "POST", "path": "/carts", "body": {"shopper": "${visit}"},
+                   "headers": {"Authorization": "Bearer ${token}"}}},
+      {"name": "add", "target_ms": 150,
+       "request": {"method": "POST", "path": "/carts/${cart}/items", "body": {"sku": "${sku}"},
+                   "headers": {"Authorization": "Bearer ${token}", "x-shopper": "${visit}"}}},
+      {"name": "checkout", "target_ms": 150, "keep": {"order": "id"},
+       "request": {"method": "POST", "path": "/orders",
+                   "body": {"cart": "${cart}", "shopper": "${visit}"},
+                   "headers": {"Authorization": "Bearer ${token}"}}}
+    ],
+    "cancel": {"method": "POST", "path": "/orders/${order}/cancel",
+               "headers": {"Authorization": "Bearer ${token}"}},
+    "visits_per_minute": {"min": 1200, "start": 1200, "max": 1200},
+    "level": {"warm_up_s": 1, "measure_s": 3},
+    "timeout_ms": 5000
+  }
+  `
+
+fn emails(count: Size) -> List<Text> { List.filled_by(count, number => "user{number}") }
+
+fn with_members(members: [Text], scene: fn()) {
+  with_plan(member_plan, () => {
+    Peers.has_members = true
+    write_file("accounts.csv", accounts_csv(members))
+    scene()
+  })
+}
+
+fn logins() -> List<Text> { Peers.members.logins.map(login => login.email) }
+
+// The fake store checks each add's sku.
+test "each visit shops as the account that's been free longest" {
+  with_members(emails(20), () => {
+    run = run_capacity("search")
+    expect run.exit_code == 0 and Peers.members.refusals == 0 and Peers.open_orders.is_empty()
+    for step in ["login", "cart", "add", "checkout"] { expect row(run, step) is [60, 0, 0, ..] }
+    expect logins()[..81] == List.filled_by(81, visit => "user{visit % 20}")
+    expect Peers.cookies_seen["login"].keys() == [""]
+  })
+}
+
+const no_account = "{not_generated} no account was free"
+
+test "a level ends once no account is free, and names max_open_visits if that runs out too" {
+  (room, line) = each((3, no_account), (2, crowded))
+  with_members(emails(2), () => {
+    edit_plan(`"level"`, "\"worker\":\{\"max_open_visits\":{room}\},\"level\"")
+    Peers.slowdowns = [Slowdown { step: "add", delay: 120ms }]
+    expect_shortfall(run_capacity("search"), line, may_serve_more)
+    expect arrivals(1).size == 2
+  })
+}
+
+test "the accounts of visits that were cut short are free for the next level" {
+  with_members(emails(2), () => {
+    edit_plan(`"min":1200`, `"min":600`)
+    Peers.slowdowns = [Slowdown { step: "add", delay: 120ms }]
+    expect lines_with(run_capacity("search"), "Level").first_items(2)
+      == [no_account, "Level 2, 600 visits a minute: passed"]
+    expect Peers.members.refusals == 0
+  })
+}
+
+test "a store that hangs until no account is free isn't said to serve more" {
+  with_members(emails(60), () => {
+    Peers.slowdowns = [Slowdown { step: "add", delay: 1m }]
+    line = "{no_account}, with 57 requests overdue, most at add"
+    expect_shortfall(run_capacity("search"), line, may_be_the_limit("add"))
+  })
+}
+
+test "a visit that fails gives its account back" {
+  with_members(emails(2), () => {
+    write_file("accounts.csv", accounts_csv(emails(2)).replace("password-user0", "wrong"))
+    edit_plan(`"level"`, `"heavy_errors":{"min_requests":999},"level"`)
+    expect row(run_capacity("search"), "login") is [60, 30, 0, ..]
+  })
+}
+
+test "a mistake in the accounts is refused, with the file's name" {
+  (source, message) = each(
+    ("email,password\nann,a\nbob,b\nann,c\n", "accounts.csv: line 4 repeats the id ann"),
+    ("email,password\nann,a\nbob,b\ncy\n", "accounts.csv: line 4 has 1 cell, and the header has 2"),
+    (
+      "email,visit\nann,a\n",
+      "accounts.csv: a column can't be named visit, as it has a meaning of its own",
+    ),
+    ("order\nann\n", "accounts.csv: a column can't be named order, as a step keeps it"),
+    ("email,token\nann,a\n", "accounts.csv: a column can't be named token, as a step keeps it"),
+    (
+      "email\nann\n",
+      "plan.json: step login uses password, which no earlier step keeps and no account has",
+    ),
+  )
+  with_members([], () => {
+    write_file("accounts.csv", source)
+    expect run_capacity(each("search", "cleanup"))
+      == CommandResult { exit_code: 2, stderr: "capacity: {message}\n" }
+  })
+}
+
+test "accounts that can't be read, or that the plan needs and doesn't get, are refused" {
+  (option, message) = each(
+    ("--accounts missing.csv", "missing.csv: no such file"),
+    ("--accounts accounts.csv", "accounts.csv: "),
+    ("", "plan.json: step login uses email"),
+  )
+  with_plan(member_plan, () => {
+    write_file("accounts.csv", concat([accounts_csv(["ann"]), [u8(0xe9)], ",a,b"]))
+    run = run_command("{command_line("search")} {option}".trim())
+    expect run.exit_code == 2 and run.stderr.starts_with("capacity: {message}")
   })
 }

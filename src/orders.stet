@@ -8,8 +8,15 @@ import ./template { Values }
 // - cleared: The order was refused, or has been canceled.
 pub type State = unconfirmed | placed | cleared
 
-// A visit places at most one order. `values` has what it had kept by then, such as its cart.
-pub data Entry { state: State, store: Text, visit: Text, values: Values = Map() }
+// A visit places at most one order. `values` has what it had kept by then, such as its cart, but no
+// secret. `account` is the id of its account, if it had one.
+pub data Entry {
+  state: State,
+  store: Text,
+  visit: Text,
+  account: Text? = none,
+  values: Values = Map(),
+}
 
 pub Entry is Json { is_saved = true }
 

@@ -75,12 +75,15 @@ pub fn Step.places_order(self) -> Bool { @keep.has(order_name) }
 
 pub fn Plan.places_orders(self) -> Bool { @steps.any(step => step.places_order()) }
 
-pub data Invalid { message: Text }
+// The mistake is in the plan, unless it's in the name of one of the accounts' columns.
+pub data Invalid { message: Text, is_in_accounts: Bool = false }
 
-pub fn parse(source: [u8]) -> Plan {
+// `columns` are the names that the accounts supply.
+pub fn parse(source: [u8], columns: [Text] = []) -> Plan {
   plan = json.decode_strict<Plan>(source) catch e { fail Invalid { message: e.public_message() } }
   check_steps(plan)
-  check_names(plan)
+  check_columns(plan, columns)
+  check_names(plan, columns)
   plan
 }
 
@@ -106,13 +109,28 @@ fn check_steps(plan: Plan) {
   }
 }
 
+fn check_columns(plan: Plan, columns: [Text]) {
+  for column in columns {
+    is_kept = plan.steps.any(step => step.keep.has(column))
+    if is_kept or column == visit_name or column == order_name {
+      reason = if is_kept { "a step keeps it" } else { "it has a meaning of its own" }
+      fail Invalid {
+        message: "a column can't be named {column}, as {reason}",
+        is_in_accounts: true,
+      }
+    }
+  }
+}
+
 // Checks that each request will have the values that it names.
-fn check_names(plan: Plan) {
+fn check_names(plan: Plan, columns: [Text]) {
   var known = Set<Text>()
   known.add(visit_name)
+  known.extend(columns)
   for step in plan.steps {
     if step.request.names().first_where(name => not known.has(name)) is some(name) {
-      refuse("step {step.name} uses {name}, which no earlier step keeps")
+      no_column = if columns.is_empty() { "" } else { " and no account has" }
+      refuse("step {step.name} uses {name}, which no earlier step keeps{no_column}")
     }
 
     if step.places_order() and plan.cancel is some(cancel) { check_cancel(cancel, known) }

@@ -1,8 +1,9 @@
 // Single visits that check whether the store is ready for a level.
 import tasks
 import ./journal { Orders }
+import ./pool { Lender }
 import ./statistics { Sample }
-import ./visit { Ending, Shoppers }
+import ./visit { Ending, Event, Shoppers }
 
 const trial_visits = 3
 const pause_between_probes = 1s
@@ -17,8 +18,7 @@ pub fn try_script(shoppers: Shoppers) -> Readiness {
 
   var readiness = Readiness.interrupted
   for attempt in 0..trial_visits {
-    readiness =
-      readiness_after(shoppers, shoppers.visit("trial-{attempt}", Clock.monotonic(), _ => {}))
+    readiness = readiness_after(shoppers, visit_alone(shoppers, "trial-{attempt}", _ => {}))
     if readiness is not :not_ready(_) { break }
   }
 
@@ -74,7 +74,7 @@ fn probe(shoppers: Shoppers, name: Str) -> Readiness {
   }
 
   var slow_step: Size? = none
-  ending = shoppers.visit(name, Clock.monotonic(), event => {
+  ending = visit_alone(shoppers, name, event => {
     if event is :ended(sample) and sample.is_slow(shoppers.plan.steps[sample.step].target_ms) {
       slow_step = slow_step else sample.step
     }
@@ -85,6 +85,14 @@ fn probe(shoppers: Shoppers, name: Str) -> Readiness {
   }
 
   readiness_after(shoppers, ending)
+}
+
+// No other visit is open, so every account is free.
+fn visit_alone(shoppers: Shoppers, name: Str, observe: fn(Event)) -> Ending {
+  account = Lender.lend()
+  ending = shoppers.visit(name, account, Clock.monotonic(), observe)
+  Lender.take_back(account)
+  ending
 }
 
 fn readiness_after(shoppers: Shoppers, ending: Ending) -> Readiness {

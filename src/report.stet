@@ -47,6 +47,7 @@ fn shortfall_text(shortfall: Shortfall) -> Text {
     :late(lag) => "the worker fell {delay_text(lag)} behind"
     :unsent(reason) | :exhausted(reason, _) => "a request couldn't be sent ({reason})"
     :crowded(_) => "the worker reached max_open_visits"
+    :no_account(_) => "no account was free"
     :unfinished => "it was cut short"
   }
 }

@@ -33,10 +33,13 @@ pub fn Store.send(self, request: Request, session: Session) -> web.SendResult {
 }
 
 fn Store.fill_and_send(self, request: Request, session: Session) -> web.SendResult {
-  values = session.listed
-  filled_path = fill(request.path, :path, values)
-  path = @api.site.path_to(@address + filled_path)
-    else return :invalid("{filled_path} isn't a valid path")
+  values = session.values_with_secrets()
+  path = @api.site.path_to(@address + fill(request.path, :path, values)) else {
+    // This is printed, so a path that has a secret is shown as the plan has it.
+    shown = fill(request.path, :path, session.listed) catch _ { request.path }
+    return :invalid("{shown} isn't a valid path")
+  }
+
   var headers = request.headers.map((name, value) => (name, fill(value, :header, values)))
   if refusal_of(headers) is some(reason) { return :invalid(reason) }
   if session.cookie_header() is some(cookies) { headers.push(("cookie", cookies)) }

@@ -14,12 +14,13 @@ pub type Shortfall =
   | unsent(Text)               // The worker couldn't send a request, for this reason.
   | exhausted(Text, Overdue?)  // The same, for lack of a file descriptor, a port or memory.
   | crowded(Overdue?)          // A visit couldn't start, because too many others were still open.
+  | no_account(Overdue?)       // The same, because the others had all the accounts.
   | unfinished                 // The level was stopped before its measured visits had ended.
 
 // What was overdue as the worker ran out of room, which a store that hangs can make it do.
 pub fn Shortfall.overdue(self) -> Overdue? {
   match self {
-    :exhausted(_, overdue) | :crowded(overdue) => overdue
+    :exhausted(_, overdue) | :crowded(overdue) | :no_account(overdue) => overdue
     :late(_) | :unsent(_) | :unfinished => none
   }
 }
@@ -66,17 +67,26 @@ pub fn Tally.new(take plan: Plan, timetable: Timetable) -> Tally {
   Tally { breakers: List.filled(plan.steps.size, Breaker()), plan, timetable }
 }
 
-// Returns false if there's no room for the visit. It can't wait for any, since that would let a
-// slow store move the timetable.
-pub fn Tally.begin_visit(edit self, now: Duration) -> Bool {
-  claim result == (old @open_visits < @plan.worker.max_open_visits)
+// Returns false if there's no room or no account for the visit. It can't wait for either, since
+// that would let a slow store move the timetable.
+pub fn Tally.begin_visit(edit self, now: Duration, has_account: Bool = true) -> Bool {
+  claim result == (old @open_visits < @plan.worker.max_open_visits and has_account)
   claim if not result or old @fault is not none { @fault is not none }
   claim if not result and old @fault is none {
-    @fault is some(:crowded(found)) and @has_overdue(found, now)
+    if old @open_visits >= @plan.worker.max_open_visits {
+      @fault is some(:crowded(found)) and @has_overdue(found, now)
+    } else {
+      @fault is some(:no_account(found)) and @has_overdue(found, now)
+    }
   }
 
   if @open_visits >= @plan.worker.max_open_visits {
     @note_fault(:crowded(@overdue(now)))
+    return false
+  }
+
+  if not has_account {
+    @note_fault(:no_account(@overdue(now)))
     return false
   }
 

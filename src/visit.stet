@@ -1,6 +1,7 @@
 // One shopper's way through the plan's steps.
 import tasks
 import web { SendResult }
+import ./accounts { Accounts }
 import ./journal { Orders }
 import ./orders { Entry }
 import ./plan { Plan, Step, order_name }
@@ -9,7 +10,7 @@ import ./statistics { Sample }
 import ./store { Store }
 
 // What all the visits of one run share. `run_id` begins each visit's id.
-pub data Shoppers { plan: read Plan, store: read Store, run_id: Str }
+pub data Shoppers { plan: read Plan, store: read Store, accounts: read Accounts, run_id: Str }
 
 pub type Event =
   | leaving(step: Size, due: MonotonicTime)  // A request is about to be sent.
@@ -26,7 +27,13 @@ pub type Ending =
 
 // The first step is due at `start`, and each later one when the step before it has ended. A step's
 // pause puts that off. The visit stops at its first failure, since later steps build on it.
-pub fn Shoppers.visit(self, name: Str, start: MonotonicTime, observe: fn(Event)) -> Ending {
+pub fn Shoppers.visit(
+  self,
+  name: Str,
+  account: Text?,
+  start: MonotonicTime,
+  observe: fn(Event),
+) -> Ending {
   // A step's due time doesn't depend on when the worker got to it.
   claim before sleep_until(due) {
     position = Shoppers.send.calls.size
@@ -46,7 +53,7 @@ pub fn Shoppers.visit(self, name: Str, start: MonotonicTime, observe: fn(Event))
   claim (result is :unsent(_)) == (classify returned :unsent(_))
 
   id = "{@run_id}-{name}"
-  var session = Session(id)
+  var session = Session(id, account, @accounts)
   var due = start
   for position, step in @plan.steps {
     due += step.pause_ms
@@ -122,7 +129,10 @@ fn Shoppers.place_order(
 ) -> (SendResult, MonotonicTime) {
   // The attempt is in the file before it's sent, so that a kill can't lose it.
   claim before Store.send(_, _, _) {
-    last Orders.note(entry) returned true and entry.visit == id and entry.state is :unconfirmed
+    last Orders.note(entry) returned true
+      and entry.visit == id
+      and entry.account == (old session).account
+      and entry.state is :unconfirmed
   } except [on_leaving]
 
   claim Store.send.calls.size <= 1 except [on_leaving]
@@ -132,12 +142,20 @@ fn Shoppers.place_order(
     after Store.send(_, _, _) returned _ {
       last Orders.note(entry) returned _
         and entry.visit == id
+        and entry.account == (old session).account
         and entry.state is not :cleared
         and identical(entry.values, session.listed)
     }
   } except [on_leaving]
 
-  attempt = Entry { state: :unconfirmed, store: @store.address, visit: id, values: session.listed }
+  attempt = Entry {
+    state: :unconfirmed,
+    store: @store.address,
+    visit: id,
+    account: session.account,
+    values: session.listed,
+  }
+
   if not Orders.note(attempt) {
     _ = Orders.note(Entry { ..attempt, state: :cleared })
     return (:invalid("the cleanup list can't be written"), read_clock())

@@ -12,7 +12,8 @@ fn visit_that_gets(take sent: SendResult) -> (Ending, List<statistics.Outcome>) 
   Http.send.answer_next(:ok(sent))
   with Orders = Journal.open("orders") {
     var outcomes = List<statistics.Outcome>()
-    ending = Shoppers { plan, store, run_id: "run" }.visit("1", Clock.monotonic(), event => {
+    shoppers = Shoppers { plan, store, accounts: Accounts.empty(), run_id: "run" }
+    ending = shoppers.visit("1", none, Clock.monotonic(), event => {
       if event is :ended(sample) { outcomes.push(sample.outcome) }
     })
 
