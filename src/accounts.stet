@@ -13,6 +13,8 @@ pub fn Accounts.empty() -> Accounts { Accounts {} }
 
 pub fn Accounts.ids(self) -> List<Text> { @rows.keys() }
 
+pub fn Accounts.has(self, id: Str) -> Bool { @rows.has(id) }
+
 // Returns an account's columns, or none if it wasn't supplied.
 pub fn Accounts.values_of(self, id: Str) -> Values? {
   row = try @rows.get(id)

@@ -15,6 +15,7 @@ const pause_between_rounds = 5s
 pub data Canceler {
   plan: read Plan,
   store: read Store,
+  accounts: read Accounts,
   visit_prefix: Str,
   // The trial's order is new, so a 4xx means that the cancel is wrong, and not that it's gone.
   is_trial: Bool = false,
@@ -49,7 +50,24 @@ pub fn Canceler.cancel_all(self, edit progress: Progress) {
 // Whether there's no order left that it should cancel.
 pub fn Canceler.is_done(self) -> Bool { @plan.cancel is none or @remaining().is_empty() }
 
-fn Canceler.remaining(self) -> List<Entry> { Orders.cancelable(@store.address, @visit_prefix) }
+fn Canceler.own_orders(self) -> List<Entry> { Orders.cancelable(@store.address, @visit_prefix) }
+
+fn Canceler.lacks_account(self, entry: Entry) -> Bool {
+  entry.account is some(id) and not @accounts.has(id)
+}
+
+// No later pass could do better for an account that wasn't supplied, so its orders are left out.
+fn Canceler.remaining(self) -> List<Entry> {
+  var own = @own_orders()
+  own.retain(entry => not @lacks_account(entry))
+  own
+}
+
+// Counts the orders that are left because it couldn't sign in for them.
+pub fn Canceler.locked_out_orders(self) -> Int {
+  if @plan.cancel is none { return 0 }
+  @own_orders().count(entry => @lacks_account(entry))
+}
 
 // Tries each order once.
 pub fn Canceler.cancel_once(self, edit progress: Progress) {
@@ -155,7 +173,8 @@ fn Canceler.cancel(self, request: Request, entry: Entry, has_worked: Bool) -> Ca
       and not @is_trial
   }
 
-  match @store.send(request, Session(entry.visit, none, Accounts.empty()).for_order(entry.values)) {
+  session = Session(entry.visit, entry.account, @accounts)
+  match @store.send(request, session.for_order(entry.values)) {
     :response(response) if @confirms(response.status) => {
       if response.status >= 400 and not has_worked { return :doubted }
       clear(entry)

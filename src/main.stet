@@ -87,7 +87,7 @@ fn run(options: Options) -> Exit {
   with Orders = open_journal(folder), Http = client.new_pool(handshake_limit: false, quiet: true) {
     match options.command {
       :search(_) => with Lender = Pool(accounts) { search_command(plan, store, accounts, folder) }
-      :cleanup(_) => cleanup_command(plan, store, folder)
+      :cleanup(_) => cleanup_command(plan, store, accounts, folder)
     }
   }
 }
@@ -103,25 +103,26 @@ fn search_command(plan: Plan, store: Store, accounts: Accounts, folder: Path) ->
   claim last Orders.book returned left and (result is :orders_left) == not left.is_empty()
 
   run_id = codec.hex(Random.bytes(6))
-  canceler = Canceler { plan, store, visit_prefix: run_id }
+  canceler = Canceler { plan, store, accounts, visit_prefix: run_id }
   var progress = Progress()
   findings = conduct(Shoppers { plan, store, accounts, run_id }, canceler, edit progress, folder)
   Console.print(report.conclusion(plan, findings))
 
   last_canceler = Canceler { ..canceler, is_trial: findings.levels.is_empty() }
   tasks.uncanceled(forever, () => last_canceler.cancel_all(edit progress))
-  if not report_cleanup(progress, folder) { return :orders_left }
+  if not report_cleanup(canceler, progress, folder) { return :orders_left }
   if findings.stop is not :finished(_) { return :aborted }
   if findings.levels.any(level => level.verdict is :passed) { :success } else { :nothing_passed }
 }
 
-fn cleanup_command(plan: Plan, store: Store, folder: Path) -> Exit {
+fn cleanup_command(plan: Plan, store: Store, accounts: Accounts, folder: Path) -> Exit {
   // The list isn't touched until the store has answered some cancel with a status below 400.
   claim before Orders.note(_) { cleanup.some_cancel_worked() }
 
   var progress = Progress()
-  Canceler { plan, store, visit_prefix: "" }.cancel_all(edit progress)
-  if report_cleanup(progress, folder) { :success } else { :orders_left }
+  canceler = Canceler { plan, store, accounts, visit_prefix: "" }
+  canceler.cancel_all(edit progress)
+  if report_cleanup(canceler, progress, folder) { :success } else { :orders_left }
 }
 
 fn read_inputs(plan_path: Path, accounts_path: Path?) -> (Plan, Accounts) {
@@ -151,10 +152,11 @@ fn open_journal(folder: Path) -> Journal {
 }
 
 // Saves the cleanup list, says what's on it, and returns whether it's empty.
-fn report_cleanup(progress: Progress, folder: Path) -> Bool {
+fn report_cleanup(canceler: Canceler, progress: Progress, folder: Path) -> Bool {
   tasks.uncanceled(forever, () => journal.rewrite(folder))
+  locked_out = canceler.locked_out_orders()
   left = Orders.book()
   list_name = "{journal.list_path(folder)}"
-  Console.print(report.cleanup_summary(progress, left, list_name, Orders.failure()))
+  Console.print(report.cleanup_summary(progress, locked_out, left, list_name, Orders.failure()))
   left.is_empty()
 }

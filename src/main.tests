@@ -36,9 +36,20 @@ fn run_capacity(command: Str) -> CommandResult { run_command(command_line(comman
 
 // ## Cleanup
 
-fn listed(order: Str, state: orders.State = :placed, store: Text? = none) -> Text {
+fn listed(
+  order: Str,
+  state: orders.State = :placed,
+  store: Text? = none,
+  account: Text? = none,
+) -> Text {
   values: Map<Text, json.RawJson> = Map.of_pairs([("order", json.encode_raw(order))])
-  Entry { state, store: store else peer_address("store"), visit: "old-{order}", values }.line()
+  Entry {
+    state,
+    store: store else peer_address("store"),
+    visit: "old-{order}",
+    account,
+    values,
+  }.line()
 }
 
 test "cleanup cancels this store's placed orders, and leaves the rest listed" {
@@ -1254,5 +1265,48 @@ test "accounts that can't be read, or that the plan needs and doesn't get, are r
     write_file("accounts.csv", concat([accounts_csv(["ann"]), [u8(0xe9)], ",a,b"]))
     run = run_command("{command_line("search")} {option}".trim())
     expect run.exit_code == 2 and run.stderr.starts_with("capacity: {message}")
+  })
+}
+
+// ## Canceling as the customer
+
+test "a cancel has its own account's columns" {
+  with_plan(
+    `{"cancel": {"method": "POST", "path": "/orders/${order}/cancel?pw=${password}"}}`,
+    () => {
+      write_file("accounts.csv", "\u{feff}email,password\r\nann,\"a,\"\"b\"\"\"\r\nbob,pw-two\r\n")
+      command = "{command_line("cleanup")} --accounts accounts.csv"
+      expect run_command(command)
+        == CommandResult { stdout: "Canceled 0 test orders.\nNothing is left to clean up.\n" }
+
+      Peers.open_orders.extend(["1", "2"])
+      write_file(list, listed("1", account: "bob") + listed("2", account: "ann"))
+      since = checkpoint()
+      expect run_command(command).exit_code == 0
+      expect since.outgoing_calls("POST /orders/1/cancel?pw=pw-two").size == 1
+      expect since.outgoing_calls("POST /orders/2/cancel?pw=a%2C%22b%22").size == 1
+    },
+  )
+}
+
+test "an order whose account wasn't supplied stays listed, and isn't tried or waited for" {
+  with_members(["ann", "bob"], () => {
+    before = listed("7", account: "cy") + listed("8", :unconfirmed, account: "ann")
+    write_file(list, before)
+    (since, start) = (checkpoint(), Clock.now())
+    expect run_capacity("cleanup") == nothing_canceled(
+      "1 placed and not canceled\n  1 unconfirmed, to look up in the store",
+      "Couldn't sign in for 1 order.\n",
+    )
+    expect since.outgoing_calls("POST").is_empty() and Clock.now() - start < 1s
+    expect read_file(list) == before
+  })
+}
+
+test "a missing account isn't given as the reason for an order that wouldn't have been canceled" {
+  (changes, store): (Str, Text?) = each((`{"cancel": null}`, none), (`{}`, "http://elsewhere"))
+  with_plan(changes, () => {
+    write_file(list, listed("7", store: store, account: "cy"))
+    expect run_capacity("cleanup") == nothing_canceled("1 placed and not canceled")
   })
 }

@@ -106,8 +106,18 @@ fn stop_text(stop: Stop) -> Text {
 }
 
 // `failure` says why the list couldn't be saved, and then it's printed in full.
-pub fn cleanup_summary(progress: Progress, left: Book, list_name: Str, failure: Text?) -> Text {
+pub fn cleanup_summary(
+  progress: Progress,
+  locked_out: Int,
+  left: Book,
+  list_name: Str,
+  failure: Text?,
+) -> Text {
   var lines: List<Text> = ["Canceled {progress.canceled.with_noun("test order", "test orders")}."]
+  if locked_out > 0 {
+    lines.push("Couldn't sign in for {locked_out.with_noun("order", "orders")}.")
+  }
+
   if progress.has_doubts() {
     lines.push("No cancel has worked, so already_canceled_statuses wasn't believed.")
   }
