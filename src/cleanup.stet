@@ -1,12 +1,14 @@
 // Cancels the listed orders. One that can't be canceled stays on the list.
 import random
 import tasks
+import web { SendResult }
 import ./accounts { Accounts }
 import ./journal { Orders }
 import ./orders { Entry }
 import ./plan { Plan, Request }
 import ./session { Session }
 import ./store { Store }
+import ./visit { classify }
 
 const batch_size = 16
 const rounds = 3
@@ -27,6 +29,7 @@ pub type Progress {
   // A 4xx can't tell a wrong cancel from an order that has gone, so none is believed before this.
   pub readonly has_worked: Bool = false,
   doubted: Map<Text, Entry> = Map(),  // by visit, the orders whose listed 4xx isn't yet believed
+  locked_out: Set<Text?> = Set(),     // the accounts whose latest sign-in failed
 }
   claim every visit, entry in @doubted { entry.visit == visit }
 
@@ -64,15 +67,15 @@ fn Canceler.remaining(self) -> List<Entry> {
 }
 
 // Counts the orders that are left because it couldn't sign in for them.
-pub fn Canceler.locked_out_orders(self) -> Int {
+pub fn Canceler.locked_out_orders(self, progress: Progress) -> Int {
   if @plan.cancel is none { return 0 }
-  @own_orders().count(entry => @lacks_account(entry))
+  @own_orders().count(entry => @lacks_account(entry) or progress.locked_out.has(entry.account))
 }
 
 // Tries each order once.
 pub fn Canceler.cancel_once(self, edit progress: Progress) {
   // Nobody else's order is canceled.
-  claim before Canceler.cancel(_, _, entry, _) {
+  claim before Canceler.cancel(_, _, entry, _, _) {
     any Orders.cancelable(address, visit_prefix) returned own {
       address == @store.address
         and visit_prefix == @visit_prefix
@@ -95,6 +98,9 @@ pub fn Canceler.cancel_once(self, edit progress: Progress) {
   var shuffled = @remaining(), rng = random.new(Random.bytes(8).load_le64(0))
   rng.shuffle(edit shuffled)
 
+  sessions = @sign_in_all(shuffled, edit rng, edit progress.locked_out)
+  shuffled.retain(entry => sessions.has(entry.account))
+
   for batch in shuffled.chunks(batch_size) {
     invariant if progress.has_worked { (old progress).has_worked or some_cancel_worked() }
     invariant every visit, _ in progress.doubted {
@@ -105,7 +111,10 @@ pub fn Canceler.cancel_once(self, edit progress: Progress) {
 
     // A batch is finished even after Ctrl-C, or orders that it had canceled would stay listed.
     results = tasks.uncanceled(forever, () => {
-      tasks.map(batch, entry => @cancel(request, entry, progress.has_worked))
+      tasks.map(
+        batch,
+        entry => @cancel(request, entry, sessions[entry.account], progress.has_worked),
+      )
     })
 
     prove every result in results {
@@ -125,12 +134,67 @@ pub fn Canceler.cancel_once(self, edit progress: Progress) {
   if progress.has_worked { progress.believe_doubted() }
 }
 
+// Signs in once for each account that has any of these orders, and returns the sessions by account.
+fn Canceler.sign_in_all(
+  self,
+  entries: [Entry],
+  edit rng: random.Rng,
+  edit locked_out: Set<Text?>,
+) -> Map<Text?, Session> {
+  var seen = Set<Text?>()
+  var one_each = entries.filter(entry => seen.add(entry.account))
+  rng.shuffle(edit one_each)  // Or those with the most orders would tend to come first.
+
+  var sessions = Map<Text?, Session>(), has_hung = false
+  for batch in one_each.chunks(batch_size) {
+    // A store that has hung would make every other batch wait out the timeout too.
+    if not has_hung {
+      results = tasks.map(batch, entry => @sign_in(entry.account, entry.visit))
+      if tasks.is_canceled() { break }
+
+      has_hung = results.all(result => result is :no_answer)
+      for result in take results {
+        if result is :signed_in(session) { sessions[session.account] = session }
+      }
+    }
+
+    for entry in batch {
+      if sessions.has(entry.account) {
+        locked_out.swap_remove(entry.account)
+      } else {
+        locked_out.add(entry.account)
+      }
+    }
+  }
+
+  sessions
+}
+
+type SignInResult = signed_in(Session) | refused | no_answer
+
+fn Canceler.sign_in(self, account: Text?, visit: Str) -> SignInResult {
+  var session = Session(visit, account, @accounts)
+  for step in @plan.steps {
+    if not step.sign_in { break }
+
+    sent = @store.send(step.request, session)
+    session.keep(step, sent)
+    match classify(step, sent, session) {
+      :ok => {}
+      :failed(:timeout, _) | :interrupted => return :no_answer
+      :failed(_, _) | :unsent(_) => return :refused
+    }
+  }
+
+  :signed_in(session)
+}
+
 pub spec fn some_cancel_worked() -> Bool {
-  any Store.send returned sent { sent.status() is some(status) and status < 400 }
+  any Canceler.send_cancel returned sent { sent.status() is some(status) and status < 400 }
 }
 
 spec fn was_doubted(visit: Str) -> Bool {
-  any Canceler.cancel(_, _, entry, _) returned :doubted { entry.visit == visit }
+  any Canceler.cancel(_, _, entry, _, _) returned :doubted { entry.visit == visit }
 }
 
 // An order is `gone` if its listed 4xx was believed, and `doubted` if it wasn't.
@@ -153,8 +217,14 @@ fn Progress.believe_doubted(edit self) {
   @doubted = Map()
 }
 
-fn Canceler.cancel(self, request: Request, entry: Entry, has_worked: Bool) -> CancelResult {
-  claim before Store.send(_, _, session) { identical(session.listed, entry.values) }
+fn Canceler.cancel(
+  self,
+  request: Request,
+  entry: Entry,
+  session: Session,
+  has_worked: Bool,
+) -> CancelResult {
+  claim before Store.send(_, _, sender) { identical(sender.listed, entry.values) }
 
   // An order leaves the list only once the store has confirmed its cancellation.
   claim before Orders.note(noted) {
@@ -173,8 +243,7 @@ fn Canceler.cancel(self, request: Request, entry: Entry, has_worked: Bool) -> Ca
       and not @is_trial
   }
 
-  session = Session(entry.visit, entry.account, @accounts)
-  match @store.send(request, session.for_order(entry.values)) {
+  match @send_cancel(request, session.for_order(entry.values)) {
     :response(response) if @confirms(response.status) => {
       if response.status >= 400 and not has_worked { return :doubted }
       clear(entry)
@@ -183,6 +252,11 @@ fn Canceler.cancel(self, request: Request, entry: Entry, has_worked: Bool) -> Ca
     :timed_out | :not_sent(:timed_out) | :canceled(_) => :no_answer
     else => :refused
   }
+}
+
+// Claims name this, to tell a cancel from a sign-in.
+fn Canceler.send_cancel(self, request: Request, session: Session) -> SendResult {
+  @store.send(request, session)
 }
 
 // If this isn't saved, a later cleanup only cancels the order again.

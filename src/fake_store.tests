@@ -60,8 +60,13 @@ pub FakeStore is Peers {
 }
 
 fn FakeStore.refusal_of(self, request: PeerRequest) -> Int? {
-  if request.route is ["POST", "login"] | ["POST", "orders", _, "cancel"] { return none }
+  if request.route is not ["POST", "carts" | "orders", ..] { return none }
   email = @members.sender_of(request) else return 401
+  if request.route is ["POST", "orders", order, "cancel"]
+      and @members.order_owners.get(order) != email {
+    return 403
+  }
+
   if request.route is ["POST", "carts", _, "items"] {
     expect request.text_at("sku") == "secret-sku-{email}"
   }

@@ -50,7 +50,7 @@ data CannotStart { message: Text }
 
 // No request goes round the code that lists orders, or the code that picks which to cancel.
 claim never uses network except [Store.send]
-claim never uses Store.send except [Shoppers.send, Canceler.cancel]
+claim never uses Store.send except [Shoppers.send, Canceler.sign_in, Canceler.cancel]
 claim never uses Canceler.cancel except [Canceler.cancel_once]
 claim never uses cleanup.clear except [Canceler.cancel, Progress.believe_doubted]
 
@@ -154,7 +154,7 @@ fn open_journal(folder: Path) -> Journal {
 // Saves the cleanup list, says what's on it, and returns whether it's empty.
 fn report_cleanup(canceler: Canceler, progress: Progress, folder: Path) -> Bool {
   tasks.uncanceled(forever, () => journal.rewrite(folder))
-  locked_out = canceler.locked_out_orders()
+  locked_out = canceler.locked_out_orders(progress)
   left = Orders.book()
   list_name = "{journal.list_path(folder)}"
   Console.print(report.cleanup_summary(progress, locked_out, left, list_name, Orders.failure()))

@@ -1150,7 +1150,7 @@ test "whatever fails, every order is canceled or listed" {
 const member_plan = `
   {
     "steps": [
-      {"name": "login", "target_ms": 150, "keep": {"token": "token"},
+      {"name": "login", "sign_in": true, "target_ms": 150, "keep": {"token": "token"},
        "request": {"method": "POST", "path": "/login",
                    "body": {"email": "${email}", "password": "${password}", "shopper": "${visit}"}}},
       {"name": "cart", "target_ms": 150, "keep": {"cart": "cart.id"},
@@ -1190,7 +1190,10 @@ test "each visit shops as the account that's been free longest" {
     run = run_capacity("search")
     expect run.exit_code == 0 and Peers.members.refusals == 0 and Peers.open_orders.is_empty()
     for step in ["login", "cart", "add", "checkout"] { expect row(run, step) is [60, 0, 0, ..] }
-    expect logins()[..81] == List.filled_by(81, visit => "user{visit % 20}")
+    expect logins()[..82] == emails(1) + List.filled_by(81, visit => "user{visit % 20}")
+
+    // It signs in again for the trial's cancel, and once for each account in the last pass.
+    expect logins()[82..].sorted() == emails(20).sorted()
     expect Peers.cookies_seen["login"].keys() == [""]
   })
 }
@@ -1308,5 +1311,75 @@ test "a missing account isn't given as the reason for an order that wouldn't hav
   with_plan(changes, () => {
     write_file(list, listed("7", store: store, account: "cy"))
     expect run_capacity("cleanup") == nothing_canceled("1 placed and not canceled")
+  })
+}
+
+// Lists an open order for each of these owners.
+fn list_orders_of(owners: [Text]) {
+  var lines = ""
+  for order, owner in owners {
+    Peers.open_orders.add("{order}")
+    Peers.members.order_owners["{order}"] = owner
+    lines.add(listed("{order}", account: owner))
+  }
+
+  write_file(list, lines)
+}
+
+test "orders stay listed if their sign-in fails, even with a status that's listed" {
+  with_members(["ann", "bob"], () => {
+    edit_plan(`"level"`, `"already_canceled_statuses":[401],"level"`)
+    write_file("accounts.csv", accounts_csv(["ann", "bob"]).replace("password-bob", "wrong"))
+    list_orders_of(["ann", "ann", "bob", "bob", "bob"])
+    expect run_capacity("cleanup") == CommandResult {
+      exit_code: 4,
+      stdout: """
+        Canceled 2 test orders.
+        Couldn't sign in for 3 orders.
+        Left for cleanup, in test-orders/cleanup.jsonl:
+          3 placed and not canceled
+
+        """,
+    }
+
+    expect logins().sorted() == ["ann", "bob", "bob", "bob"] and Peers.members.refusals == 3
+  })
+}
+
+test "a sign-in isn't a cancel that has worked" {
+  with_members(["ann", "bob"], () => {
+    edit_plan(`"level"`, `"already_canceled_statuses":[404],"level"`)
+    edit_plan("/orders/", "/order/")
+    list_orders_of(["ann", "ann", "bob", "bob", "bob"])
+    expect run_capacity("cleanup") == nothing_canceled("5 placed and not canceled", not_believed)
+  })
+}
+
+test "a cancel has its sign-in's cookies, and not its visit's" {
+  with_members(emails(20), () => {
+    Peers.sets_cookies["login"] = ["a=1; Path=/x; Secure", "b=2"]
+    Peers.sets_cookies["cart"] = ["a=3", "b=; Max-Age=0"]
+    expect run_capacity("search").exit_code == 0 and Peers.members.refusals == 0
+    for (step, after_sid) in [("cart", " a=1; b=2"), ("add", " a=3"), ("cancel", " a=1; b=2")] {
+      expect Peers.cookies_seen[step].all(cookies => cookies.cut(';').1 == after_sid)
+    }
+  })
+}
+
+test "after a kill, each order is listed with its account and no secret, and can be canceled" {
+  with_members(emails(20), () => {
+    _ = search_with(2025ms, process => process.signal(:kill))
+    expect listed_entries().size == 41 and Peers.open_orders.size == 41
+    for entry in listed_entries() {
+      expect entry.values.keys() == ["visit", "cart", "order"]
+      expect entry.account == Peers.members.order_owners[text_of(entry.values["order"])]
+    }
+
+    expect read_file(list) is some(lines) and not lines.contains("secret")
+
+    Peers.members.sessions = Map()
+    write_file("accounts.csv", accounts_csv(emails(20).reversed()))
+    expect run_capacity("cleanup").exit_code == 0 and Peers.open_orders.is_empty()
+    expect Peers.members.refusals == 0
   })
 }

@@ -26,6 +26,7 @@ pub data Request {
 
 pub data Step {
   name: Text,
+  sign_in: Bool = false,  // It's also run before canceling, and what it keeps is secret.
   pause_ms: Millis = 0s,  // how long the shopper thinks before this step
   request: Request,
   keep: Map<Text, Text> = Map(),  // each name, and the place in the reply that has its value
@@ -92,13 +93,20 @@ fn refuse(take message: Text) -> never { fail Invalid { message } }
 fn check_steps(plan: Plan) {
   if plan.steps.is_empty() { refuse("there are no steps") }
 
-  var seen = Set<Text>(), pauses = 0s
+  var seen = Set<Text>(), pauses = 0s, is_shopping = false
   for step in plan.steps {
     pauses += step.pause_ms
     if not seen.add(step.name) { refuse("two steps are named {step.name}") }
     if step.target_ms >= plan.timeout_ms {
       refuse("step {step.name}: target_ms must be below timeout_ms")
     }
+
+    if step.sign_in and is_shopping { refuse("step {step.name}: sign-in steps must come first") }
+    if step.sign_in and step.places_order() {
+      refuse("step {step.name}: a sign-in step can't keep {order_name}")
+    }
+
+    is_shopping = not step.sign_in
   }
 
   // A warm-up lasts at least this long.

@@ -45,3 +45,19 @@ test "mistakes are refused with their place" {
   expect refusal_with(`"/carts"`, `"carts"`) == `"steps[0].request.path": must start with /`
   expect refusal_with("warm_up_s", "warmup_s").contains("warmup_s")
 }
+
+fn refusal_signing_in(steps: [Str]) -> Text {
+  var text = plan_text()
+  for step in steps {
+    text = text.replace("\"name\":\"{step}\"", "\"sign_in\":true,\"name\":\"{step}\"")
+  }
+
+  refusal(text)
+}
+
+test "sign-in steps come first, and can't keep the order" {
+  expect refusal_signing_in(["cart", "add"]) == "accepted"
+  expect refusal_signing_in(["add"]) == "step add: sign-in steps must come first"
+  expect refusal_signing_in(["cart", "add", "checkout"])
+    == "step checkout: a sign-in step can't keep order"
+}

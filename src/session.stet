@@ -47,6 +47,7 @@ pub fn Session.keep(edit self, step: Step, sent: web.SendResult) {
   if step.keep.is_empty() { return }
   reply = json.parse(response.body) catch _ { return }  // `classify` reports what's missing.
   for name, place in step.keep {
-    if value_at(reply, place) is some(value) { @listed[name] = value }
+    value = value_at(reply, place) else continue
+    if step.sign_in { @secrets[name] = value } else { @listed[name] = value }
   }
 }

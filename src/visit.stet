@@ -188,9 +188,9 @@ fn order_state(sent: SendResult, has_id: Bool) -> orders.State {
   if sent.shows_not_done() { :cleared } else { :unconfirmed }
 }
 
-type Result = ok | failed(statistics.Outcome, Text) | unsent(Text) | interrupted
+pub type Result = ok | failed(statistics.Outcome, Text) | unsent(Text) | interrupted
 
-fn classify(step: Step, sent: SendResult, session: Session) -> Result {
+pub fn classify(step: Step, sent: SendResult, session: Session) -> Result {
   // Running out of time is a timeout, whether in connecting, in waiting or partway through a reply.
   claim (result is :failed(:timeout, _))
     == (sent is :timed_out | :not_sent(:timed_out)
