@@ -26,8 +26,10 @@ pub shared data FakeStore {
   open_orders: Set<Text> = Set(),
   cancel_statuses: Map<Text, List<Int>> = Map(),  // given to an order's cancels, the last one first
   cancel_answers: List<(Text, Int)> = [],         // each cancel's order, and the status that it got
-  sets_cookies: Map<Text, List<Text>> = Map(),    // by step
-  cookies_seen: Map<Text, Set<Text>> = Map(),     // by step, each Cookie header, or "" for none
+  replies_due: List<Moment> = [],                 // when each request that's open will be answered
+  most_open: Size = 0,
+  sets_cookies: Map<Text, List<Text>> = Map(),  // by step
+  cookies_seen: Map<Text, Set<Text>> = Map(),   // by step, each Cookie header, or "" for none
 }
 
 pub FakeStore is Peers {
@@ -51,6 +53,7 @@ pub FakeStore is Peers {
         expect @cart_owners.get(cart) == request.header("x-shopper")  // It's their own cart.
         @finish("add", request, FakeResponse {})
       }
+      ["POST", "verify"] => FakeResponse { body: `{"key": "secret-key"}` }
       ["GET", "shop", "find"] => FakeResponse { body: "<html>" }
       ["POST", "orders"] => @finish("checkout", request, @check_out(request))
       ["POST", "orders", order, "cancel"] => @finish("cancel", request, @cancel(order))
@@ -60,7 +63,7 @@ pub FakeStore is Peers {
 }
 
 fn FakeStore.refusal_of(self, request: PeerRequest) -> Int? {
-  if request.route is not ["POST", "carts" | "orders", ..] { return none }
+  if request.route is not ["POST", "verify" | "carts" | "orders", ..] { return none }
   email = @members.sender_of(request) else return 401
   if request.route is ["POST", "orders", order, "cancel"]
       and @members.order_owners.get(order) != email {
@@ -85,7 +88,11 @@ fn FakeStore.finish(
     response.headers.push(("Set-Cookie", cookie))
   }
 
-  @slowed(step, request, response)
+  reply = @slowed(step, request, response)
+  @replies_due.retain(due => due > request.at)
+  @replies_due.push(request.at + Duration.from_ms(reply.delay_ms))
+  @most_open = max(@most_open, @replies_due.size)
+  reply
 }
 
 fn FakeStore.slowed(self, step: Str, request: PeerRequest, response: FakeResponse) -> FakeResponse {

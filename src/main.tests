@@ -1383,3 +1383,202 @@ test "after a kill, each order is listed with its account and no secret, and can
     expect Peers.members.refusals == 0
   })
 }
+
+test "a pass signs in once for each account, without pauses, and has at most 16 requests open" {
+  with_members(emails(50), () => {
+    pause_before("login", 1h)
+    list_orders_of(emails(40) + emails(40))
+    start = Clock.now()
+    Peers.level_start = start
+    Peers.slowdowns = [Slowdown { step: "login" }, Slowdown { step: "cancel" }]
+    expect run_capacity("cleanup").exit_code == 0 and Peers.open_orders.is_empty()
+    expect logins().sorted() == emails(40).sorted()
+    expect Peers.most_open == 16 and Clock.now() - start < 3s
+    for login in Peers.members.logins {
+      expect Peers.members.order_owners[login.visit.trim_prefix("old-")] == login.email
+    }
+  })
+}
+
+// A line as it was written when the token was kept like any other value.
+fn older_line(order: Str) -> Text {
+  values = "\"values\":\{\"visit\":\"old-{order}\",\"token\":\"stale\","
+  listed(order).replace(`"values":{`, values)
+}
+
+test "orders with no account share one sign-in, and each cancel has its own visit" {
+  with_members(["ann"], () => {
+    list_orders_of(["ann", "ann"])
+    write_file(list, older_line("0") + older_line("1"))
+
+    // The sign-in has no columns.
+    expect run_capacity("cleanup")
+      == nothing_canceled("2 placed and not canceled", "Couldn't sign in for 2 orders.\n")
+
+    edit_plan(`${email}`, "ann")
+    edit_plan(`${password}`, "secret-password-ann")
+    edit_plan("/cancel", `/cancel?by=${visit}`)
+    since = checkpoint()
+    expect run_capacity("cleanup").exit_code == 0 and logins() == ["ann"]
+    for order in 0..2 {
+      expect since.outgoing_calls("POST /orders/{order}/cancel?by=old-{order}").size == 1
+    }
+  })
+}
+
+const verify_step = `
+  {"name": "verify", "sign_in": true, "target_ms": 150, "keep": {"key": "key"},
+   "request": {"method": "POST", "path": "/verify", "headers": {"Authorization": "Bearer ${token}"}}}
+  `
+
+test "a sign-in fails unless every step gets a 2xx with all that it keeps" {
+  with_members(["ann"], () => {
+    edit_plan(`{"name":"cart"`, verify_step + `,{"name":"cart"`)
+    list_orders_of(["ann"])
+    expect run_capacity("cleanup").exit_code == 0
+
+    path = each("/login", "/verify")
+    set_peer_behavior(
+      "store",
+      each(
+        Behavior { path, body: `{}` },
+        Behavior { path, response: :status(302) },
+        Behavior { path, response: :stall },
+      ),
+    )
+    list_orders_of(["ann"])
+    since = checkpoint()
+    expect run_capacity("cleanup")
+      == nothing_canceled("1 placed and not canceled", "Couldn't sign in for 1 order.\n")
+    expect since.outgoing_calls("POST /orders").is_empty()
+  })
+}
+
+test "a sign-in that fails and later works isn't given as the reason" {
+  with_members(["ann"], () => {
+    list_orders_of(["ann"])
+    Peers.level_start = Clock.now()
+    Peers.slowdowns = [Slowdown { step: "login", until: 1s, delay: 1m }]
+    Peers.cancel_statuses["0"] = [500, 500]
+    expect run_capacity("cleanup") == nothing_canceled("1 placed and not canceled")
+  })
+}
+
+test "the line about signing in directly follows the count" {
+  with_members(["ann"], () => {
+    edit_plan(`"level"`, `"already_canceled_statuses":[404],"level"`)
+    list_orders_of(["ann", "cy"])
+    Peers.open_orders.clear()
+    reasons = "Couldn't sign in for 1 order.\n{not_believed}"
+    expect run_capacity("cleanup") == nothing_canceled("2 placed and not canceled", reasons)
+  })
+}
+
+test "cleanup gives up on sign-ins that have hung, and still cancels for those that worked" {
+  with_members(emails(100), () => {
+    list_orders_of(emails(100))
+    Peers.level_start = Clock.now()
+    Peers.slowdowns = [
+      Slowdown { step: "login", until: 200ms },
+      Slowdown { step: "login", delay: 1m },
+    ]
+    expect run_capacity("cleanup").stdout
+      .starts_with("Canceled 16 test orders.\nCouldn't sign in for 84 orders.\n")
+    expect logins().size == 16 + 3 * 16
+  })
+}
+
+test "a sign-in that a signal stops hasn't failed" {
+  with_members(["ann"], () => {
+    list_orders_of(["ann"])
+    set_peer("store", :slow(1s))
+    process = start_command(command_line("cleanup"))
+    wait(500ms)
+    process.signal(:int)
+    expect process.wait_for_exit(1m) == 130
+    expect process.stdout() == nothing_canceled("1 placed and not canceled").stdout
+  })
+}
+
+// ## Secrets, and accounts under faults
+
+test "a secret that can't be sent isn't printed" {
+  (from, to, reason) = each(
+    (`/items`, `/${sku}/..`, `step add: /carts/${cart}/${sku}/.. isn't a valid path`),
+    (`/items`, `/${token}/..`, `step add: /carts/${cart}/${token}/.. isn't a valid path`),
+    (`/items`, `/${sku}%2F..`, "step add: "),
+    (`/items`, `/${sku} x`, "step add: "),
+    (`"x-shopper":"${visit}"`, `"x-shopper":"${password}\n"`, "step add: the x-shopper header's"),
+  )
+  with_members(["ann"], () => {
+    edit_plan(from, to)
+    run = run_capacity("search")
+    expect run.stdout.starts_with("Aborted: the trial visit failed at {reason}")
+    expect not (run.stdout + run.stderr).contains("secret")
+  })
+}
+
+test "a list that's printed has its accounts, and no secret" {
+  with_members(emails(20), () => {
+    run = search_with(1s, _ => {
+      set_peer_behavior("store", Behavior { path: "/orders/", response: :status(500) })
+      set_disk_fault(:full)
+    })
+
+    expect run.exit_code == 4 and run.stdout.count(`"account":"user`) == Peers.open_orders.size
+    expect not run.stdout.contains("secret")
+  })
+}
+
+fn with_short_member_search(count: Size, scene: fn()) {
+  with_members(emails(count), () => {
+    edit_plan(`"min":1200`, `"max_levels":2,"min":600`)
+    edit_plan(`"warm_up_s":1,"measure_s":3`, `"warm_up_s":0,"measure_s":0.3`)
+    edit_plan(`"level"`, `"recovery":{"rest_s":0,"healthy_visits":1,"max_wait_s":5},"level"`)
+    scene()
+  })
+}
+
+fn expect_listed_with_accounts(run: CommandResult) {
+  expect_open_orders_listed()
+  for entry in listed_entries() {
+    expect entry.account
+      == Peers.members.logins.first_where(login => login.visit == entry.visit)?.email
+  }
+
+  expect not (run.stdout + run.stderr + (read_file(list) else "")).contains("secret")
+}
+
+type Few = Int where 1 <= it <= 4
+
+// A second login would spoil the first one's session, and the store would then refuse that.
+test "visits that overlap, overtake or are cut short never share an account" (
+  count: Few,
+  slowdowns: List<(StepName, Tenths, Tenths)>,
+  freeze_after: Tenths,
+  freeze: Tenths,
+) {
+  with_short_member_search(count, () => {
+    Peers.slowdowns = slowdowns.map(((step, from, delay)) => {
+      Slowdown {
+        step: step.name,
+        from: 10ms * from,
+        until: 10ms * from + 50ms,
+        delay: 10ms * delay,
+      }
+    })
+
+    run = search_with(15ms * freeze_after, _ => main_host().pause(10ms * freeze))
+    expect Peers.members.refusals == 0 and Peers.open_orders.is_empty()
+    expect run.exit_code == if run.stdout.contains(": passed\n") { 0 } else { 1 }
+  })
+}
+
+// A power cut is left out, as above.
+test "whatever fails, every order is canceled or listed with its account, and no secret is shown" {
+  with_short_member_search(3, () => {
+    Peers.checkout_time = 90ms
+    expect_listed_with_accounts(simulate(except: [:power_loss], () => run_capacity("search")))
+    expect_listed_with_accounts(run_capacity("cleanup"))
+  })
+}
