@@ -55,7 +55,7 @@ id as `order`,** or the order isn't tracked. A request may have an `Authorizatio
 with a `Cookie` or `Host` header can't be sent.
 
 Each visit starts with no cookies. It keeps those that its replies set, by name alone, and sends them
-all with its later requests.
+all with its later requests. **A cancel never has its visit's cookies,** only those of its own sign-in.
 
 | Setting | Default | Meaning |
 |-|-|-|
@@ -73,14 +73,44 @@ all with its later requests.
 
 Each open request needs a file descriptor, so raise `ulimit -n` for high rates.
 
-A store that hangs can use up the worker's open visits or file descriptors. So a level that ends that
-way counts its overdue requests: those that are still open, and longer past their due time than their
-step's target. If the lowest level that didn't pass had any, the report has this in place of "The
-store may serve more":
+A store that hangs can use up the worker's open visits, accounts or file descriptors. So a level that
+ends that way counts its overdue requests: those that are still open, and longer past their due time
+than their step's target. If the lowest level that didn't pass had any, the report has this in place
+of "The store may serve more":
 
     The store may be the limit: add had overdue requests at 1,200 visits a minute.
 
 That's a hint, since one overdue request is enough for it.
+
+## Signing in
+
+With the demo store running, as above:
+
+    tmp/main search demo/signed-in.json --store http://127.0.0.1:8080 --accounts demo/accounts.csv
+
+`--accounts` is a CSV file with a header row, which a spreadsheet saves as "CSV UTF-8". Its first
+column is the account's id. Each column is a text, such as `${password}`, for any step or the cancel.
+
+A step with `"sign_in": true` is measured like any other. Such steps come first, and can't keep
+`order`. In [demo/signed-in.json](demo/signed-in.json), `login` gets a cookie and keeps a `token`,
+which the other steps and the cancel send as `Authorization: Bearer ${token}`.
+
+**How many accounts a rate needs.** A visit holds its account until it ends. So you need more than the
+visits a minute, times a visit's length in seconds with its pauses, over 60. At 1,200 a minute, visits
+of 3 s need more than 60. Allow for the slowest visits, with every step at its target or beyond. If
+all are in use when a visit is due, the level ends:
+
+    Level 1, 1,200 visits a minute: not generated in full, as no account was free
+
+Only its own customer can cancel an order, so each pass of canceling runs the sign-in steps once for
+each account that has orders. Give `cleanup` the accounts too. If an order's sign-in fails, or its
+account isn't in the file, it stays listed, and the report says:
+
+    Couldn't sign in for 3 orders.
+
+You can share the report and the cleanup list. A line has its account's id, and what steps other than
+sign-in steps kept. Cookies, the other columns and what sign-in steps keep are never printed or
+listed. So keep a token in a sign-in step, and in no other.
 
 ## What's proved
 

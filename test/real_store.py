@@ -39,9 +39,9 @@ def limit_open_files():
     resource.setrlimit(resource.RLIMIT_NOFILE, (64, 64))
 
 
-def start_search(measure_s, before_start=None, changes={}, **rates):
+def start_search(measure_s, before_start=None, changes={}, accounts=None, **rates):
     """Starts the demo's plan, with targets that leave room for a busy machine."""
-    plan = json.loads((demo / "plan.json").read_text()) | changes
+    plan = json.loads((demo / ("signed-in.json" if accounts else "plan.json")).read_text()) | changes
     for step in plan["steps"]:
         step["target_ms"] = 1500
     plan["visits_per_minute"] = rates
@@ -49,6 +49,8 @@ def start_search(measure_s, before_start=None, changes={}, **rates):
     plan["worker"] = {"max_lag_ms": 1500, "max_open_visits": 2000}
     pathlib.Path("plan.json").write_text(json.dumps(plan))
     arguments = [os.environ["PROGRAM"], "search", "plan.json", "--store", url]
+    if accounts:
+        arguments += ["--accounts", accounts]
     search = subprocess.Popen(arguments, stdout=subprocess.PIPE, text=True, preexec_fn=before_start)
     atexit.register(search.kill)
     return search
@@ -140,6 +142,14 @@ with store(checkout_ms=50):
 with store(checkout_ms=0):
     expect_end(start_search(4, start=30_000, max=30_000), 0, "Best passing rate: 30,000 visits")
     assert stats()["placed"] >= 2500
+
+    search = start_search(2, accounts=demo / "accounts.csv", start=1200, max=1200)
+    expect_end(search, 0, "Best passing rate: 1,200 visits")
+
+    rows = (f"s{number}@shop.test,demo-s{number},mug\n" for number in range(100_000))
+    pathlib.Path("many.csv").write_text("email,password,sku\n" + "".join(rows))
+    search = start_search(2, accounts="many.csv", start=30_000, max=30_000)
+    expect_end(search, 0, "Best passing rate: 30,000 visits")
 
     # No worker can generate the highest rate that a plan may have.
     highest = 60_000_000
