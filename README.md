@@ -124,12 +124,13 @@ what may happen, and in what order. That the search goes on to run them at all i
    store failed, and is the first there to have heavy errors. Or else it's the first to overrun its
    allowance among those that missed their targets, counting any visit's requests after the warm-up.
    *Only tested:* the printed report, with its medians and percentiles, and exit codes 0 to 3.
-2. **A level in full.** Just before each of a level's requests, its lag is taken from when it was due.
-   Too much lag, a visit without room, or a request that the worker couldn't send is a shortfall, and
-   a shortfall is never forgotten. Of the requests that a level has as open when it runs out of room,
-   it counts just the overdue ones, and names the earliest step that has the most. *Only tested:*
-   passing each visit to its own task, that a level can't pass once its load has stopped, which
-   requests it has as open and at what moment, and recognizing a lack of file descriptors.
+2. **A level in full.** Just before each of a level's requests, its lag is taken from when it was
+   due. Too much lag, a visit without room or an account, or a request that the worker couldn't send
+   is a shortfall, and a shortfall is never forgotten. Of the requests that a level has as open when
+   it runs out of room, it counts just the overdue ones, and names the earliest step that has the
+   most. *Only tested:* passing each visit to its own task, that a level can't pass once its load has
+   stopped, which requests it has as open and at what moment, and recognizing a lack of file
+   descriptors.
 3. **A slow store.** Visit n is due n / rate minutes into its level, to the microsecond. Visits are
    handed out in order, with none skipped. A later step is due when the one before it has ended and
    its pause is over. A recorded delay runs from then until after the request's end, and a visit
@@ -139,14 +140,15 @@ what may happen, and in what order. That the search goes on to run them at all i
    connections. *Only tested:* that waits really last until the due time, that open visits don't
    hold up new ones, and that the warm-up covers a visit's pauses.
 4. **Orders.** An order's request is sent at most once, and only after the list has accepted a line
-   for it. If an id was read from the reply, the list is then given it. The orders picked for
-   canceling are exactly those listed as placed at this store, and in a search just those whose
-   visit's id begins with the run's. Canceling takes one off the list only after a status that
-   confirms it, and only once some cancel of that run has got a status below 400. A search makes a
-   pass of canceling between levels and at its end, and its exit code is 4 just when something is
-   still listed, unless a signal ends it. *Only tested:* that an order is listed as placed and not as
-   unconfirmed, that no level runs until the trial's order is canceled, that a pass gets through all
-   that it picked, that a 4xx is believed once a cancel has worked, that runs and visits have
+   for it, with its account. If an id was read from the reply, the list is then given it. The orders
+   picked for canceling, before any signing in, are exactly those listed as placed at this store, and
+   in a search just those whose visit's id begins with the run's. Canceling takes one off the list
+   only after a status that confirms it, and only once some cancel of that run has got a status below
+   400. A sign-in doesn't count as one. A search makes a pass of canceling between levels and at its
+   end, and its exit code is 4 just when something is still listed, unless a signal ends it. *Only
+   tested:* that an order is listed as placed and not as unconfirmed, that no level runs until the
+   trial's order is canceled, that a pass gets through all that it picked and could sign in for, the
+   count of the rest, that a 4xx is believed once a cancel has worked, that runs and visits have
    different ids, and the list's file.
 5. **Your limits.** No level is outside the plan's rates or beyond its number of levels. The first
    follows a trial visit whose every step succeeded. Each later one follows `healthy_visits` visits in
@@ -157,6 +159,15 @@ what may happen, and in what order. That the search goes on to run them at all i
 6. **Carts.** Carrying each shopper's cart from step to step is only tested.
 7. **Blame.** A step that's named for missing its targets did miss them, in its own measured
    requests. *Only tested:* that the report prints that step's name.
+8. **Accounts.** An account isn't lent again until it's been taken back. Each visit is lent its own,
+   and gives it back when it has ended, however it ended. A visit starts one session, with no cookies,
+   and all its requests are sent as its account. A cancel has its order's listed values, and the
+   session of a successful sign-in for that order's account. *Only tested:* that no visit is open when
+   a level takes back the rest, the order of lending, that a session has its own account's columns,
+   and the rules for cookies.
+9. **Secrets.** The values that a visit lists are only those named `visit` or kept by a step that isn't
+   a sign-in step. A session's cookies and secret values are only read out to send a request. *Only
+   tested:* that the reason for refusing a request or the accounts' file has no secret.
 
 The plan's ranges are checked when it's read. The clock, and what the HTTP client says happened to a
 request, are taken on trust. So is a status that confirms a cancel, or that refuses a checkout.

@@ -61,9 +61,7 @@ fn Canceler.lacks_account(self, entry: Entry) -> Bool {
 
 // No later pass could do better for an account that wasn't supplied, so its orders are left out.
 fn Canceler.remaining(self) -> List<Entry> {
-  var own = @own_orders()
-  own.retain(entry => not @lacks_account(entry))
-  own
+  @own_orders().filter(entry => not @lacks_account(entry))
 }
 
 // Counts the orders that are left because it couldn't sign in for them.
@@ -75,12 +73,11 @@ pub fn Canceler.locked_out_orders(self, progress: Progress) -> Int {
 // Tries each order once.
 pub fn Canceler.cancel_once(self, edit progress: Progress) {
   // Nobody else's order is canceled.
-  claim before Canceler.cancel(_, _, entry, _, _) {
-    any Orders.cancelable(address, visit_prefix) returned own {
-      address == @store.address
-        and visit_prefix == @visit_prefix
-        and any listed in own { identical(listed, entry) }
-    }
+  claim before Canceler.cancel(_, _, entry, _, _) { @is_own(entry) }
+
+  // Each cancel has the session of a sign-in that succeeded, for its order's own account.
+  claim before Canceler.cancel(_, _, entry, session, _) {
+    session.account == entry.account and is_signed_in(session)
   }
 
   // No order leaves the list in a run in which no cancel has worked.
@@ -96,10 +93,13 @@ pub fn Canceler.cancel_once(self, edit progress: Progress) {
 
   // In the list's order, a batch of stuck orders would end every pass at the same place.
   var shuffled = @remaining(), rng = random.new(Random.bytes(8).load_le64(0))
+  prove every entry in shuffled { @is_own(entry) }
   rng.shuffle(edit shuffled)
+  prove every entry in shuffled { @is_own(entry) }
 
   sessions = @sign_in_all(shuffled, edit rng, edit progress.locked_out)
   shuffled.retain(entry => sessions.has(entry.account))
+  prove every entry in shuffled { @is_own(entry) }
 
   for batch in shuffled.chunks(batch_size) {
     invariant if progress.has_worked { (old progress).has_worked or some_cancel_worked() }
@@ -141,19 +141,33 @@ fn Canceler.sign_in_all(
   edit rng: random.Rng,
   edit locked_out: Set<Text?>,
 ) -> Map<Text?, Session> {
+  claim every account, session in result { session.account == account and is_signed_in(session) }
+
   var seen = Set<Text?>()
   var one_each = entries.filter(entry => seen.add(entry.account))
   rng.shuffle(edit one_each)  // Or those with the most orders would tend to come first.
 
   var sessions = Map<Text?, Session>(), has_hung = false
   for batch in one_each.chunks(batch_size) {
+    invariant every account, session in sessions {
+      session.account == account and is_signed_in(session)
+    }
+
     // A store that has hung would make every other batch wait out the timeout too.
     if not has_hung {
       results = tasks.map(batch, entry => @sign_in(entry.account, entry.visit))
       if tasks.is_canceled() { break }
 
       has_hung = results.all(result => result is :no_answer)
-      for result in take results {
+      prove every result in results {
+        if result is :signed_in(session) { is_signed_in(session) }
+      }
+
+      for result in results {
+        invariant every account, session in sessions {
+          session.account == account and is_signed_in(session)
+        }
+
         if result is :signed_in(session) { sessions[session.account] = session }
       }
     }
@@ -170,9 +184,22 @@ fn Canceler.sign_in_all(
   sessions
 }
 
+spec fn is_signed_in(session: Session) -> Bool {
+  any Canceler.sign_in returned :signed_in(given) { identical(given, session) }
+}
+
 type SignInResult = signed_in(Session) | refused | no_answer
 
 fn Canceler.sign_in(self, account: Text?, visit: Str) -> SignInResult {
+  claim before Store.send(_, request, sender) {
+    sender.account == account
+      and any step in @plan.steps { step.sign_in and identical(step.request, request) }
+  }
+
+  claim if result is :signed_in(session) {
+    session.account == account and every classify returned kind { kind is :ok }
+  }
+
   var session = Session(visit, account, @accounts)
   for step in @plan.steps {
     if not step.sign_in { break }
@@ -191,6 +218,14 @@ fn Canceler.sign_in(self, account: Text?, visit: Str) -> SignInResult {
 
 pub spec fn some_cancel_worked() -> Bool {
   any Canceler.send_cancel returned sent { sent.status() is some(status) and status < 400 }
+}
+
+spec fn Canceler.is_own(self, entry: Entry) -> Bool {
+  any Orders.cancelable(address, visit_prefix) returned own {
+    address == @store.address
+      and visit_prefix == @visit_prefix
+      and any listed in own { identical(listed, entry) }
+  }
 }
 
 spec fn was_doubted(visit: Str) -> Bool {
@@ -212,6 +247,8 @@ fn Progress.add(edit self, entry: Entry, result: CancelResult) {
 fn Progress.believe_doubted(edit self) {
   claim before Orders.note(noted) { (old @doubted).has(noted.visit) }
 
+  claim @doubted.is_empty()
+
   for _, entry in @doubted { clear(entry) }
   @canceled += @doubted.size
   @doubted = Map()
@@ -224,7 +261,9 @@ fn Canceler.cancel(
   session: Session,
   has_worked: Bool,
 ) -> CancelResult {
-  claim before Store.send(_, _, sender) { identical(sender.listed, entry.values) }
+  claim before Store.send(_, _, sender) {
+    identical(sender.listed, entry.values) and sender.account == session.account
+  }
 
   // An order leaves the list only once the store has confirmed its cancellation.
   claim before Orders.note(noted) {

@@ -80,6 +80,15 @@ fn follow_timetable(timetable: Timetable, start: MonotonicTime, launch: fn(take 
       and Meter.begin_visit.calls.size == visit + 1
   } except [launch]  // The visits' own tasks sleep too.
 
+  // Each has an account that was lent for it alone, and the level is told if there's none.
+  claim before hand_over(visit, account, _, _) {
+    last Lender.lend returned lent and lent == account and Lender.lend.calls.size == visit + 1
+  } except [launch]
+
+  claim before Meter.begin_visit(_, has_account) {
+    last Lender.can_lend returned can_lend and has_account == can_lend
+  } except [launch]
+
   var visit: Size = 0
   while timetable.offset(visit) is some(offset) {
     due = start + offset
@@ -160,6 +169,14 @@ fn run_visit(
   // A request that couldn't be sent spoils the level.
   claim after Shoppers.visit returned :unsent(_) { Meter.note_unsent called }
   claim before Shoppers.visit(_, _, _, visit_start, _) { visit_start == due }
+
+  // The account is held until the visit ends, however it ends.
+  claim before Shoppers.visit(_, _, used, _, _) { used == account }
+  claim before Lender.take_back(returned_account) {
+    returned_account == account and Shoppers.visit returned _
+  }
+
+  claim Lender.take_back.calls.size == 1
 
   ending = shoppers.visit(name, account, due, event => match event {
     :leaving(step, step_due) => {

@@ -16,6 +16,7 @@ import ./journal { Journal, Orders }
 import ./plan { Plan }
 import ./pool { Lender, Pool }
 import ./report
+import ./session { Session }
 import ./store { Store }
 import ./visit { Shoppers }
 
@@ -51,8 +52,13 @@ data CannotStart { message: Text }
 // No request goes round the code that lists orders, or the code that picks which to cancel.
 claim never uses network except [Store.send]
 claim never uses Store.send except [Shoppers.send, Canceler.sign_in, Canceler.cancel]
+claim never uses Canceler.send_cancel except [Canceler.cancel]
 claim never uses Canceler.cancel except [Canceler.cancel_once]
 claim never uses cleanup.clear except [Canceler.cancel, Progress.believe_doubted]
+
+// A session's secrets are only read to send a request.
+claim never uses Session.values_with_secrets except [Store.send]
+claim never uses Session.cookie_header except [Store.send]
 
 fn main() -> u8 {
   options = cli.read<Options>("capacity") catch e { return cli.report(e) }

@@ -22,8 +22,13 @@ fn Pool.lend(edit self) -> Text? {
   claim if result is some(id) { not (old @lent).has(id) }
   claim every id: Text { @lent.has(id) == ((old @lent).has(id) or result == id) }
 
-  if not @can_lend() { panic("no account is free") }
+  if @free.is_empty() and not @lent.is_empty() { panic("no account is free") }
   id = try @free.pop_front()
+  prove id == (old @free)[0]
+  prove every position in 0..@free.size { @free[position] == (old @free)[position + 1] }
+  prove every position in 0..@free.size { @free[position] != id }
+  prove every position in 0..@free.size { not @lent.has(@free[position]) }
+
   @lent.add(id)
   id
 }

@@ -89,6 +89,14 @@ fn probe(shoppers: Shoppers, name: Str) -> Readiness {
 
 // No other visit is open, so every account is free.
 fn visit_alone(shoppers: Shoppers, name: Str, observe: fn(Event)) -> Ending {
+  claim before Shoppers.visit(_, _, used, _, _) {
+    last Lender.lend returned lent and lent == used and Lender.take_back never called
+  } except [observe]
+
+  claim after Shoppers.visit(_, _, used, _, _) returned _ { Lender.take_back(used) called } except [
+    observe,
+  ]
+
   account = Lender.lend()
   ending = shoppers.visit(name, account, Clock.monotonic(), observe)
   Lender.take_back(account)

@@ -12,9 +12,11 @@ pub type Session {
   secrets: Values,              // what may only be sent to the store
   jar: Jar,
 }
+  claim every method { @account == old @account }
 
 pub fn Session.new(visit: Str, account: Text?, accounts: Accounts) -> Session {
   claim result.account == account and result.cookie_header() is none
+  claim every name, _ in result.listed { name == "visit" }
 
   secrets: Values = match account {
     some(id) => accounts.values_of(id) else panic("a session's account was supplied")
@@ -41,6 +43,13 @@ pub fn Session.cookie_header(self) -> Text? { @jar.header() }
 
 // Takes a reply's cookies, and the values that its step keeps.
 pub fn Session.keep(edit self, step: Step, sent: web.SendResult) {
+  // Nothing from a sign-in step is listed, and from another step just what it keeps.
+  claim every name: Text {
+    if step.sign_in or not step.keep.has(name) {
+      identical(@listed.get(name), (old @listed).get(name))
+    }
+  }
+
   :response(response) = sent else return
   for header in response.headers.all("set-cookie") { @jar.receive(header, Clock.now()) }
 

@@ -8,6 +8,7 @@ import ./plan { Plan, Step, order_name }
 import ./session { Session }
 import ./statistics { Sample }
 import ./store { Store }
+import ./template { Values }
 
 // What all the visits of one run share. `run_id` begins each visit's id.
 pub data Shoppers { plan: read Plan, store: read Store, accounts: read Accounts, run_id: Str }
@@ -52,10 +53,19 @@ pub fn Shoppers.visit(
 
   claim (result is :unsent(_)) == (classify returned :unsent(_))
 
+  // A visit has one new session, and its requests and its order are its own account's.
+  claim Session.new.calls.size == 1 except [observe]
+  claim before Store.send(_, _, sender) { sender.account == account } except [observe]
+  claim before Orders.note(entry) {
+    entry.account == account and has_no_secret(@plan, entry.values)
+  } except [observe]
+
   id = "{@run_id}-{name}"
   var session = Session(id, account, @accounts)
   var due = start
   for position, step in @plan.steps {
+    invariant session.account == account and has_no_secret(@plan, session.listed)
+
     due += step.pause_ms
     if not sleep_until(due) { return :interrupted }
 
@@ -78,6 +88,12 @@ pub fn Shoppers.visit(
   }
 
   :completed
+}
+
+spec fn has_no_secret(plan: Plan, values: Values) -> Bool {
+  every name, _ in values {
+    name == "visit" or any step in plan.steps { not step.sign_in and step.keep.has(name) }
+  }
 }
 
 // Claims name this, to tell the worker's readings of the clock from the HTTP client's.
