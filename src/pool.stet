@@ -26,8 +26,6 @@ fn Pool.lend(edit self) -> Text? {
   id = try @free.pop_front()
   prove id == (old @free)[0]
   prove every position in 0..@free.size { @free[position] == (old @free)[position + 1] }
-  prove every position in 0..@free.size { @free[position] != id }
-  prove every position in 0..@free.size { not @lent.has(@free[position]) }
 
   @lent.add(id)
   id

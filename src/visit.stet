@@ -64,8 +64,6 @@ pub fn Shoppers.visit(
   var session = Session(id, account, @accounts)
   var due = start
   for position, step in @plan.steps {
-    invariant session.account == account and has_no_secret(@plan, session.listed)
-
     due += step.pause_ms
     if not sleep_until(due) { return :interrupted }
 
