@@ -1,3 +1,4 @@
+import csv
 import web { Http }
 import ./accounts { Accounts }
 
@@ -15,4 +16,26 @@ fn send_header(name: Text) -> (web.SendResult, Text?) {
 test "a request may have an Authorization header, and no other credential" {
   expect send_header(each("Authorization", "authorization")) is (:response(_), some("Bearer v1"))
   expect send_header(each("Cookie", "Proxy-Authorization", "DPoP", "Host")) is (:invalid(_), none)
+}
+
+test "whatever a secret has in it or after it, a refusal doesn't quote it" (
+  inside: Text,
+  after: Text,
+) {
+  var file = csv.Writer.for_programs(',')
+  file.write_row(["id", "key"])
+  file.write_row(["ann", "hunter2{inside}"])
+  session = Session("v1", "ann", accounts.parse(file.take_text()))
+
+  text = `${key}` + after
+  request = each(
+    Request { path: "/{text}" },
+    Request { path: "/?{text}" },
+    Request { path: "/", headers: Map.of_pairs([(Text("Authorization"), text)]) },
+  )
+  with Http = web.FakeHttp { replies: [web.reply(200)] } {
+    // It may quote the plan's own text, which isn't secret.
+    reason = Store("http://store.example", 1s).send(request, session).describe()
+    expect reason.count("hunter2") <= after.count("hunter2")
+  }
 }
