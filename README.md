@@ -162,9 +162,9 @@ what may happen, and in what order. That the search goes on to run them at all i
 8. **Accounts.** An account isn't lent again until it's been taken back. Each visit is lent its own,
    and gives it back when it has ended, however it ended. A visit starts one session, with no cookies,
    and all its requests are sent as its account. A cancel has its order's listed values, and the
-   session of a successful sign-in for that order's account. *Only tested:* that no visit is open when
-   a level takes back the rest, the order of lending, that a session has its own account's columns,
-   and the rules for cookies.
+   session of a successful sign-in for that order's account. *Only tested:* passing the account to
+   its visit's task, that no visit is open when a level takes back the rest, the order of lending,
+   that a session has its own account's columns, and the rules for cookies.
 9. **Secrets.** The values that a visit lists are only those named `visit` or kept by a step that isn't
    a sign-in step. A session's cookies and secret values are only read out to send a request. *Only
    tested:* that the reason for refusing a request or the accounts' file has no secret.
