@@ -1,7 +1,12 @@
 # Notes
 
 ## Open questions
-None.
+- A failed trial's request and reply may hold a secret, which rule 9 says is never printed. The rule
+  wins, so those parts are hidden. That includes a short secret that's there by chance: with a cookie
+  `consent=1`, every 1 in the reply is hidden. Should some cookies or columns not count as secrets?
+- If a sign-in step gets a 2xx that lacks something that it keeps, the token is probably elsewhere in
+  the reply. Nothing kept it, so rule 9 doesn't quite name it, but whatever looks like one is hidden.
+  Should that reply be shown in full?
 
 ## Rules that must always hold
 1. The rate that I'm given is the highest one that was really run and met every target.
@@ -19,10 +24,22 @@ None.
    cookies or values.
 9. No secret is printed or written to the cleanup list. The secrets are cookies, an account's columns
    other than its id, and whatever sign-in steps keep.
+10. A failed trial's `Request:` and `Reply:` lines are about the same request as the line above them.
+    Whatever the store answers, they add two lines at most, and the store gets no request for them.
 
 ## Other rules
 - Before any load, one of three trial visits has to succeed, and its order has to be canceled if the
   plan has a `cancel`. Otherwise the search is aborted.
+- If all three fail, the report shows the last one's failed request, and its reply if a whole one
+  came. A path's `#fragment` isn't sent, so it isn't shown. A checkout that's held back because the
+  list can't be written gets neither line, and a reply over 16 MiB gets no line.
+- The control characters that a reply's line shows as spaces are U+0000 to U+001F, U+007F to U+009F,
+  and the line and paragraph separators. Its 200 characters are counted before secrets are hidden.
+- The secrets that those lines hide are every account's, and the value of each cookie and of all that
+  a sign-in step kept in any trial visit, even if it's since been replaced or removed. In the path, a
+  value that holds one stays as `${name}`, but the account's id and `${visit}` are always filled in.
+- In a sign-in's 2xx that lacks something that it keeps, what looks like a token is each JSON text of
+  8 bytes or more with no space, after any `Bearer `. A body that isn't JSON counts as one text.
 - A later step is due when the step before it has ended and its own pause is over.
 - A visit stops at its first failed request. Redirects count as failures, and a failed request is
   never sent again. Shoppers share connections, which are reused if they've been idle for up to 4 s.
