@@ -1,0 +1,110 @@
+// Finds secrets in what the store has said, so that the rest of it can be printed.
+import html
+import json
+
+// A longer secret is known by its beginning.
+const max_secret_bytes = 800
+
+// Escaping makes a text up to six times as long, and a secret may have been escaped twice.
+const max_escaped_bytes = max_secret_bytes * 6 * 6
+
+pub type Secrets { texts: Set<Text> = Set() }
+
+pub fn Secrets.new() -> Secrets { Secrets {} }
+
+// A header drops the spaces around a value, so the store may repeat it without them.
+pub fn Secrets.add(edit self, secret: Str) {
+  if not secret.is_blank() { @texts.add(secret.trim().first_bytes(max_secret_bytes)) }
+}
+
+pub fn Secrets.appear_in(self, text: Str) -> Bool { @covered_bytes(text, text.size).has(true) }
+
+// Returns the first `size` bytes of `text`, with *** for each stretch that's part of a secret, even
+// of one that runs past the cut.
+pub fn Secrets.hide(self, text: Str, size: Size) -> Text {
+  is_covered = @covered_bytes(text, size)
+  var shown = List<u8>()
+  for at in 0..size {
+    if not is_covered[at] {
+      shown.push(text[at])
+    } else if at == 0 or not is_covered[at - 1] {
+      shown.extend("***")
+    }
+  }
+
+  shown.into_text() else panic("a secret covers whole characters")
+}
+
+// Returns whether each of the first `size` bytes is part of a secret.
+fn Secrets.covered_bytes(self, text: Str, size: Size) -> List<Bool> {
+  var is_covered = List.filled(size, false)
+  for reading in readings_of(text.first_bytes(size + max_escaped_bytes)) {
+    for secret in @texts {
+      searched = reading.bytes.first_items(size + secret.size)
+      var from = 0
+      while searched[from..].find_bytes(secret) is some(offset) {
+        start = from + offset
+        for at in reading.sources[start]..min(reading.sources[start + secret.size], size) {
+          is_covered[at] = true
+        }
+
+        from = start + 1  // The next may overlap this one.
+      }
+    }
+  }
+
+  is_covered
+}
+
+// A text with some of its escapes undone. `sources` has where each byte came from in the original
+// text, and then that text's size.
+data Reading { bytes: List<u8>, sources: List<Size> }
+
+type Escaping = json | percent | plus_for_space | html
+
+// Returns the text as it's written, and with each one or two kinds of escaping undone.
+fn readings_of(text: Str) -> List<Reading> {
+  written = Reading { bytes: copy text.bytes, sources: List.filled_by(text.size + 1, at => at) }
+  var readings: List<Reading> = [written]
+  for outer in Escaping.all {
+    once = written.without(outer)
+    readings.push_unique(once)
+    for inner in Escaping.all { readings.push_unique(once.without(inner)) }
+  }
+
+  readings
+}
+
+fn Reading.without(self, escaping: Escaping) -> Reading {
+  var bytes = List<u8>(), sources = List<Size>(), at = 0
+  while at < @bytes.size {
+    (meaning, size) = escape_at(@bytes[at..], escaping) else (copy @bytes[at..at + 1], 1)
+    bytes.extend(meaning)
+    sources.grow_by(meaning.size, @sources[at])
+    at += size
+  }
+
+  sources.push(@sources[at])
+  Reading { bytes, sources }
+}
+
+// If `text` begins with an escape, returns what it stands for, and its size.
+fn escape_at(text: [u8], escaping: Escaping) -> (List<u8>, Int)? {
+  match (escaping, text[0]) {
+    (:json, '\\') => {
+      is_pair = text.first_items(4).lower_ascii() is ['\\', 'u', 'd', '8' | '9' | 'a' | 'b']
+      size = if is_pair { 12 } else if text.starts_with(`\u`) { 6 } else { 2 }
+      escape = try text.slice(0, size)?.utf8()
+      ((try json.try_decode<Text>("\"{escape}\"")).into_bytes(), size)
+    }
+    (:percent, '%') => (try (try text.slice(0, 3)).percent_decode(), 3)
+    (:plus_for_space, '+') => (copy " ".bytes, 1)
+    (:html, '&') => {
+      size = (try text.first_items("&#x10FFFF;".size).find(';')) + 1
+      escape = try text[..size].utf8()
+      meaning = html.unescape(escape)
+      if meaning.char_count() == 1 { (meaning.into_bytes(), size) } else { none }
+    }
+    else => none
+  }
+}
