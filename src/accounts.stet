@@ -1,6 +1,7 @@
 // The customers that shoppers sign in as. They come from a CSV file, whose first column is the id.
 import csv
 import json
+import ./secrets { Secrets }
 import ./template { Values }
 
 pub type Accounts {
@@ -21,6 +22,12 @@ pub fn Accounts.values_of(self, id: Str) -> Values? {
   var values: Values = Map()
   for position, column in @columns { values[column] = json.encode_raw(row[position]) }
   values
+}
+
+pub fn Accounts.add_secrets_to(self, edit secrets: Secrets) {
+  for _, row in @rows {
+    for cell in row[1..] { secrets.add(cell) }
+  }
 }
 
 // The message has no cell of an account but its id, since the others are secrets.

@@ -6,12 +6,13 @@ import ./level { Level, run_level }
 import ./readiness { await_recovery, try_script }
 import ./report
 import ./search { Attempt, Finish, Rate, best_rate, next_move }
+import ./transcript { Exchange }
 import ./visit { Shoppers }
 
 // Why a search ended.
 pub type Stop =
   | finished(Finish)
-  | trial_failed(Text)
+  | trial_failed(Text, Exchange?)
   | cannot_cancel
   | no_recovery(Text)
   | heavy_errors
@@ -108,7 +109,7 @@ pub fn conduct(
 
   match try_script(shoppers) {
     :ready => {}
-    :not_ready(reason) => return Findings { stop: :trial_failed(reason) }
+    :failed(reason, exchange) => return Findings { stop: :trial_failed(reason, exchange) }
     :interrupted => return Findings { stop: :interrupted }
   }
 

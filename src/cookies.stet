@@ -28,6 +28,9 @@ pub fn Jar.header(self) -> Text? {
   @cookies.map((name, value) => "{name}={value}").join("; ")
 }
 
+// Returns the value in a Set-Cookie header, whether or not a jar would keep it.
+pub fn value_in(header: Str) -> Str? { name_and_value(header.cut(';').0)?.1 }
+
 fn name_and_value(text: Str) -> (Str, Str)? {
   (name, value) = text.cut('=')
   (name.trim(), (try value).trim())

@@ -183,6 +183,7 @@ fn run_visit(
       Meter.begin_request(visit, step, step_due - start)
       Meter.note_lag(read_clock() - step_due)
     }
+    :exchanged(_, _, _) => {}
     :ended(sample) => Meter.record(visit, sample, read_clock() - start)
   })
 

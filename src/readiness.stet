@@ -3,6 +3,7 @@ import tasks
 import ./journal { Orders }
 import ./pool { Lender }
 import ./statistics { Sample }
+import ./transcript { Exchange, Transcript }
 import ./visit { Ending, Event, Shoppers }
 
 const trial_visits = 3
@@ -10,19 +11,29 @@ const pause_between_probes = 1s
 
 pub type Readiness = ready | not_ready(Text) | interrupted
 
+pub type Trial = ready | failed(Text, Exchange?) | interrupted
+
 // Checks that the script works at all, before it's run thousands of times. It gets a few tries, as
 // a store may fail now and then and still meet its targets.
-pub fn try_script(shoppers: Shoppers) -> Readiness {
+pub fn try_script(shoppers: Shoppers) -> Trial {
   claim (result is :ready) == (last Shoppers.visit returned :completed)
   claim Shoppers.visit.calls.size <= 3
 
-  var readiness = Readiness.interrupted
+  var readiness = Readiness.interrupted, transcript = Transcript(shoppers.accounts)
   for attempt in 0..trial_visits {
-    readiness = readiness_after(shoppers, visit_alone(shoppers, "trial-{attempt}", _ => {}))
+    ending = visit_alone(shoppers, "trial-{attempt}", event => {
+      if event is :exchanged(step, sent, session) { transcript.note(step, sent, session) }
+    })
+
+    readiness = readiness_after(shoppers, ending)
     if readiness is not :not_ready(_) { break }
   }
 
-  readiness
+  match readiness {
+    :ready => :ready
+    :not_ready(reason) => :failed(reason, transcript.latest_exchange(shoppers.accounts))
+    :interrupted => :interrupted
+  }
 }
 
 // Waits for the store to recover from this level. It probes with whole visits, since a health page

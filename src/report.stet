@@ -6,6 +6,7 @@ import ./level { Level }
 import ./orders { Book }
 import ./plan { Plan }
 import ./tally { Shortfall, Verdict }
+import ./transcript { Exchange }
 
 fn rate_text(rate: Int) -> Text { "{rate.with_noun("visit", "visits")} a minute" }
 
@@ -96,7 +97,8 @@ fn stop_text(stop: Stop) -> Text {
     :finished(:passed_at_max) => "The plan's highest rate passed, so the store may serve more."
     :finished(:failed_at_min) => "Even the plan's lowest rate didn't pass."
     :finished(:out_of_levels) => "The search used all of its levels before it had narrowed."
-    :trial_failed(reason) => "Aborted: the trial visit failed at {reason}"
+    :trial_failed(reason, exchange) =>
+      "Aborted: the trial visit failed at {reason}{exchange.map(exchange_text) else ""}"
     :cannot_cancel => "Aborted: the trial visit's order couldn't be canceled."
     :no_recovery(reason) => "Aborted: the store didn't recover, and last failed at {reason}"
     :heavy_errors => "Aborted on heavy errors."
@@ -104,6 +106,8 @@ fn stop_text(stop: Stop) -> Text {
     :interrupted => "Interrupted."
   }
 }
+
+fn exchange_text(exchange: Exchange) -> Text { "\n  Request: {exchange.method} {exchange.path}" }
 
 // `failure` says why the list couldn't be saved, and then it's printed in full.
 pub fn cleanup_summary(

@@ -1,6 +1,10 @@
 // Finds secrets in what the store has said, so that the rest of it can be printed.
 import html
 import json
+import web
+import ./cookies
+import ./plan { Step }
+import ./template { text_of, value_at }
 
 // A longer secret is known by its beginning.
 const max_secret_bytes = 800
@@ -15,6 +19,22 @@ pub fn Secrets.new() -> Secrets { Secrets {} }
 // A header drops the spaces around a value, so the store may repeat it without them.
 pub fn Secrets.add(edit self, secret: Str) {
   if not secret.is_blank() { @texts.add(secret.trim().first_bytes(max_secret_bytes)) }
+}
+
+// Adds a reply's cookies, and what its step keeps if that's a sign-in step.
+pub fn Secrets.add_from(edit self, step: Step, response: web.Response) {
+  for header in response.headers.all("set-cookie") {
+    // The store may speak of a cookie as it was before it was quoted or escaped.
+    value = (cookies.value_in(header) else continue).trim_chars("\"")
+    @add(value)
+    if value.percent_decode() is some(decoded) { @add(decoded) }
+  }
+
+  if not step.sign_in { return }
+  reply = json.parse(response.body) catch _ { return }
+  for _, place in step.keep {
+    if value_at(reply, place) is some(value) { @add(text_of(value)) }
+  }
 }
 
 pub fn Secrets.appear_in(self, text: Str) -> Bool { @covered_bytes(text, text.size).has(true) }

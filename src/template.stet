@@ -64,6 +64,18 @@ pub fn fill(template: Str, use: Use, values: Values) -> Text {
   filled + rest
 }
 
+// Fills in the values that it has, and leaves each other ${name} as it is.
+pub fn fill_path_in_part(template: Str, values: Values) -> Text {
+  var filled = "", rest = template
+  while cut_at_name(rest) is some((before, name, after)) {
+    filled.add(before)
+    filled.add(values.get(name).map(value => escape(text_of(value), :path)) else "$\{{name}\}")
+    rest = after
+  }
+
+  filled + rest
+}
+
 // Whether a name is alone in a JSON string that isn't an object's key.
 fn is_whole_json_value(before: Str, after: Str) -> Bool {
   opens = before.ends_with(`"`) and not before.ends_with(`\"`)

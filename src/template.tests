@@ -6,6 +6,7 @@ expect names_in(`/carts/${cart}/items/${id}?x={y}`) == ["cart", "id"]
 expect fill(`/carts/${cart}?id=${id}`, :path, sample()) == "/carts/a%2Fb%20%22c%22?id=17"
 expect fill(`cart ${cart}`, :header, sample()) == `cart a/b "c"`
 expect fill(`/${nope}`, :path, sample()) fails MissingValue { name: "nope" }
+expect fill_path_in_part(`/${nope}/${cart}?${id}`, sample()) == `/${nope}/a%2Fb%20%22c%22?17`
 
 test "a number goes back as a number, unless it's a key or part of a text" {
   expect fill(`{"a":"${id}","${id}" :["${id}","${id}${id}","\"${id}"]}`, :body, sample())

@@ -14,7 +14,8 @@ import ./template { Values }
 pub data Shoppers { plan: read Plan, store: read Store, accounts: read Accounts, run_id: Str }
 
 pub type Event =
-  | leaving(step: Size, due: MonotonicTime)  // A request is about to be sent.
+  | leaving(step: Size, due: MonotonicTime)              // A request is about to be sent.
+  | exchanged(read Step, read SendResult, read Session)  // It has its result, sent or not.
   | ended(Sample)
 
 // Why a request couldn't be sent. An exhausted worker has no file descriptor, port or memory left.
@@ -68,6 +69,7 @@ pub fn Shoppers.visit(
     if not sleep_until(due) { return :interrupted }
 
     (sent, ended) = @send(step, id, edit session, () => observe(:leaving(position, due)))
+    observe(:exchanged(step, sent, session))
     delay = ended - due
     match classify(step, sent, session) {
       :ok => observe(:ended(Sample { step: position, delay, outcome: :ok }))

@@ -1,0 +1,46 @@
+// Remembers a trial's latest request, so that a failure can be shown without sending it again.
+import json
+import web { SendResult }
+import ./accounts { Accounts }
+import ./plan { Step, visit_name }
+import ./secrets { Secrets }
+import ./session { Session }
+import ./template { Values, fill_path_in_part, text_of }
+
+// A request as it may be printed.
+pub data Exchange { method: Text, path: Text }
+
+// `values` are those that the session doesn't treat as secrets.
+data Noted { step: Step, sent: SendResult, account: Text?, values: Values }
+
+pub type Transcript {
+  latest: Noted? = none,
+  secrets: Secrets,  // They outlast their sessions, since the store may still repeat an old one.
+}
+
+pub fn Transcript.new(accounts: Accounts) -> Transcript {
+  var secrets = Secrets()
+  accounts.add_secrets_to(edit secrets)
+  Transcript { secrets }
+}
+
+pub fn Transcript.note(edit self, step: Step, sent: SendResult, session: Session) {
+  if sent is :response(response) { @secrets.add_from(step, response) }
+  @latest = Noted { step, sent, account: session.account, values: session.listed }
+}
+
+// Returns none if the latest request couldn't be written.
+pub fn Transcript.latest_exchange(self, accounts: Accounts) -> Exchange? {
+  noted = try @latest
+  if noted.sent is :invalid(_) { return none }
+  Exchange { method: noted.step.request.method, path: @path_of(noted, accounts) }
+}
+
+fn Transcript.path_of(self, noted: Noted, accounts: Accounts) -> Text {
+  // The store chose what a step kept, and a cart's id may be its cookie too.
+  var shown = noted.values
+  shown.retain((name, value) => name == visit_name or not @secrets.appear_in(text_of(value)))
+  if noted.account is some(id) { shown[accounts.columns[0]] = json.encode_raw(id) }
+
+  fill_path_in_part(noted.step.request.path, shown).cut('#').0  // A fragment isn't sent.
+}

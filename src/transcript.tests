@@ -1,0 +1,175 @@
+// These tests run the real main, and read what it says about a trial that has failed.
+import sim
+import server/scenarios {
+  CommandResult, FakeResponse, PeerRequest, Peers, peer_address, run_command, set_peer, write_file,
+}
+import ./main
+import ./samples { plan_text }
+
+// Gives each step's requests these replies in turn, and then the last one again. A step with none
+// succeeds.
+shared data ScriptedStore {
+  replies: Map<Text, List<FakeResponse>> = Map(),
+  requests: Map<Text, Int> = Map(),  // by the last part of the path
+}
+
+ScriptedStore is Peers {
+  fn respond(edit self, request: PeerRequest) -> FakeResponse {
+    name = request.route.last() else panic("a route has a method")
+    @requests.increment(name)
+    number = @requests[name]
+    replies = @replies.get(name) else return FakeResponse { body: "\{\"id\": \"c{number}\"\}" }
+    replies[min(number, replies.size) - 1]
+  }
+}
+
+with scenarios
+with Peers = ScriptedStore {}
+
+const shop = `
+  {"steps": [
+    {"name": "cart", "target_ms": 200, "keep": {"cart": "id"},
+     "request": {"method": "POST", "path": "/carts"}},
+    {"name": "add", "target_ms": 200, "request": {"method": "POST", "path": "/carts/${cart}/items"}},
+    {"name": "checkout", "target_ms": 200, "keep": {"order": "id"},
+     "request": {"method": "POST", "path": "/orders"}}
+  ]}
+  `
+
+const aborted = "Aborted: the trial visit failed at"
+const nothing_found = "Best passing rate: none\nFirst step to suffer: none seen\n"
+const nothing_left = "Canceled 0 test orders.\nNothing is left to clean up.\n"
+
+// `changes` replaces members of the sample plan, and `more` follows the store's address.
+fn search(changes: Str = shop, more: Str = "", is_down: Bool = false) -> CommandResult {
+  sim.set_max_delay(0ms)
+  store = peer_address("store")
+  var run = CommandResult {}
+  scenarios.run(main.main, autostart: false, files: [("plan.json", plan_text(changes))], () => {
+    write_file("accounts.csv", accounts_file)
+    if is_down { set_peer("store", :down) }
+    run = run_command("search plan.json --store {store}{more}")
+  })
+
+  run
+}
+
+// The report's lines above its findings.
+fn failure_in(run: CommandResult) -> List<Text> {
+  lines = run.stdout.cut_text("\n{nothing_found}").0.split('\n').map(line => Text(line))
+  expect lines[0].starts_with(aborted) and run.stderr == ""
+  lines
+}
+
+fn only_step(request: Str, keep: Str = `{}`) -> Text {
+  step = "\"name\": \"browse\", \"target_ms\": 200, \"request\": {request}, \"keep\": {keep}"
+  "\{\"cancel\": null, \"steps\": [\{{step}\}]\}"
+}
+
+const refused = "not sent, because the connection failed: connection refused"
+
+test "the request is shown even if the store can't be reached" {
+  (request, keep, line) = each(
+    (`{"path": "/products"}`, `{}`, "GET /products"),
+    (`{"method": "POST", "path": "/orders"}`, `{"order": "id"}`, "POST /orders"),
+    (`{"path": "/search?q=red%20hat&page=2"}`, `{}`, "GET /search?q=red%20hat&page=2"),
+    (`{"path": "/search?q=hat#top"}`, `{}`, "GET /search?q=hat"),
+  )
+  run = search(only_step(request, keep), each("", "/shop"), is_down: true)
+  untracked = if keep == `{}` { "No step keeps an order, so no orders were tracked.\n" } else { "" }
+  expect run == CommandResult {
+    exit_code: 3,
+    stdout: "{aborted} step browse: {refused}\n  Request: {line}\n"
+      + "{nothing_found}{untracked}{nothing_left}",
+  }
+}
+
+test "a request that can't be written isn't shown" {
+  run = search(only_step(`{"path": "/a/../b"}`))
+  expect run.exit_code == 3
+    and failure_in(run) == ["{aborted} step browse: /a/../b isn't a valid path"]
+}
+
+test "an earlier request isn't shown in place of one that can't be written" {
+  Peers.replies["items"] = [FakeResponse { status: 500 }]
+  Peers.replies["carts"] =
+    ["c1", "c2", ".."].map(id => FakeResponse { body: "\{\"id\": \"{id}\"\}" })
+  expect failure_in(search()) == ["{aborted} step add: /carts/../items isn't a valid path"]
+}
+
+test "the request is the last visit's, with its values as they're sent" {
+  busy = FakeResponse { status: 500, body: "busy" }
+  Peers.replies["items"] = [busy, busy, FakeResponse { delay_ms: 60_000 }]
+  is_escaped = each(false, true)
+  if is_escaped {
+    Peers.replies["carts"] = [FakeResponse { body: `{"id": "é/#\n"}` }]
+  }
+
+  cart = if is_escaped { "%C3%A9%2F%23%0A" } else { "c3" }
+  expect failure_in(search())
+    == ["{aborted} step add: timed out", "  Request: POST /carts/{cart}/items"]
+  expect Peers.requests == Map.of_pairs([("carts", 3), ("items", 3)])
+}
+
+test "nothing is added if a trial visit succeeds, or for a level, a recovery or a cancel" {
+  (busy, fine) = (FakeResponse { status: 500, body: "busy" }, FakeResponse {})
+  (name, replies, ending): (Str, List<FakeResponse>, Str) = each(
+    ("items", [busy, busy, fine], "The plan's highest rate passed"),
+    ("items", [fine, busy], "Aborted on heavy errors."),
+    ("items", List.filled(15, fine) + [busy], "Aborted: the store didn't recover"),
+    ("cancel", [busy], "Aborted: the trial visit's order couldn't be canceled."),
+  )
+  Peers.replies[name] = replies
+  report = search().stdout
+  expect report.contains(ending)
+    and not report.contains("Request:")
+    and not report.contains("Reply:")
+}
+
+// ## Secrets
+
+const accounts_file = """
+  email,password
+  ann@x,pw ann
+  bob@x,pw bob
+  cy@x,pw/é cy
+  dee@x,pw dee
+  """
+
+const login = `
+  {"name": "login", "sign_in": true, "target_ms": 200, "keep": {"token": "token", "key": "key"},
+   "request": {"method": "POST", "path": "/login?as=${email}&pw=${password}"}}
+  `
+
+// The last trial visit is cy's.
+fn search_signed_in() -> CommandResult {
+  plan =
+    shop.replace(`"steps": [`, `"steps": [` + login + ",").replace("/items", `/items?t=${token}`)
+  search(plan, " --accounts accounts.csv")
+}
+
+fn logged_in(number: Int) -> FakeResponse {
+  FakeResponse {
+    headers: [("set-cookie", "sid=sid-{number}; HttpOnly")],
+    body: "\{\"token\": \"token-{number}\", \"key\": 900{number}\}",
+  }
+}
+
+test "a path has the account's id, and the names of its secrets" {
+  Peers.replies["login"] = [FakeResponse { status: 401 }]
+  expect failure_in(search_signed_in())[1] == `  Request: POST /login?as=cy%40x&pw=${password}`
+}
+
+test "a kept value is filled in unless it holds a secret" {
+  (id, shown) =
+    each(("c3", "c3"), ("sid-1", `${cart}`), ("of-token-1", `${cart}`), ("pw dee", `${cart}`))
+  Peers.replies["login"] = [logged_in(1)]
+  Peers.replies["carts"] = [FakeResponse { body: "\{\"id\": \"{id}\"\}" }]
+  Peers.replies["items"] = [FakeResponse { status: 500 }]
+  expect failure_in(search_signed_in())[1] == "  Request: POST /carts/{shown}" + `/items?t=${token}`
+}
+
+test "the visit's id is filled in, whatever the secrets are" {
+  Peers.replies["a"] = [FakeResponse { status: 500, headers: [("set-cookie", "seen=2")] }]
+  expect failure_in(search(only_step(`{"path": "/a?by=${visit}"}`)))[1].ends_with("-trial-2")
+}
