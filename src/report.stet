@@ -107,7 +107,10 @@ fn stop_text(stop: Stop) -> Text {
   }
 }
 
-fn exchange_text(exchange: Exchange) -> Text { "\n  Request: {exchange.method} {exchange.path}" }
+fn exchange_text(exchange: Exchange) -> Text {
+  request = "\n  Request: {exchange.method} {exchange.path}"
+  if exchange.reply is some(reply) { "{request}\n  Reply: {reply}" } else { request }
+}
 
 // `failure` says why the list couldn't be saved, and then it's printed in full.
 pub fn cleanup_summary(

@@ -1,5 +1,6 @@
 // Remembers a trial's latest request, so that a failure can be shown without sending it again.
 import json
+import unicode
 import web { SendResult }
 import ./accounts { Accounts }
 import ./plan { Step, visit_name }
@@ -7,8 +8,10 @@ import ./secrets { Secrets }
 import ./session { Session }
 import ./template { Values, fill_path_in_part, text_of }
 
-// A request as it may be printed.
-pub data Exchange { method: Text, path: Text }
+const max_reply_chars = 200
+
+// A request as it may be printed, with the beginning of its reply if a whole one came.
+pub data Exchange { method: Text, path: Text, reply: Text? }
 
 // `values` are those that the session doesn't treat as secrets.
 data Noted { step: Step, sent: SendResult, account: Text?, values: Values }
@@ -33,7 +36,12 @@ pub fn Transcript.note(edit self, step: Step, sent: SendResult, session: Session
 pub fn Transcript.latest_exchange(self, accounts: Accounts) -> Exchange? {
   noted = try @latest
   if noted.sent is :invalid(_) { return none }
-  Exchange { method: noted.step.request.method, path: @path_of(noted, accounts) }
+
+  Exchange {
+    method: noted.step.request.method,
+    path: @path_of(noted, accounts),
+    reply: if noted.sent is :response(response) { excerpt(response.body, @secrets) } else { none },
+  }
 }
 
 fn Transcript.path_of(self, noted: Noted, accounts: Accounts) -> Text {
@@ -44,3 +52,23 @@ fn Transcript.path_of(self, noted: Noted, accounts: Accounts) -> Text {
 
   fill_path_in_part(noted.step.request.path, shown).cut('#').0  // A fragment isn't sent.
 }
+
+fn excerpt(body: [u8], secrets: Secrets) -> Text {
+  if body.is_empty() { return "(empty)" }
+
+  text = body.utf8_lossy()
+  size = unicode.char_indices(text).get(max_reply_chars)?.0 else text.size
+  on_one_line(secrets.hide(text, size) + if size < text.size { "..." } else { "" })
+}
+
+fn on_one_line(text: Str) -> Text {
+  var line = ""
+  for char in text.chars {
+    line.push_char(if is_control(char) { ' ' } else { char })
+  }
+
+  line
+}
+
+// The last two are Unicode's separators, at which some readers break a line.
+fn is_control(char: Char) -> Bool { Int(char) is 0..=0x1f | 0x7f..=0x9f | 0x2028 | 0x2029 }

@@ -126,6 +126,95 @@ test "nothing is added if a trial visit succeeds, or for a level, a recovery or 
     and not report.contains("Reply:")
 }
 
+// ## The reply
+
+test "the store's reason is shown under the request" {
+  Peers.replies["items"] = [
+    FakeResponse { status: 422, body: `{"error": "quantity must be at least 1"}` },
+  ]
+  expect search() == CommandResult {
+    exit_code: 3,
+    stdout: """
+      Aborted: the trial visit failed at step add: status 422
+        Request: POST /carts/c3/items
+        Reply: \{"error": "quantity must be at least 1"\}
+      {nothing_found}{nothing_left}
+      """,
+  }
+
+  expect Peers.requests == Map.of_pairs([("carts", 3), ("items", 3)])
+}
+
+test "a 200 that lacks what its step keeps is shown, even after visits that got further" {
+  no_id = FakeResponse { body: `{"cart_id": 7}` }
+  cart = FakeResponse { body: `{"id": "c1"}` }
+  Peers.replies["carts"] = [each(no_id, cart), no_id]
+  Peers.replies["items"] = [FakeResponse { status: 500 }]
+  expect failure_in(search()) == [
+    "{aborted} step cart: the reply has no id",
+    "  Request: POST /carts",
+    `  Reply: {"cart_id": 7}`,
+  ]
+}
+
+test "a checkout's reply is shown, and its order is still listed" {
+  Peers.replies["orders"] = [FakeResponse { status: 500, body: "oops" }]
+  run = search()
+  expect failure_in(run)[1..] == ["  Request: POST /orders", "  Reply: oops"]
+  expect run.exit_code == 4 and run.stdout.contains("3 unconfirmed")
+}
+
+test "a reply that isn't whole has no line" {
+  sent: SendResult = each(
+    :truncated(500, :ended_early),
+    :truncated(200, :stalled),
+    :lost(:no_response),
+    :not_sent(:too_many),
+  )
+  var transcript = Transcript(Accounts.empty())
+  transcript.note(samples.sample_plan().steps[0], sent, Session("v1", none, Accounts.empty()))
+  expect transcript.latest_exchange(Accounts.empty())
+    == Exchange { method: "POST", path: "/carts", reply: none }
+}
+
+// Returns the lines under the request's, when every add gets this body.
+fn reply_lines(body: [u8]) -> List<Text> {
+  Peers.replies["items"] = [FakeResponse { status: 500, binary_body: copy body }]
+  copy failure_in(search())[2..]
+}
+
+test "the reply's line has 200 characters, with spaces for control characters" {
+  (body, shown): (Text, Text) = each(
+    ("é".repeat(200), "é".repeat(200)),
+    ("é".repeat(201), "é".repeat(200) + "..."),
+    ("😀".repeat(201), "😀".repeat(200) + "..."),
+    ("a\r\nb", "a  b"),
+    ("\u{0}\t\u{1b}[2J\u{7f}\u{85}\u{9f}\u{2028}\u{2029}\u{a0}", "   [2J     \u{a0}"),
+    ("\n", " "),
+    ("", "(empty)"),
+  )
+  expect reply_lines(body) == ["  Reply: {shown}"]
+}
+
+test "bytes that aren't UTF-8 become U+FFFD" {
+  expect reply_lines([0xff, 'a', 0xc3]) == ["  Reply: \u{fffd}a\u{fffd}"]
+}
+
+test "whatever the store answers, its reply takes one short line" (piece: List<u8>, copies: u8) {
+  body = concat(List.filled(copies, piece[..]))
+  chars = body.utf8_lossy().char_list()
+  shown = chars.first_items(200).map(char => {
+    if char < ' ' or '\u{7f}' <= char < '\u{a0}' or "\u{2028}\u{2029}".contains("{char}") {
+      " "
+    } else {
+      "{char}"
+    }
+  })
+
+  ending = if chars.is_empty() { "(empty)" } else if chars.size > 200 { "..." } else { "" }
+  expect reply_lines(body) == ["  Reply: {shown.join("")}{ending}"]
+}
+
 // ## Secrets
 
 const accounts_file = """
@@ -172,4 +261,56 @@ test "a kept value is filled in unless it holds a secret" {
 test "the visit's id is filled in, whatever the secrets are" {
   Peers.replies["a"] = [FakeResponse { status: 500, headers: [("set-cookie", "seen=2")] }]
   expect failure_in(search(only_step(`{"path": "/a?by=${visit}"}`)))[1].ends_with("-trial-2")
+}
+
+test "a reply's secrets are hidden, whichever visit or account they belong to" {
+  secret = each(
+    `pw/é cy`,
+    `pw\/\u00e9 cy`,
+    "pw%2F%C3%A9%20cy",
+    "pw ann",
+    "pw dee",
+    "token-3",
+    "token-1",
+    "9003",
+    "sid-3",
+    "sid-2",
+  )
+  Peers.replies["login"] = [1, 2, 3].map(number => logged_in(number))
+  Peers.replies["items"] = [FakeResponse { status: 403, body: "cy@x can't use {secret} for c3" }]
+  expect failure_in(search_signed_in())[2] == "  Reply: cy@x can't use *** for c3"
+}
+
+test "a cookie is hidden in the reply that sets, replaces or removes it" {
+  Peers.replies["carts"] = [
+    FakeResponse { headers: [("set-cookie", `sid="s%3Aold"`)], body: `{"id": "c3"}` },
+  ]
+  (cookie, repeated) =
+    each(("other=fresh", "fresh"), ("sid=fresh", "s%3Aold"), ("sid=; Max-Age=0", "s:old"))
+  Peers.replies["items"] = [
+    FakeResponse { status: 401, headers: [("set-cookie", cookie)], body: "<{repeated}>" },
+  ]
+  expect failure_in(search())[2] == "  Reply: <***>"
+}
+
+test "a sign-in's reply is shown, without what the step keeps" {
+  (status, body, shown) = each(
+    (401, `{"error": "invalid_credentials"}`, `{"error": "invalid_credentials"}`),
+    (403, `{"token": "t-1", "key": 77}`, `{"token": "***", "key": ***}`),
+    (200, `{"token": "t\u002d1"}`, `{"token": "***"}`),
+  )
+  Peers.replies["login"] = [FakeResponse { status, body }]
+  expect failure_in(search_signed_in())[2] == "  Reply: {shown}"
+}
+
+test "no part of a secret shows at the cut" {
+  padding = "é".repeat(each(193..=200))
+  Peers.replies["login"] = [FakeResponse { status: 401, body: "{padding}pw/é cy" }]
+  ending = match padding.char_count() {
+    193 => "***"
+    200 => "..."
+    else => "***..."
+  }
+
+  expect failure_in(search_signed_in())[2] == "  Reply: {padding}{ending}"
 }
