@@ -12,6 +12,9 @@ const max_secret_bytes = 800
 // Escaping makes a text up to six times as long, and a secret may have been escaped twice.
 const max_escaped_bytes = max_secret_bytes * 6 * 6
 
+// A word that's shorter than this, such as "locked", isn't taken for a token.
+const min_token_bytes = 8
+
 pub type Secrets { texts: Set<Text> = Set() }
 
 pub fn Secrets.new() -> Secrets { Secrets {} }
@@ -31,10 +34,39 @@ pub fn Secrets.add_from(edit self, step: Step, response: web.Response) {
   }
 
   if not step.sign_in { return }
-  reply = json.parse(response.body) catch _ { return }
-  for _, place in step.keep {
-    if value_at(reply, place) is some(value) { @add(text_of(value)) }
+  kept = kept_texts(step, response.body)
+  for text in kept { @add(text) }
+
+  // The store has accepted the sign-in, so the token may only be somewhere else than the plan says.
+  if response.ok() and kept.size < step.keep.size { @add_likely_tokens(response.body.utf8_lossy()) }
+}
+
+fn kept_texts(step: Step, body: [u8]) -> List<Text> {
+  reply = json.parse(body) catch _ { return [] }
+  step.keep.filter_map((_, place) => value_at(reply, place).map(text_of))
+}
+
+fn Secrets.add_likely_tokens(edit self, body: Str) {
+  reply = json.parse_with(body, json.Options { allow_duplicates: true }) catch _ {
+    return @add_if_like_token(body.trim())
   }
+
+  @add_likely_tokens_in(reply.root())
+}
+
+// The parser limits the depth.
+fn Secrets.add_likely_tokens_in(edit self, node: json.Node) {
+  match node.value() {
+    :text(text) => @add_if_like_token(text)
+    :list(items) => for item in items { @add_likely_tokens_in(item) }
+    :object(members) => for member in members { @add_likely_tokens_in(member.value) }
+    :missing | :null | :bool(_) | :number(_) | :raw => {}
+  }
+}
+
+fn Secrets.add_if_like_token(edit self, text: Str) {
+  token = text.trim_prefix("Bearer ")
+  if token.size >= min_token_bytes and not token.has(' ') { @add(token) }
 }
 
 pub fn Secrets.appear_in(self, text: Str) -> Bool { @covered_bytes(text, text.size).has(true) }

@@ -303,6 +303,19 @@ test "a sign-in's reply is shown, without what the step keeps" {
   expect failure_in(search_signed_in())[2] == "  Reply: {shown}"
 }
 
+test "a token that isn't where the plan says is hidden, and the reply still shows where it is" {
+  shown = each(
+    `{"access_token": "***", "user": "cy", "expires_in": 3600}`,
+    `{"data": {"tokens": ["Bearer ***"]}}`,
+    `{"token": "***", "token": "***", "key": 7}`,
+    `***`,
+    `{"error": "wrong password", "state": "locked"}`,
+    `<p>Please sign in</p>`,
+  )
+  Peers.replies["login"] = [FakeResponse { body: shown.replace("***", "eyJh.bGci") }]
+  expect failure_in(search_signed_in())[2] == "  Reply: {shown}"
+}
+
 test "no part of a secret shows at the cut" {
   padding = "é".repeat(each(193..=200))
   Peers.replies["login"] = [FakeResponse { status: 401, body: "{padding}pw/é cy" }]
