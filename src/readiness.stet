@@ -18,6 +18,21 @@ pub type Trial = ready | failed(Text, Exchange?) | interrupted
 pub fn try_script(shoppers: Shoppers) -> Trial {
   claim (result is :ready) == (last Shoppers.visit returned :completed)
   claim Shoppers.visit.calls.size <= 3
+  claim never uses network except [Shoppers.visit]
+
+  // What's shown is the step at which the last visit failed, and the result that it failed on.
+  claim if result is :failed(_, _) {
+    last Shoppers.visit returned ending
+      and last visit.classify(step, sent, _) returned kind
+      and last Transcript.note(_, noted_step, noted_sent, _) returned _
+      and identical(noted_step, step)
+      and identical(noted_sent, sent)
+      and if ending is :failed(position, reason) {
+        identical(step, shoppers.plan.steps[position]) and kind is :failed(_, why) and why == reason
+      } else {
+        kind is :unsent(_)
+      }
+  }
 
   var readiness = Readiness.interrupted, transcript = Transcript(shoppers.accounts)
   for attempt in 0..trial_visits {

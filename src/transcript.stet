@@ -28,12 +28,22 @@ pub fn Transcript.new(accounts: Accounts) -> Transcript {
 }
 
 pub fn Transcript.note(edit self, step: Step, sent: SendResult, session: Session) {
+  claim @latest is some(noted) and identical(noted.step, step) and identical(noted.sent, sent)
+
   if sent is :response(response) { @secrets.add_from(step, response) }
   @latest = Noted { step, sent, account: session.account, values: session.listed }
 }
 
 // Returns none if the latest request couldn't be written.
 pub fn Transcript.latest_exchange(self, accounts: Accounts) -> Exchange? {
+  claim (result is not none) == (@latest is some(noted) and noted.sent is not :invalid(_))
+  claim if result is some(exchange) {
+    @latest is some(noted) and (exchange.reply is not none) == (noted.sent is :response(_))
+  }
+
+  // Whatever the store answers, it can't add a line to the report.
+  claim if result?.reply is some(reply) { not reply.has('\n') and not reply.has('\r') }
+
   noted = try @latest
   if noted.sent is :invalid(_) { return none }
 
@@ -62,6 +72,8 @@ fn excerpt(body: [u8], secrets: Secrets) -> Text {
 }
 
 fn on_one_line(text: Str) -> Text {
+  claim not result.has('\n') and not result.has('\r')
+
   var line = ""
   for char in text.chars {
     line.push_char(if is_control(char) { ' ' } else { char })
