@@ -15,13 +15,16 @@ const max_escaped_bytes = max_secret_bytes * 6 * 6
 // A word that's shorter than this, such as "locked", isn't taken for a token.
 const min_token_bytes = 8
 
-pub type Secrets { texts: Set<Text> = Set() }
+pub type Secrets { known: Set<List<u8>> = Set(), sizes: Set<Size> = Set() }
 
 pub fn Secrets.new() -> Secrets { Secrets {} }
 
 // A header drops the spaces around a value, so the store may repeat it without them.
 pub fn Secrets.add(edit self, secret: Str) {
-  if not secret.is_blank() { @texts.add(secret.trim().first_bytes(max_secret_bytes)) }
+  bytes = secret.trim().first_bytes(max_secret_bytes).bytes
+  if bytes.is_empty() { return }
+  @known.add(copy bytes)
+  @sizes.add(bytes.size)
 }
 
 // Adds a reply's cookies, and what its step keeps if that's a sign-in step.
@@ -91,16 +94,14 @@ pub fn Secrets.hide(self, text: Str, size: Size) -> Text {
 fn Secrets.covered_bytes(self, text: Str, size: Size) -> List<Bool> {
   var is_covered = List.filled(size, false)
   for reading in readings_of(text.first_bytes(size + max_escaped_bytes)) {
-    for secret in @texts {
-      searched = reading.bytes.first_items(size + secret.size)
-      var from = 0
-      while searched[from..].find_bytes(secret) is some(offset) {
-        start = from + offset
-        for at in reading.sources[start]..min(reading.sources[start + secret.size], size) {
-          is_covered[at] = true
-        }
+    for start, source in reading.sources {
+      if source >= size { break }
 
-        from = start + 1  // The next may overlap this one.
+      // There are far fewer sizes than secrets, of which each account has some.
+      for length in @sizes {
+        if reading.bytes.slice(start, start + length) is some(bytes) and @known.has(bytes) {
+          for at in source..min(reading.sources[start + length], size) { is_covered[at] = true }
+        }
       }
     }
   }

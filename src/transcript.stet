@@ -6,7 +6,7 @@ import ./accounts { Accounts }
 import ./plan { Step, visit_name }
 import ./secrets { Secrets }
 import ./session { Session }
-import ./template { Values, fill_path_in_part, text_of }
+import ./template { Values, fill_path_in_part, names_in, text_of }
 
 const max_reply_chars = 200
 
@@ -55,12 +55,17 @@ pub fn Transcript.latest_exchange(self, accounts: Accounts) -> Exchange? {
 }
 
 fn Transcript.path_of(self, noted: Noted, accounts: Accounts) -> Text {
+  path = noted.step.request.path
+
   // The store chose what a step kept, and a cart's id may be its cookie too.
   var shown = noted.values
-  shown.retain((name, value) => name == visit_name or not @secrets.appear_in(text_of(value)))
+  shown.retain((name, value) => {
+    name == visit_name or names_in(path).has(name) and not @secrets.appear_in(text_of(value))
+  })
+
   if noted.account is some(id) { shown[accounts.columns[0]] = json.encode_raw(id) }
 
-  fill_path_in_part(noted.step.request.path, shown).cut('#').0  // A fragment isn't sent.
+  fill_path_in_part(path, shown).cut('#').0  // A fragment isn't sent.
 }
 
 fn excerpt(body: [u8], secrets: Secrets) -> Text {
