@@ -113,6 +113,32 @@ with http.server.ThreadingHTTPServer(("127.0.0.1", int(port)), HangsUnderLoad) a
     assert search.returncode == 1 and "requests overdue, most at browse\n" in output, output
     assert "The store may be the limit: browse had overdue requests at 1,000" in output, output
 
+rows = (f"s{number}@shop.test,demo-s{number},mug\n" for number in range(100_000))
+pathlib.Path("many.csv").write_text("email,password,sku\n" + "".join(rows))
+
+
+class RefusesAtLength(http.server.BaseHTTPRequestHandler):
+    """Repeats a sign-in's password, in a reply of `size` bytes."""
+
+    size = 0
+
+    def do_POST(self):
+        password = json.loads(self.rfile.read(int(self.headers["Content-Length"])))["password"]
+        self.wfile.write(f"HTTP/1.0 401 No\r\nContent-Length: {self.size}\r\n\r\n".encode())
+        with contextlib.suppress(ConnectionError):
+            self.wfile.write(f"not\n{password}!".encode().ljust(self.size, b"x"))
+
+
+# The largest reply that's read is shown, and a larger one isn't.
+with http.server.ThreadingHTTPServer(("127.0.0.1", int(port)), RefusesAtLength) as server:
+    threading.Thread(target=server.serve_forever, daemon=True).start()
+    for size, reply in [(16 << 20, f"  Reply: not ***!{'x' * 188}...\n"), ((16 << 20) + 1, "")]:
+        RefusesAtLength.size = size
+        search = start_search(1, accounts="many.csv", start=60, max=60)
+        output, _ = search.communicate(timeout=120)
+        assert search.returncode == 3 and f"\n  Request: POST /login\n{reply}Best" in output, output
+    server.shutdown()
+
 # This store serves 600 visits a minute.
 with store(checkout_ms=100):
     expect_end(
@@ -146,8 +172,6 @@ with store(checkout_ms=0):
     search = start_search(2, accounts=demo / "accounts.csv", start=1200, max=1200)
     expect_end(search, 0, "Best passing rate: 1,200 visits")
 
-    rows = (f"s{number}@shop.test,demo-s{number},mug\n" for number in range(100_000))
-    pathlib.Path("many.csv").write_text("email,password,sku\n" + "".join(rows))
     search = start_search(2, accounts="many.csv", start=30_000, max=30_000)
     expect_end(search, 0, "Best passing rate: 30,000 visits")
 
