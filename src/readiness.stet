@@ -34,20 +34,25 @@ pub fn try_script(shoppers: Shoppers) -> Trial {
       }
   }
 
-  var readiness = Readiness.interrupted, transcript = Transcript(shoppers.accounts)
-  for attempt in 0..trial_visits {
+  claim if result is :failed(_, exchange) {
+    last Transcript.latest_exchange returned latest and exchange == latest
+  }
+
+  var attempt = 0, transcript = Transcript(shoppers.accounts)
+  loop {
+    invariant Shoppers.visit.calls.size == attempt < trial_visits
+
     ending = visit_alone(shoppers, "trial-{attempt}", event => {
       if event is :exchanged(step, sent, session) { transcript.note(step, sent, session) }
     })
 
-    readiness = readiness_after(shoppers, ending)
-    if readiness is not :not_ready(_) { break }
-  }
-
-  match readiness {
-    :ready => :ready
-    :not_ready(reason) => :failed(reason, transcript.latest_exchange(shoppers.accounts))
-    :interrupted => :interrupted
+    attempt += 1
+    match readiness_after(shoppers, ending) {
+      :ready => return :ready
+      :not_ready(_) if attempt < trial_visits => {}
+      :not_ready(reason) => return :failed(reason, transcript.latest_exchange(shoppers.accounts))
+      :interrupted => return :interrupted
+    }
   }
 }
 
