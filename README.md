@@ -82,6 +82,18 @@ of "The store may serve more":
 
 That's a hint, since one overdue request is enough for it.
 
+## When the trial fails
+
+Before any load, a search tries up to three single visits. If they all fail, it shows the last one's
+failed request, and the first 200 characters of the reply, on one line:
+
+    Aborted: the trial visit failed at step add: status 422
+      Request: POST /carts/c3/items
+      Reply: {"error": "quantity must be at least 1"}
+
+There's no `Reply:` unless a whole one came, and neither line for a request that can't be written, as
+with an invalid path. Secrets are hidden, as `${token}` in the path and `***` in the reply.
+
 ## Signing in
 
 With the demo store running, as above:
@@ -111,6 +123,10 @@ account isn't in the file, it stays listed, and the report says:
 You can share the report and the cleanup list. A line has its account's id, and what steps other than
 sign-in steps kept. Cookies, the other columns and what sign-in steps keep are never printed or
 listed. So keep a token in a sign-in step, and in no other.
+
+A failed trial's `Reply:` is in the store's own words. A secret is hidden there if it's repeated whole,
+as it is or with JSON, URL or HTML escapes. Read that line before you share it if your store might
+shorten a secret or encode it another way, such as in base64.
 
 ## What's proved
 
@@ -167,7 +183,13 @@ what may happen, and in what order. That the search goes on to run them at all i
    that a session has its own account's columns, and the rules for cookies.
 9. **Secrets.** The values that a visit lists are only those named `visit` or kept by a step that isn't
    a sign-in step. A session's cookies and secret values are only read out to send a request. *Only
-   tested:* that the reason for refusing a request or the accounts' file has no secret.
+   tested:* that the reason for refusing a request or the accounts' file has no secret, and hiding
+   secrets in a failed trial's request and reply.
+10. **A failed trial.** The request and the result that are picked to be shown are those on which the
+    last trial visit failed. They're left out just when the request couldn't be written or was held
+    back, and there's a reply just when the HTTP client gave one. The reply's text has no CR or LF. A
+    trial sends nothing but its visits, of which there are at most three. *Only tested:* the printed
+    lines, including the path's values, the cut at 200 characters and the other control characters.
 
 The plan's ranges are checked when it's read. The clock, and what the HTTP client says happened to a
 request, are taken on trust. So is a status that confirms a cancel, or that refuses a checkout.
