@@ -130,69 +130,70 @@ shorten a secret or encode it another way, such as in base64.
 
 ## What's proved
 
-The numbers are those of the rules in NOTES.md. The proofs about requests, visits and levels say
-what may happen, and in what order. That the search goes on to run them at all is only tested.
+The numbers are those of the rules in NOTES.md. The proofs say what may happen, and in what order.
+For every rule, these parts are only tested:
+- that the search goes on to run its levels, visits and requests at all
+- reading values from replies, and filling them into requests
+- the printed report, with its names, counts, medians and percentiles.
 
-1. **The result.** The best rate is the highest of the levels that were run and passed. The next rate
-   is above all that passed and below all that failed. A level passes just when it has no shortfall
-   or heavy errors, as many measured visits ended as its timetable has, and each step's own recorded
-   requests meet its own targets. The first step to suffer comes from the lowest rate at which the
-   store failed, and is the first there to have heavy errors. Or else it's the first to overrun its
-   allowance among those that missed their targets, counting any visit's requests after the warm-up.
-   *Only tested:* the printed report, with its medians and percentiles, and exit codes 0 to 3.
-2. **A level in full.** Just before each of a level's requests, its lag is taken from when it was
-   due. Too much lag, a visit without room or an account, or a request that the worker couldn't send
-   is a shortfall, and a shortfall is never forgotten. Of the requests that a level has as open when
-   it runs out of room, it counts just the overdue ones, and names the earliest step that has the
-   most. *Only tested:* passing each visit to its own task, that a level can't pass once its load has
-   stopped, which requests it has as open and at what moment, and recognizing a lack of file
-   descriptors.
-3. **A slow store.** Visit n is due n / rate minutes into its level, to the microsecond. Visits are
-   handed out in order, with none skipped. A later step is due when the one before it has ended and
-   its pause is over. A recorded delay runs from then until after the request's end, and a visit
-   counts as ended only if all its requests were recorded. Running out of time, even partway through
-   a reply, is a timeout. A measured timeout stays in the statistics, as both slow and failed. The
-   HTTP client is told to send each request just once, with no rate limit or rationing of
-   connections. *Only tested:* that waits really last until the due time, that open visits don't
-   hold up new ones, and that the warm-up covers a visit's pauses.
-4. **Orders.** An order's request is sent at most once, and only after the list has accepted a line
-   for it, with its account. If an id was read from the reply, the list is then given it. The orders
-   picked for canceling, before any signing in, are exactly those listed as placed at this store, and
-   in a search just those whose visit's id begins with the run's. Canceling takes one off the list
-   only after a status that confirms it, and only once some cancel of that run has got a status below
-   400. A sign-in doesn't count as one. A search makes a pass of canceling between levels and at its
-   end, and its exit code is 4 just when something is still listed, unless a signal ends it. *Only
-   tested:* that an order is listed as placed and not as unconfirmed, that no level runs until the
-   trial's order is canceled, that a pass gets through all that it picked and could sign in for, the
-   count of the rest, that a 4xx is believed once a cancel has worked, that runs and visits have
-   different ids, and the list's file.
+[REVIEWS.md](REVIEWS.md) has cases in which the tested parts of rules 4 and 9 fail.
+
+1. **The result.** The best rate is the highest that was run and passed. Each new rate is above all
+   that passed and below all that failed. A level passes exactly when the worker didn't fall short
+   (rule 2), errors weren't heavy, its full number of measured visits ended, and each step met its
+   targets. The first step to suffer comes from the lowest rate at which the store failed. It's the
+   first there to have heavy errors. Or else, of the steps that missed their targets, it's the first to
+   have too many slow or failed requests after the warm-up. *Only tested:* exit codes 0 to 3.
+2. **A level in full.** The worker falls short if a request leaves more than `max_lag_ms` late or
+   can't be sent, or if a visit finds too many open or no account free. That level can then never pass.
+   When the worker runs out of visits, accounts or descriptors, it counts exactly the overdue ones
+   among the requests that it has noted as open, and names the step with the most. *Only tested:*
+   starting each visit, that a level can't pass once its load has stopped, which requests are noted as
+   open at that moment, and recognizing a lack of descriptors.
+3. **A slow store.** Visit n is due n / rate minutes into its level, and the timetable skips none. A
+   later step is due when the one before it has ended and its pause is over. A delay runs from when
+   the request was due until it has ended, and a visit counts as ended only if all its requests were
+   recorded. A step that runs out of time, even partway through its reply, has timed out. A measured
+   timeout counts as both slow and failed. The HTTP client is told to send each request once, and not
+   to limit the rate or the connections. *Only tested:* that waits really last until the due time,
+   that open visits don't hold up new ones, and that the warm-up covers a visit's pauses.
+4. **Orders.** A checkout is sent at most once, and only after it's been listed with its account. An
+   order's id is listed once it's been read. The orders picked for canceling are exactly those listed as
+   placed at this store, and in a search just those that carry the run's id. Canceling takes an order
+   off the list only on a status that confirms it, and only once some cancel of that run has got a
+   status below 400. A sign-in doesn't count. A search makes a pass of canceling between levels and
+   at its end. Unless a signal ends it, its exit code is 4 exactly when something is still listed.
+   **These proofs are about the list in memory. That its file has every order after a kill is only
+   tested.** *Also only tested:* listing an order as placed and not as unconfirmed, that no level runs
+   until the trial's order is canceled, when a pass goes on or gives up, believing a 4xx once a cancel
+   has worked, that every pass uses the run's id, and that runs and visits have different ids.
 5. **Your limits.** No level is outside the plan's rates or beyond its number of levels. The first
    follows a trial visit whose every step succeeded. Each later one follows `healthy_visits` visits in
-   a row whose every step succeeded within its target. Errors are heavy just when the plan's share of
-   a stretch of one step's requests failed or timed out. The timetable then hands out no more visits,
-   and no level follows unless the plan says so. *Only tested:* the length of the rest, giving up on
-   a recovery, and stopping the visits that are under way.
+   a row whose every step succeeded within its target. Errors are heavy exactly when the plan's share
+   of one step's requests in a stretch failed or timed out. No more visits then start, and no level
+   follows unless the plan says so. *Only tested:* the length of the rest, giving up on a recovery, and
+   stopping the visits that the timetable had already released.
 6. **Carts.** Carrying each shopper's cart from step to step is only tested.
-7. **Blame.** A step that's named for missing its targets did miss them, in its own measured
-   requests. *Only tested:* that the report prints that step's name.
-8. **Accounts.** An account isn't lent again until it's been taken back. Each visit is lent its own,
-   and gives it back when it has ended, however it ended. A visit starts one session, with no cookies,
-   and all its requests are sent as its account. A cancel has its order's listed values, and the
-   session of a successful sign-in for that order's account. *Only tested:* passing the account to
-   its visit's task, that no visit is open when a level takes back the rest, the order of lending,
-   that a session has its own account's columns, and the rules for cookies.
-9. **Secrets.** The values that a visit lists are only those named `visit` or kept by a step that isn't
-   a sign-in step. A session's cookies and secret values are only read out to send a request. *Only
-   tested:* that the reason for refusing a request or the accounts' file has no secret, and hiding
-   secrets in a failed trial's request and reply.
-10. **A failed trial.** The request and the result that are picked to be shown are those on which the
-    last trial visit failed. They're left out just when the request couldn't be written or was held
-    back, and there's a reply just when the HTTP client gave one. The reply's text has no CR or LF. A
-    trial sends nothing but its visits, of which there are at most three. *Only tested:* the printed
-    lines, including the path's values, the cut at 200 characters and the other control characters.
+7. **Blame.** A step that's blamed for missing its targets did miss them, in its own measured requests.
+8. **Accounts.** The timetable gives each visit an account that no other holds, and the visit gives it
+   back only when it has ended, however it ended. A visit starts with no cookies, and keeps to one
+   account. An order is canceled with its own listed values, after a successful sign-in for its own
+   account. *Only tested:* that a visit starts with the account that it was given, that no visit is
+   still open when a level frees all the accounts, whose turn is next, and that a request carries the
+   right account's columns and cookies.
+9. **Secrets.** A visit lists no value but `${visit}` and those kept by steps other than sign-in steps.
+   That goes by name, so a cart's id is listed even if it's also a cookie's value. **That no secret is
+   printed is only tested,** whether in a failed trial's lines or in the reason for refusing a request
+   or the accounts' file.
+10. **A failed trial.** A trial makes three visits at most, and a failure is shown without any further
+    request. The request that's picked to be shown is the one on which the last visit failed, and none
+    is picked if that one was invalid or held back. It has a reply exactly when a whole one came, of up
+    to 16 MiB. The reply's text has no carriage return or line feed. *Only tested:* what the two lines
+    say, including the cut at 200 characters and the other control characters.
 
 The plan's ranges are checked when it's read. The clock, and what the HTTP client says happened to a
-request, are taken on trust. So is a status that confirms a cancel, or that refuses a checkout.
+request, are taken on trust. So is a status that refuses a checkout or confirms a cancel: a cancel
+that gets a 200 counts as done, even if its body has an error.
 
 The tests run the whole command against a simulated store, with signals, kills, a frozen worker, a
 full disk, lost and stalled replies and hung TLS handshakes. They also run it against the demo store
