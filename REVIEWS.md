@@ -71,3 +71,68 @@ The report can mislead:
 - A path such as `/s?q=café` is refused with "its address isn't a whole http or https one that the
   program chose. For one from data, use web.send_public…", which a user can't act on.
 - If a plan sends `Accept-Encoding: gzip`, the reply isn't unpacked, so its line is unreadable.
+
+## 2027-01-08, a second review, at 2d11a6b
+
+The code hasn't changed, so I didn't retry the findings above. I ran the build on the loopback address, with:
+- real TLS: trusted and untrusted certificates, 3,000 open requests, and too few file descriptors
+- replies that are chunked, interim, HTTP/1.0, cut short, or still arriving when a level ends
+- a plan's own headers, methods and bodies, extreme settings, and accounts with a BOM, quotes or line breaks
+- a busy worker: replies of 1 and 4 MB under load, and 180,000 visits in one minute, all canceled
+- two plans that share a list, cancels that are rate-limited or sometimes hang, and one bad account
+- `nohup`, and SIGTERM in a level, a rest and a recovery.
+
+### Bugs, worst first
+
+1. **`cleanup` with one plan loses another plan's orders, and can cancel other people's.**
+   - Input: plan A checks out with `POST /orders`, and cancels with `POST /orders/${order}/cancel`. Plan B
+     is the same with `/preorders`. Search with each at 600 visits a minute, with one store and the default
+     folder, and `kill -9` each after 1 s. That leaves orders 2 to 11 and preorders 102 to 111. Run
+     `cleanup` with B, and then with A. (a) Both plans have `"already_canceled_statuses": [404]`.
+     (b) Neither has, and other customers have preorders 1 to 5.
+   - Right: A's ten orders are canceled or stay listed, and "nobody else's order is canceled" (rule 4).
+     NOTES.md does say that `cleanup` takes any run's orders at that address, but rule 4 must always hold.
+     Nothing tells the user to give each plan its own folder, and README.md's two demos share one.
+   - Got: (a) "Canceled 20 test orders. Nothing is left to clean up.", exit code 0, and all ten of A's
+     orders open and unlisted. (b) The other customers' preorders 2 to 5 were canceled. Orders 2 to 5
+     stayed open, and the second `cleanup` said "Nothing is left to clean up", with exit code 0.
+2. **A worker that can't keep up with large replies reports its own limit as the store's.**
+   - Input: one step, `browse`, with `"keep": {"sku": "products.0.sku"}` and a `target_ms` of 500. The store
+     answers at once with a fixed 4 MB list of 80,000 products. Search from 4,000 to 18,000 visits a minute,
+     with `warm_up_s` 1 and `measure_s` 5. The rate at which it happens depends on the machine.
+   - Right: those levels pass, or the worker is named as the limit, with "The store may serve more". The
+     store met the target (rule 7): without `keep`, 18,000 passed with a p95 of 6 ms. So did two workers at
+     once, at 4,500 each. A second client's median was under 5 ms in each failing search.
+   - Got: "Best passing rate: 8,250 visits a minute" and "First step to suffer: browse, at 8,625 visits a
+     minute", with a p95 of 1,359 ms and no word of the worker. The second client's longest wait in that
+     run was 5 ms. All four searches, by HTTP or TLS, blamed the store. In a like one over TLS, a level at
+     8,000 had 31 timeouts and a longest delay of 13 s. With 1 MB replies, the worker was rightly named.
+
+### For the owner to decide
+
+I saw each of these. README.md or NOTES.md allows most of them, but they could hurt a user.
+
+Cleaning up:
+- `cleanup` in a folder that has no list, as after a wrong `cd`, makes an empty one, says "Nothing is
+  left to clean up" and exits 0.
+- Cancels ignore a 429's `Retry-After`. A store that allows 50 a second got 2,850 requests for 1,000
+  orders, and 850 stayed listed. The report doesn't say why, nor does it when orders are skipped because
+  `--store` has `localhost` in place of `127.0.0.1`.
+- One cancel that hangs holds up all the later ones. With 16 such orders among 800, `cleanup` took 180 s
+  at the default timeout, where three timeouts and two pauses come to 40 s.
+
+The result can mislead:
+- One wrong password among 20 accounts failed every level: "Best passing rate: none", with `login` blamed.
+  Nothing shows the 401 or the account.
+- A level passed when every add got a 200 with `{"errors": ["busy"]}`. So did one in which 8 checkouts of
+  10 got a 200 with `{"id": 0, "error": "out of stock"}`.
+- One 0.25 s freeze of the worker, in the first warm-up, capped the whole search below that rate: 581 a
+  minute, for an idle store. The report does say that the store may serve more.
+- `"percentile": 0.95` is accepted, and asks that under 1% of requests be within their target.
+
+Other:
+- An accounts file with no header, whose first row is `a,hunter2,hunter2`, gets "two columns are named
+  hunter2".
+- A store with a private certificate authority works with `SSL_CERT_FILE`, which README.md doesn't say.
+- An HTTPS store that ends its replies by just closing the socket can't be tested. The trial says to "set
+  Request.allow_close_delimited", which a user can't do.
