@@ -24,6 +24,8 @@ pub shared data FakeStore {
   order_carts: Map<Text, Text> = Map(),
   open_at_arrival: Map<Text, Size> = Map(),  // how many orders were open as each visit began
   open_orders: Set<Text> = Set(),
+  last_preorder: Int = 100,  // Preorders have their own numbers.
+  open_preorders: Set<Text> = Set(),
   cancel_statuses: Map<Text, List<Int>> = Map(),  // given to an order's cancels, the last one first
   cancel_answers: List<(Text, Int)> = [],         // each cancel's order, and the status that it got
   replies_due: List<Moment> = [],                 // when each request that's open will be answered
@@ -57,6 +59,14 @@ pub FakeStore is Peers {
       ["GET", "shop", "find"] => FakeResponse { body: "<html>" }
       ["POST", "orders"] => @finish("checkout", request, @check_out(request))
       ["POST", "orders", order, "cancel"] => @finish("cancel", request, @cancel(order))
+      ["POST", "preorders"] => {
+        @last_preorder += 1
+        @open_preorders.add("{@last_preorder}")
+        FakeResponse { status: 201, body: "\{\"id\": {@last_preorder}\}" }
+      }
+      ["POST", "preorders", preorder, "cancel"] => FakeResponse {
+        status: if @open_preorders.swap_remove(preorder) { 200 } else { 404 },
+      }
       else => FakeResponse { status: 404 }
     }
   }

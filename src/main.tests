@@ -1144,6 +1144,63 @@ test "whatever fails, every order is canceled or listed" {
   })
 }
 
+// ## Plans that share a list
+
+// A visit starts every 100 ms, and places its order 100 ms later.
+const ten_a_second = `
+  {"visits_per_minute": {"min": 600, "start": 600, "max": 600},
+   "level": {"warm_up_s": 0, "measure_s": 5},
+   "timeout_ms": 1000}
+  `
+
+fn numbers(first: Int, last: Int) -> Set<Text> {
+  Set.of(List.filled_by(last - first + 1, offset => "{first + offset}"))
+}
+
+test "cleanup leaves another plan's orders listed, and other customers' preorders alone" {
+  with_plan(ten_a_second, () => {
+    if each(false, true) {
+      edit_plan(`"level"`, `"already_canceled_statuses":[404],"level"`)
+    }
+
+    Peers.open_preorders = numbers(1, 5)
+    _ = search_with(1150ms, process => process.signal(:kill))
+    edit_plan("/orders", "/preorders")
+    _ = search_with(1150ms, process => process.signal(:kill))
+    expect Peers.open_preorders == numbers(1, 5).union(numbers(102, 111))
+
+    since = checkpoint()
+    expect run_capacity("cleanup") == CommandResult {
+      exit_code: 4,
+      stdout: """
+        Canceled 10 test orders.
+        Skipped 10 orders that another plan placed.
+        Left for cleanup, in test-orders/cleanup.jsonl:
+          10 placed and not canceled
+
+        """,
+    }
+
+    expect since.outgoing_calls("POST").size == 10
+    expect Peers.open_orders == numbers(2, 11) and Peers.open_preorders == numbers(1, 5)
+
+    edit_plan("/preorders", "/orders")
+    expect run_capacity("cleanup")
+      == CommandResult { stdout: "Canceled 10 test orders.\nNothing is left to clean up.\n" }
+    expect Peers.open_orders.is_empty() and Peers.open_preorders == numbers(1, 5)
+  })
+}
+
+test "a plan whose cancel has been corrected still owns its orders" {
+  with_plan(ten_a_second, () => {
+    edit_plan("/cancel", "/cancle")
+    expect run_capacity("search").stdout.starts_with("Aborted: the trial visit's order")
+    edit_plan("/cancle", "/cancel")
+    expect run_capacity("cleanup")
+      == CommandResult { stdout: "Canceled 1 test order.\nNothing is left to clean up.\n" }
+  })
+}
+
 // ## Accounts
 
 // The level has 20 visits of warm-up and 60 measured ones, 50 ms apart.
