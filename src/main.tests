@@ -1201,6 +1201,75 @@ test "a plan whose cancel has been corrected still owns its orders" {
   })
 }
 
+table Checkout | written: Str? {
+  own          | "POST /orders"
+  missing      | none
+  other_method | "PUT /orders"
+  other_path   | "POST /preorders"
+  longer_path  | "POST /orders?kind=pre"
+  shorter_path | "POST /order"
+  empty        | ""
+}
+
+fn with_checkout(line: Str, checkout: Str?) -> Text {
+  written = checkout else return line
+  line.replace(`"values"`, "\"checkout\":{json.quote(written)},\"values\"")
+}
+
+data Leftover { checkout: Checkout, is_unconfirmed: Bool, is_elsewhere: Bool, lacks_account: Bool }
+
+fn Leftover.is_placed_here(self) -> Bool { not @is_unconfirmed and not @is_elsewhere }
+
+// Each order has an account of its own, so that a sign-in shows which order it was for.
+test "whatever is listed, cleanup sends nothing for an order with another checkout" (
+  leftovers: List<Leftover>,
+) {
+  owners = emails(leftovers.size)
+  var supplied: List<Text> = ["ann"], lines = "", left = Set<Text>()
+  var canceled = List<Text>(), skipped = 0, locked_out = 0
+  for order, leftover in leftovers {
+    state: orders.State = if leftover.is_unconfirmed { :unconfirmed } else { :placed }
+    store: Text? = if leftover.is_elsewhere { "http://elsewhere" } else { none }
+    line = with_checkout(listed("{order}", state, store, owners[order]), leftover.checkout.written)
+    lines.add(line)
+    if not leftover.lacks_account { supplied.push(owners[order]) }
+
+    if leftover.is_placed_here() {
+      if leftover.checkout is not :own | :missing {
+        skipped += 1
+      } else if leftover.lacks_account {
+        locked_out += 1
+      } else {
+        canceled.push(owners[order])
+        continue
+      }
+    }
+
+    left.add(line)
+  }
+
+  with_members(supplied, () => {
+    list_orders_of(owners)
+    write_file(list, lines)
+    start = Clock.now()
+    run = run_capacity("cleanup")
+    expect logins().sorted() == canceled.sorted() and Peers.cancel_answers.size == canceled.size
+    expect Set.of(listed_entries().map(entry => entry.line())) == left
+    expect Clock.now() - start < 1s and run.exit_code == if left.is_empty() { 0 } else { 4 }
+
+    var summary = "Canceled {canceled.size.with_noun("test order", "test orders")}.\n"
+    if skipped > 0 {
+      summary.add("Skipped {skipped.with_noun("order", "orders")} that another plan placed.\n")
+    }
+
+    if locked_out > 0 {
+      summary.add("Couldn't sign in for {locked_out.with_noun("order", "orders")}.\n")
+    }
+
+    expect run.stdout.starts_with(summary + if left.is_empty() { "Nothing" } else { "Left" })
+  })
+}
+
 // ## Accounts
 
 // The level has 20 visits of warm-up and 60 measured ones, 50 ms apart.
