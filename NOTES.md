@@ -14,8 +14,9 @@
 3. A slow store can't hide. Visits start on the timetable whatever it does, delay counts from when a
    request was due, and timeouts stay in the statistics.
 4. Every test order that the worker learns of is canceled or listed for cleanup, with its account,
-   even after a kill, and nobody else's order is canceled. No order leaves the list on a 4xx in a run
-   in which no cancel has worked, and a sign-in isn't a cancel.
+   even after a kill, and nobody else's order is canceled. None is canceled by a plan with another
+   checkout than its line's. No order leaves the list on a 4xx in a run in which no cancel has worked,
+   and a sign-in isn't a cancel.
 5. My store gets no more than I allowed. The search keeps to my rates and my number of levels, stops
    on heavy errors, and starts no level until the store has recovered from the last.
 6. Each shopper uses their own cart.
@@ -82,6 +83,9 @@
 - A search cancels only its own orders. `cleanup` cancels those of any run whose store had exactly
   the same address. Each makes up to three passes, 5 s apart, and 16 orders at a time, in a random
   order. A pass ends if all 16 time out.
+- Checkouts are compared letter for letter, with any query, and a method that's left out is `GET`. A
+  plan with no `cancel` still counts the orders that it skipped, and one with no checkout skips every
+  line that has one. A line with no `checkout` never gains one.
 - In each pass, the worker first signs in once for each account that has orders to cancel, 16 at a
   time and in a random order. If all 16 time out, it gives up on the rest for that pass, and cancels
   for those that have signed in. A sign-in starts with no cookies, skips pauses, and has the

@@ -31,6 +31,15 @@ that an earlier run left:
 An `unconfirmed` line is a checkout that got no clear answer. Look its cart up in the store, and then
 delete the line.
 
+Each line has the method and path of the step that placed its order, as the plan writes them:
+`"checkout": "POST /carts/${cart}/checkout"`. `cleanup` sends nothing for an order whose checkout
+isn't its plan's, and leaves it listed:
+
+    Skipped 10 orders that another plan placed.
+
+**Plans with the same checkout and different cancels need their own `--orders` folders.** A line from
+an older version has no `checkout`, so any plan cancels it.
+
 A 4xx can't tell a wrong cancel from an order that has gone. So `cleanup` believes one that's in
 `already_canceled_statuses` only if some cancel works in the same run. Otherwise those orders stay
 listed, and it says:

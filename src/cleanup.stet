@@ -53,7 +53,21 @@ pub fn Canceler.cancel_all(self, edit progress: Progress) {
 // Whether there's no order left that it should cancel.
 pub fn Canceler.is_done(self) -> Bool { @plan.cancel is none or @remaining().is_empty() }
 
-fn Canceler.own_orders(self) -> List<Entry> { Orders.cancelable(@store.address, @visit_prefix) }
+fn Canceler.placed_orders(self) -> List<Entry> { Orders.cancelable(@store.address, @visit_prefix) }
+
+// To this plan's cancel, the id of another plan's order may mean somebody else's.
+fn Canceler.is_of_another_plan(self, entry: Entry) -> Bool {
+  entry.checkout is not none and entry.checkout != @plan.checkout()
+}
+
+fn Canceler.own_orders(self) -> List<Entry> {
+  @placed_orders().filter(entry => not @is_of_another_plan(entry))
+}
+
+// Counts the orders that are left because another plan placed them.
+pub fn Canceler.skipped_orders(self) -> Int {
+  @placed_orders().count(entry => @is_of_another_plan(entry))
+}
 
 fn Canceler.lacks_account(self, entry: Entry) -> Bool {
   entry.account is some(id) and not @accounts.has(id)
@@ -224,6 +238,7 @@ spec fn Canceler.is_own(self, entry: Entry) -> Bool {
   any Orders.cancelable(address, visit_prefix) returned own {
     address == @store.address
       and visit_prefix == @visit_prefix
+      and (entry.checkout is none or entry.checkout == @plan.checkout())
       and any listed in own { identical(listed, entry) }
   }
 }

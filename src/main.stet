@@ -160,9 +160,12 @@ fn open_journal(folder: Path) -> Journal {
 // Saves the cleanup list, says what's on it, and returns whether it's empty.
 fn report_cleanup(canceler: Canceler, progress: Progress, folder: Path) -> Bool {
   tasks.uncanceled(forever, () => journal.rewrite(folder))
+  skipped = canceler.skipped_orders()
   locked_out = canceler.locked_out_orders(progress)
   left = Orders.book()
   list_name = "{journal.list_path(folder)}"
-  Console.print(report.cleanup_summary(progress, locked_out, left, list_name, Orders.failure()))
+  Console.print(
+    report.cleanup_summary(progress, skipped, locked_out, left, list_name, Orders.failure())
+  )
   left.is_empty()
 }

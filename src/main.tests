@@ -1270,6 +1270,63 @@ test "whatever is listed, cleanup sends nothing for an order with another checko
   })
 }
 
+test "a placed or unconfirmed line has its checkout, with nothing filled in" {
+  (status, state): (Int, orders.State) = each((201, :placed), (500, :unconfirmed))
+  with_members(["ann"], () => {
+    edit_plan(`"/orders"`, `"/orders?cart=${cart}&key=${token}"`)
+    checkout_responds(status, `{"id": 7}`)
+    expect run_capacity("search").exit_code == 4
+    expect listed_entries() is [entry, ..]
+      and entry.state == state
+      and entry.checkout == `POST /orders?cart=${cart}&key=${token}`
+  })
+}
+
+test "only orders that are placed at this store are counted as skipped" {
+  with_plan(each(`{}`, `{"cancel": null}`), () => {
+    write_file(list, with_checkout(listed("1") + listed("2"), "POST /preorders"))
+    skipped = "Skipped 2 orders that another plan placed.\n"
+    expect run_capacity("cleanup") == nothing_canceled("2 placed and not canceled", skipped)
+
+    others = listed("2", :unconfirmed) + listed("3", store: "http://127.0.0.1:2")
+    write_file(
+      list,
+      with_checkout(listed("1"), "PUT /orders") + with_checkout(others, "POST /preorders"),
+    )
+    expect run_capacity("cleanup") == nothing_canceled(
+      "2 placed and not canceled\n  1 unconfirmed, to look up in the store",
+      "Skipped 1 order that another plan placed.\n",
+    )
+  })
+}
+
+test "an order whose account is missing is counted once, by whose plan it is" {
+  (checkout, preorder) = (`/carts/${cart}/checkout`, `/carts/${cart}/preorder`)
+  (path, reasons) = each(
+    (checkout, "Skipped 3 orders that another plan placed.\nCouldn't sign in for 2 orders.\n"),
+    (preorder, "Skipped 1 order that another plan placed.\nCouldn't sign in for 4 orders.\n"),
+  )
+  with_members(["ann"], () => {
+    edit_plan(`"/orders"`, json.quote(path))
+    lines = List.filled_by(5, order => listed("{order}", account: "cy"))
+    preorders = with_checkout(lines[1..4].join(""), "POST {preorder}")
+    write_file(list, with_checkout(lines[0], "POST {checkout}") + preorders + lines[4])
+    expect run_capacity("cleanup") == nothing_canceled("5 placed and not canceled", reasons)
+  })
+}
+
+test "a search doesn't speak of another plan's orders" {
+  with_one_level(() => {
+    write_file(list, with_checkout(listed("old"), "POST /preorders"))
+    if each(false, true) { set_peer("store", :down) }
+    run = run_capacity("search")
+    expect run.exit_code == 4
+    expect run.stdout.ends_with(
+      "test orders.\nLeft for cleanup, in {list}:\n  1 placed and not canceled\n"
+    )
+  })
+}
+
 // ## Accounts
 
 // The level has 20 visits of warm-up and 60 measured ones, 50 ms apart.

@@ -9,12 +9,14 @@ import ./template { Values }
 pub type State = unconfirmed | placed | cleared
 
 // A visit places at most one order. `values` has what it had kept by then, such as its cart, but no
-// secret. `account` is the id of its account, if it had one.
+// secret. `account` is the id of its account, if it had one. `checkout` is its plan's, and older
+// lists don't have it.
 pub data Entry {
   state: State,
   store: Text,
   visit: Text,
   account: Text? = none,
+  checkout: Text? = none,
   values: Values = Map(),
 }
 

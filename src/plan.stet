@@ -76,6 +76,12 @@ pub fn Step.places_order(self) -> Bool { @keep.has(order_name) }
 
 pub fn Plan.places_orders(self) -> Bool { @steps.any(step => step.places_order()) }
 
+// The method and path that place an order, as they're written. This tells plans' orders apart.
+pub fn Plan.checkout(self) -> Text? {
+  step = try @steps.first_where(step => step.places_order())
+  "{step.request.method} {step.request.path}"
+}
+
 // The mistake is in the plan, unless it's in the name of one of the accounts' columns.
 pub data Invalid { message: Text, is_in_accounts: Bool = false }
 

@@ -115,12 +115,17 @@ fn exchange_text(exchange: Exchange) -> Text {
 // `failure` says why the list couldn't be saved, and then it's printed in full.
 pub fn cleanup_summary(
   progress: Progress,
+  skipped: Int,
   locked_out: Int,
   left: Book,
   list_name: Str,
   failure: Text?,
 ) -> Text {
   var lines: List<Text> = ["Canceled {progress.canceled.with_noun("test order", "test orders")}."]
+  if skipped > 0 {
+    lines.push("Skipped {skipped.with_noun("order", "orders")} that another plan placed.")
+  }
+
   if locked_out > 0 {
     lines.push("Couldn't sign in for {locked_out.with_noun("order", "orders")}.")
   }

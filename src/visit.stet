@@ -61,6 +61,9 @@ pub fn Shoppers.visit(
     entry.account == account and has_no_secret(@plan, entry.values)
   } except [observe]
 
+  // Its order is listed with its plan's checkout.
+  claim before Orders.note(entry) { entry.checkout == @plan.checkout() } except [observe]
+
   id = "{@run_id}-{name}"
   var session = Session(id, account, @accounts)
   var due = start
@@ -169,6 +172,7 @@ fn Shoppers.place_order(
     store: @store.address,
     visit: id,
     account: session.account,
+    checkout: @plan.checkout(),
     values: session.listed,
   }
 
