@@ -5,8 +5,8 @@ import tls { Tls }
 import unix
 import server/scenarios {
   Behavior, CommandResult, FakeResponse, HostProcess, Peers, checkpoint, peer_address, read_file,
-  run_command, set_peer, set_peer_behavior, set_disk_fault, start_command, main_host, wait,
-  write_file,
+  remove_file, run_command, set_peer, set_peer_behavior, set_disk_fault, start_command, main_host,
+  wait, write_file,
 }
 import ./fake_members { accounts_csv }
 import ./fake_store { FakeStore, HangingTls, Slowdown }
@@ -1324,6 +1324,36 @@ test "a search doesn't speak of another plan's orders" {
     expect run.stdout.ends_with(
       "test orders.\nLeft for cleanup, in {list}:\n  1 placed and not canceled\n"
     )
+  })
+}
+
+// ## A list that's edited during a run
+
+type ListEdit = replaced | deleted | emptied | rewritten
+
+test "a list that's edited during a level still has every order after a kill" {
+  with_plan(ten_a_second, () => {
+    old_line = listed("1", :unconfirmed)
+    write_file(list, old_line)
+    _ = search_with(1150ms, process => {
+      edited = (read_file(list) else panic("no list")).replace(old_line, "")
+      match each(ListEdit.all) {
+        :replaced => {
+          remove_file(list)
+          write_file(list, edited)
+        }
+        :deleted => remove_file(list)
+        :emptied => write_file(list, "")
+        :rewritten => write_file(list, edited)
+      }
+
+      wait(3s)
+      process.signal(:kill)
+    })
+
+    expect Peers.open_orders.size == 40
+    expect run_capacity("cleanup").stdout.starts_with("Canceled 40 test orders.\n")
+    expect Peers.open_orders.is_empty() and read_file(list) == old_line
   })
 }
 
