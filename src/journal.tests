@@ -44,6 +44,53 @@ test "a rewrite that fails at any point is reported, and loses no entry that's a
   }
 }
 
+type Edit =
+  | replace(List<u8>)
+  | replace_with_copy
+  | rewrite_in_place(List<u8>)
+  | shorten_by(u8)
+  | add(List<u8>)
+  | move_away
+  | delete
+  | delete_folder
+
+fn Edit.apply(self) {
+  path = list_path("orders")
+  contents = io.read(path) catch io.Error { reason: :missing, .. } { return }
+  match self {
+    :replace(other) => io.save(path, other)
+    :replace_with_copy => io.save(path, contents)
+    :rewrite_in_place(other) => {
+      file = io.open_to_write(path)
+      file.resize(0)
+      file.add(other)
+    }
+    :shorten_by(size) => io.open_to_write(path).resize(max(contents.size - size, 0))
+    :add(more) => io.open_to_write(path).add(more)
+    :move_away => io.rename(path, "orders/moved")
+    :delete => io.remove(path)
+    :delete_folder => io.remove_tree("orders")
+  }
+}
+
+type Visit = a | b | c
+
+test "whatever is done to the file, it has the whole list once anything is noted" (
+  rounds: List<(List<Edit>, Visit, orders.State)>,
+) {
+  io.make_folders("orders")
+  io.save(list_path("orders"), entry("old", :unconfirmed).line() + "torn\n")
+  with Orders = Journal.open("orders") {
+    for (edits, visit, state) in rounds {
+      for change in edits { change.apply() }
+      expect Orders.note(entry(visit.name, state))
+      expect Book.parse(io.read(list_path("orders"))) == Orders.book()
+    }
+
+    expect saved_visits().has("old") and Orders.book().damaged_lines.size == 1
+  }
+}
+
 test "a rewritten list outlasts a power cut" {
   with Orders = Journal.open("orders") {
     expect Orders.note(entry("a", :placed))
