@@ -97,7 +97,11 @@
 - If a listed value has the name of a column, or of something that a sign-in step keeps, as a token
   in an older list may, the cancel uses the new value.
 - The list survives a kill at any time, but is only synced between levels and at the end. A power
-  cut can lose the lines since then. A damaged line is kept and reported.
+  cut can lose the lines since then, or the whole file if it's since been edited. A damaged line is
+  kept and reported.
+- Whenever a run lists an order or takes one off, it checks that the file is the same one, with the
+  size and time that it left. If not, it writes its whole list again. A deleted folder is made and
+  locked again, and if another run has taken it by then, the list can't be written.
 - If the list can't be written, no more orders are placed and the search is aborted. If it can't be
   saved at the end, it's printed.
 - Only one run at a time can use a folder of orders.

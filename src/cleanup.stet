@@ -315,7 +315,7 @@ fn Canceler.send_cancel(self, request: Request, session: Session) -> SendResult 
 
 // If this isn't saved, a later cleanup only cancels the order again.
 fn clear(entry: Entry) {
-  _ = Orders.note(Entry { ..entry, state: :cleared, values: Map() })
+  _ = journal.note(Entry { ..entry, state: :cleared, values: Map() })
 }
 
 fn Canceler.confirms(self, status: u16) -> Bool {

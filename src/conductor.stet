@@ -60,13 +60,7 @@ fn attempts_of(levels: [Level]) -> List<Attempt> {
   levels.map(level => Attempt { rate: level.rate, passed: level.verdict is :passed })
 }
 
-// `folder` has the cleanup list.
-pub fn conduct(
-  shoppers: Shoppers,
-  canceler: Canceler,
-  edit progress: Progress,
-  folder: Path,
-) -> Findings {
+pub fn conduct(shoppers: Shoppers, canceler: Canceler, edit progress: Progress) -> Findings {
   // The store gets no more than the plan allows.
   claim before run_level(_, _, rate) {
     shoppers.plan.visits_per_minute.min <= rate <= shoppers.plan.visits_per_minute.max
@@ -133,7 +127,7 @@ pub fn conduct(
     if not levels.is_empty() {
       // Orders are canceled between levels, where that work can't disturb a measurement.
       canceler.cancel_once(edit progress)
-      tasks.uncanceled(forever, () => journal.rewrite(folder))
+      _ = tasks.uncanceled(forever, () => journal.rewrite())
 
       match await_recovery(shoppers, levels.size) {
         :ready => {}

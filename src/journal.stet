@@ -1,14 +1,30 @@
 // Keeps the cleanup list in a file, so that it outlasts a run that's killed.
 import io
+import tasks
 import ./orders { Book, Entry }
 
-pub shared port Orders = Journal { note, cancelable, book, failure, switch_to, note_failure }
+pub shared port Orders = Journal {
+  note,
+  cancelable,
+  book,
+  contents,
+  failure,
+  was_edited,
+  folder,
+  has_lock,
+  keep_lock,
+  switch_to,
+  note_failure,
+}
+
+const rewrite_ended = tasks.Notify.new()
 
 pub type Journal {
-  lock: io.Lock,
+  folder: Path,
+  lock: FolderLock,
   listed: Book,
-  file: io.File,
-  size: Size,
+  file: ListFile,
+  was_edited: Bool = false,  // Somebody else has changed the file, and it's yet to be rewritten.
   write_failure: Text? = none,
 }
   claim every method except [note] { identical(@listed, old @listed) }
@@ -17,63 +33,123 @@ pub fn list_path(folder: Path) -> Path { "{folder}/cleanup.jsonl" }
 
 // Fails with :busy if another run is using the folder.
 pub fn Journal.open(folder: Path) -> Journal {
-  io.make_folders(folder)
-  lock = io.lock("{folder}/", wait: 0s)
+  lock = FolderLock(folder)
   path = list_path(folder)
   listed = Book.parse(io.read(path) catch io.Error { reason: :missing, .. } { [] })
-  (file, size) = save_and_open(path, listed)
-  Journal { lock, listed, file, size }
+  file = ListFile.save(path, listed.contents(), durable: true)
+  Journal { folder, lock, listed, file }
 }
 
-fn save_and_open(path: Path, listed: Book) -> (io.File, Size) {
-  contents = listed.contents()
-  io.save(path, contents)
-  (io.open_to_write(path), contents.size)
+// A lock keeps nobody out once its folder has been deleted, so `stat` says which one that was.
+type FolderLock { lock: io.Lock, stat: io.Stat }
+
+fn FolderLock.new(folder: Path) -> FolderLock {
+  io.make_folders(folder)
+  lock = io.lock("{folder}/", wait: 0s)
+  stat = io.stat(folder) else fail io.error(folder, :missing)
+  FolderLock { lock, stat }
 }
 
-// Returns whether the entry reached the file. If it didn't, it's still listed in memory. The file
-// isn't synced, since that would hold up the timetable.
+// The list's file, with its size and stat as this run left them.
+type ListFile { path: Path, file: io.File, size: Size, stat: io.Stat }
+
+fn ListFile.save(path: Path, contents: [u8], durable: Bool) -> ListFile {
+  io.save(path, contents, durable)
+  file = io.open_to_write(path, durable: durable)
+  stat = file.stat()
+  ListFile { path, file, size: contents.size, stat }
+}
+
+// Returns false if somebody else has changed, replaced or deleted the file.
+fn ListFile.append(edit self, line: Str) -> Bool {
+  if io.stat(@path) != @stat or @stat.size != @size { return false }
+
+  at = @size
+  @file.write_at(at, line)
+  (@size, @stat) = (at + line.size, @file.stat())
+
+  // A file that was shortened just before the write has the right size, but a gap of zeros.
+  at == 0 or @file.read_exact(at - 1, 1) is some(['\n'])
+}
+
+// Lists an entry, and returns whether it reached the file. If it didn't, it's still listed in
+// memory. The file isn't synced, since that would hold up the timetable.
+pub fn note(entry: Entry) -> Bool {
+  claim last Orders.note(noted) returned _ and identical(noted, entry)
+  claim if result { Orders.note returned true or io.save returned _ }
+
+  tasks.uncanceled(forever, () => {
+    // The task that finds an edit rewrites the file, and the others wait for it.
+    _ = rewrite_ended.wait_until(() => not Orders.was_edited())
+    Orders.note(entry) or Orders.was_edited() and rewrite(durable: false)
+  })
+}
+
 fn Journal.note(edit self, take entry: Entry) -> Bool {
   claim if (old entry).state is not :cleared {
     @listed.entries.get((old entry).visit) is some(listed) and identical(listed, old entry)
   }
 
-  claim if result { io.File.write_at returned _ } else { @write_failure is not none }
+  claim if result { io.File.write_at returned _ } else { @was_edited or @write_failure is not none }
 
   line = entry.line()
   @listed.apply(entry)
 
   // A failed write may have left part of a line, which would spoil the next.
   if @write_failure is not none { return false }
-  @file.write_at(@size, line) catch e {
+  is_written = @file.append(line) catch e {
     @note_failure("{e.unquoted()}")
     return false
   }
 
-  @size += line.size
+  @was_edited = not is_written
+  is_written
+}
+
+// Replaces the file with just what's still listed, which also makes up for failed writes and undoes
+// edits. Returns whether it could. No other task may be noting entries meanwhile.
+pub fn rewrite(durable: Bool = true) -> Bool {
+  claim result or Orders.note_failure called
+
+  folder = Orders.folder()
+  file = {
+    if not Orders.has_lock() { Orders.keep_lock(FolderLock(folder)) }
+    ListFile.save(list_path(folder), Orders.contents(), durable)
+  } catch e {
+    Orders.note_failure("{e.unquoted()}")
+    return false
+  }
+
+  Orders.switch_to(file)
   true
 }
 
-// Durably replaces the file with just what's still listed, which also makes up for failed writes.
-// No other task may be noting entries meanwhile.
-pub fn rewrite(folder: Path) {
-  (file, size) = save_and_open(list_path(folder), Orders.book()) catch e {
-    return Orders.note_failure("{e.unquoted()}")
-  }
+fn Journal.folder(self) -> Path { @folder }
 
-  Orders.switch_to(file, size)
+fn Journal.has_lock(self) -> Bool fails io.Error {
+  io.stat(@folder) is some(named) and named.is_same_file(@lock.stat)
 }
 
-fn Journal.switch_to(edit self, take file: io.File, size: Size) {
-  (@file, @size, @write_failure) = (file, size, none)
+fn Journal.keep_lock(edit self, take lock: FolderLock) { @lock = lock }
+
+fn Journal.switch_to(edit self, take file: ListFile) {
+  (@file, @was_edited, @write_failure) = (file, false, none)
+  rewrite_ended.wake_all()
 }
 
-fn Journal.note_failure(edit self, take reason: Text) { @write_failure = reason }
+fn Journal.note_failure(edit self, take reason: Text) {
+  (@was_edited, @write_failure) = (false, reason)
+  rewrite_ended.wake_all()
+}
+
+fn Journal.was_edited(self) -> Bool { @was_edited }
 
 // Says why the file is behind the list, if it is.
 fn Journal.failure(self) -> Text? { @write_failure }
 
 fn Journal.book(self) -> Book { @listed }
+
+fn Journal.contents(self) -> List<u8> { @listed.contents() }
 
 fn Journal.cancelable(self, store: Str, visit_prefix: Str) -> List<Entry> {
   claim identical(result, @listed.cancelable(store, visit_prefix))

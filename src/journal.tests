@@ -6,9 +6,9 @@ fn entry(visit: Str, state: orders.State) -> Entry { Entry { state, store: "http
 
 test "what was noted is there for the next run, with or without a rewrite" {
   with Orders = Journal.open("orders") {
-    expect Orders.note(entry("a", :placed)) and Orders.note(entry("b", :placed))
-    if each(false, true) { rewrite("orders") }
-    expect Orders.note(entry("a", :cleared)) and Orders.note(entry("c", :unconfirmed))
+    expect note(entry("a", :placed)) and note(entry("b", :placed))
+    if each(false, true) { expect rewrite() }
+    expect note(entry("a", :cleared)) and note(entry("c", :unconfirmed))
   }
 
   _ = Journal.open("orders")
@@ -21,24 +21,24 @@ fn saved_visits() -> List<Text> { Book.parse(io.read("orders/cleanup.jsonl")).en
 test "after a failed write, no entry is accepted until a rewrite has saved them all" {
   with Orders = Journal.open("orders") {
     Disk.write_at.answer_next(:failed(:full))
-    expect not Orders.note(entry("a", :placed)) and not Orders.note(entry("b", :placed))
+    expect not note(entry("a", :placed)) and not note(entry("b", :placed))
     expect Orders.failure() is not none
 
-    rewrite("orders")
-    expect Orders.failure() is none and Orders.note(entry("c", :placed))
+    expect rewrite()
+    expect Orders.failure() is none and note(entry("c", :placed))
     expect saved_visits() == ["a", "b", "c"]
   }
 }
 
 test "a rewrite that fails at any point is reported, and loses no entry that's accepted" {
   with Orders = Journal.open("orders") {
-    expect Orders.note(entry("a", :placed))
+    expect note(entry("a", :placed))
     Fs.failing_calls = [each(0..20)]
-    rewrite("orders")
+    _ = rewrite()
     Fs.failing_calls = []
 
     // The file that was open may have been replaced by now.
-    is_accepted = Orders.note(entry("b", :placed))
+    is_accepted = note(entry("b", :placed))
     expect is_accepted == (Orders.failure() is none)
     expect saved_visits().join(" ") == if is_accepted { "a b" } else { "a" }
   }
@@ -83,7 +83,7 @@ test "whatever is done to the file, it has the whole list once anything is noted
   with Orders = Journal.open("orders") {
     for (edits, visit, state) in rounds {
       for change in edits { change.apply() }
-      expect Orders.note(entry(visit.name, state))
+      expect note(entry(visit.name, state))
       expect Book.parse(io.read(list_path("orders"))) == Orders.book()
     }
 
@@ -91,10 +91,71 @@ test "whatever is done to the file, it has the whole list once anything is noted
   }
 }
 
+test "an edit that keeps the file's size is undone too" {
+  with Orders = Journal.open("orders") {
+    expect note(entry("a", :placed))
+    Fs.time += 1_000_000_000
+    io.open_to_write(list_path("orders")).write_at(0, "#")
+    expect note(entry("b", :placed)) and saved_visits() == ["a", "b"]
+  }
+}
+
+test "a file that's emptied just after it was checked isn't left with a gap" {
+  with Orders = Journal.open("orders") {
+    expect note(entry("a", :placed))
+    _ = io.stat(list_path("orders"))
+    checked = FileInfo.stat.calls.last()?.result else panic("no stat")
+    Edit.rewrite_in_place([]).apply()
+    FileInfo.stat.answer_next(checked)
+    expect note(entry("b", :placed)) and saved_visits() == ["a", "b"]
+  }
+}
+
+test "entries that are noted while an edit is being undone are saved too, even by canceled tasks" {
+  is_canceled = each(false, true)
+  with Orders = Journal.open("orders") {
+    Edit.delete.apply()
+    simulate(only: [], () => tasks.each_index(4, visit => {
+      if is_canceled { tasks.cancel_siblings() }
+      expect note(entry("{visit}", :placed)) and Orders.book().entries.has("{visit}")
+    }))
+
+    expect Book.parse(io.read(list_path("orders"))) == Orders.book()
+  }
+}
+
+test "if an edit can't be undone, that's reported and no entry is accepted" {
+  with Orders = Journal.open("orders") {
+    expect note(entry("a", :placed))
+    each(Edit.delete, Edit.delete_folder).apply()
+    Fs.failing_calls = [each(0..30)]
+    accepted = tasks.map(["b", "c"], visit => note(entry(visit, :placed)))
+    Fs.failing_calls = []
+
+    expect accepted.has(false) == (Orders.failure() is not none)
+    for position, visit in ["b", "c"] {
+      if accepted[position] { expect saved_visits().has("a") and saved_visits().has(visit) }
+    }
+  }
+}
+
+test "a deleted folder goes to one run, whichever makes it again first" {
+  with Orders = Journal.open("orders") {
+    Edit.delete_folder.apply()
+    if each(true, false) {
+      expect note(entry("a", :placed))
+      expect Journal.open("orders") fails io.Error { reason: :busy, .. }
+    } else {
+      _second = Journal.open("orders")
+      expect not note(entry("a", :placed)) and saved_visits().is_empty()
+    }
+  }
+}
+
 test "a rewritten list outlasts a power cut" {
   with Orders = Journal.open("orders") {
-    expect Orders.note(entry("a", :placed))
-    rewrite("orders")
+    expect note(entry("a", :placed))
+    expect rewrite()
   }
 
   Disk.restart(each(0..9))

@@ -56,6 +56,9 @@ claim never uses Canceler.send_cancel except [Canceler.cancel]
 claim never uses Canceler.cancel except [Canceler.cancel_once]
 claim never uses cleanup.clear except [Canceler.cancel, Progress.believe_doubted]
 
+// No entry goes round the code that undoes an edit of the list.
+claim never uses Orders.note except [journal.note]
+
 // A session's secrets are only read to send a request.
 claim never uses Session.values_with_secrets except [Store.send]
 claim never uses Session.cookie_header except [Store.send]
@@ -100,7 +103,7 @@ fn run(options: Options) -> Exit {
 
 fn search_command(plan: Plan, store: Store, accounts: Accounts, folder: Path) -> Exit {
   // A search picks its orders by its own id. An empty one would match every run's.
-  claim before conduct(shoppers, canceler, _, _) {
+  claim before conduct(shoppers, canceler, _) {
     canceler.visit_prefix == shoppers.run_id and shoppers.run_id.size == 12
   }
 
@@ -111,7 +114,7 @@ fn search_command(plan: Plan, store: Store, accounts: Accounts, folder: Path) ->
   run_id = codec.hex(Random.bytes(6))
   canceler = Canceler { plan, store, accounts, visit_prefix: run_id }
   var progress = Progress()
-  findings = conduct(Shoppers { plan, store, accounts, run_id }, canceler, edit progress, folder)
+  findings = conduct(Shoppers { plan, store, accounts, run_id }, canceler, edit progress)
   Console.print(report.conclusion(plan, findings))
 
   last_canceler = Canceler { ..canceler, is_trial: findings.levels.is_empty() }
@@ -159,7 +162,7 @@ fn open_journal(folder: Path) -> Journal {
 
 // Saves the cleanup list, says what's on it, and returns whether it's empty.
 fn report_cleanup(canceler: Canceler, progress: Progress, folder: Path) -> Bool {
-  tasks.uncanceled(forever, () => journal.rewrite(folder))
+  _ = tasks.uncanceled(forever, () => journal.rewrite())
   skipped = canceler.skipped_orders()
   locked_out = canceler.locked_out_orders(progress)
   left = Orders.book()

@@ -123,7 +123,7 @@ fn Shoppers.send(
 ) -> (SendResult, MonotonicTime) {
   // A step that keeps an order's id can't go round the list.
   claim before Store.send(_, _, _) {
-    not step.keep.has("order") or last Orders.note returned true
+    not step.keep.has("order") or last journal.note returned true
   } except [on_leaving]
 
   // The time is read once the request has ended.
@@ -148,7 +148,7 @@ fn Shoppers.place_order(
 ) -> (SendResult, MonotonicTime) {
   // The attempt is in the file before it's sent, so that a kill can't lose it.
   claim before Store.send(_, _, _) {
-    last Orders.note(entry) returned true
+    last journal.note(entry) returned true
       and entry.visit == id
       and entry.account == (old session).account
       and entry.state is :unconfirmed
@@ -159,7 +159,7 @@ fn Shoppers.place_order(
   // If the reply had the order's id, the list is left with it.
   claim if session.listed.has(order_name) {
     after Store.send(_, _, _) returned _ {
-      last Orders.note(entry) returned _
+      last journal.note(entry) returned _
         and entry.visit == id
         and entry.account == (old session).account
         and entry.state is not :cleared
@@ -176,8 +176,8 @@ fn Shoppers.place_order(
     values: session.listed,
   }
 
-  if not Orders.note(attempt) {
-    _ = Orders.note(Entry { ..attempt, state: :cleared })
+  if not journal.note(attempt) {
+    _ = journal.note(Entry { ..attempt, state: :cleared })
     return (:invalid("the cleanup list can't be written"), read_clock())
   }
 
@@ -190,7 +190,7 @@ fn Shoppers.place_order(
 
   // If this isn't saved, the order is still listed in memory, and the search stops.
   state = order_state(sent, session.listed.has(order_name))
-  _ = Orders.note(Entry { ..attempt, state, values: session.listed })
+  _ = journal.note(Entry { ..attempt, state, values: session.listed })
   (sent, ended)
 }
 
