@@ -59,10 +59,13 @@
   or the earlier on a tie. Running out of ports or of memory to connect counts too, as the worker
   can't tell them from descriptors. If open visits and accounts run out together, it names
   `max_open_visits`.
-- Heavy errors outrank overdue requests. Checkouts are waited for after a level has ended, so hung
-  ones that fill the worker and then time out can still be heavy errors, with no overdue count.
+- Heavy errors outrank any shortfall, even being too busy, as rule 5 needs. Checkouts are waited for
+  after a level has ended, so ones that then time out can still be heavy errors, with no overdue count.
 - A visit that's late by more than `max_lag_ms` when a measured one ends is a shortfall too. A
   level doesn't pass if a signal stopped its load before its last measured visit had ended.
+- Being too busy is a shortfall only once a request is slow or times out, so a busy worker's level can
+  still pass, or miss on errors. Its idle time is read as each request ends, and the second runs from
+  the latest reading that's at least that old. If the next visit is late by then, that's the reason given.
 - If the worker freezes while nothing is due, a reply's wait may count against the store.
 - Heavy errors abort the whole search, unless the plan chooses the level.
 - Heavy errors are judged by step, on stretches that don't overlap. Each ends as soon as it has

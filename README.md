@@ -83,6 +83,16 @@ all with its later requests. **A cancel never has its visit's cookies,** only th
 
 Each open request needs a file descriptor, so raise `ulimit -n` for high rates.
 
+The worker runs on one core, and replies wait to be read if it can't keep up, as with large ones that
+have a `keep`. **It's too busy if it was idle for less than 10% of the last second.** If a request
+misses its target then, the level ends, and no step is blamed:
+
+    Level 3, 9,000 visits a minute: not generated in full, as the worker was too busy
+
+The rule doesn't see a shorter burst of work, or anything until a second after a level's first reply.
+Short of its limit, the worker's time still counts in the delays: about 2 ms for each MB that it keeps
+a value from. So leave room for that in a tight target.
+
 A store that hangs can use up the worker's open visits, accounts or file descriptors. So a level that
 ends that way counts its overdue requests: those that are still open, and longer past their due time
 than their step's target. If the lowest level that didn't pass had any, the report has this in place

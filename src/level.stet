@@ -8,6 +8,7 @@ import ./store { Store }
 import ./tally { Tally, Verdict }
 import ./timetable { Timetable }
 import ./visit as visits { Shoppers, read_clock, sleep_until }
+import ./workload { idle_time }
 
 pub data Level { rate: Rate, verdict: Verdict, steps: List<StepSummary> }
 
@@ -17,6 +18,7 @@ shared port Meter = Tally {
   note_lag,
   begin_request,
   note_unsent,
+  note_idle_time,
   record,
   is_over,
   verdict,
@@ -166,6 +168,15 @@ fn run_visit(
     last read_clock returned now and into_level == now - start
   }
 
+  // Each is judged by how busy the worker was as it ended.
+  claim before Meter.record(_, _, into_level) {
+    Meter.note_idle_time.calls.size == Meter.record.calls.size + 1
+      and last idle_time returned idle
+      and last Meter.note_idle_time(noted, at) returned _
+      and noted == idle
+      and at == into_level
+  }
+
   // A request that couldn't be sent spoils the level.
   claim after Shoppers.visit returned :unsent(_) { Meter.note_unsent called }
   claim before Shoppers.visit(_, _, _, visit_start, _) { visit_start == due }
@@ -184,7 +195,11 @@ fn run_visit(
       Meter.note_lag(read_clock() - step_due)
     }
     :exchanged(_, _, _) => {}
-    :ended(sample) => Meter.record(visit, sample, read_clock() - start)
+    :ended(sample) => {
+      now = read_clock() - start
+      Meter.note_idle_time(idle_time(), now)
+      Meter.record(visit, sample, now)
+    }
   })
 
   Lender.take_back(account)

@@ -68,7 +68,7 @@ test "however long its replies take to read, a quick store isn't blamed" (
   verdict = verdict_with(CostlyReplies { store_time: 1ms * store_ms, pieces })
   expect verdict is :passed | :not_generated(_)
   if pieces < 50 { expect verdict is :passed }
-  if pieces >= 55 { expect verdict is :not_generated(_) }
+  if pieces >= 55 { expect verdict == :not_generated(:too_busy) }
 }
 
 test "a slow store is blamed while the worker has time to spare" (excess_ms: u8, pieces: UpTo40) {

@@ -49,6 +49,7 @@ fn shortfall_text(shortfall: Shortfall) -> Text {
     :unsent(reason) | :exhausted(reason, _) => "a request couldn't be sent ({reason})"
     :crowded(_) => "the worker reached max_open_visits"
     :no_account(_) => "no account was free"
+    :too_busy => "the worker was too busy"
     :unfinished => "it was cut short"
   }
 }

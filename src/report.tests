@@ -38,5 +38,15 @@ test "overdue requests only change the conclusion at the lowest rate that didn't
   expect not concluded([(400, hung), (200, :missed(2))]).contains("The store may")
 }
 
+test "a worker that was too busy is the limit, and no step is blamed" {
+  verdict = Verdict.not_generated(:too_busy)
+  expect verdict_text(sample_plan(), verdict) == "not generated in full, as the worker was too busy"
+  expect concluded([(400, verdict)]) == """
+    Best passing rate: none
+    First step to suffer: none seen
+    The store may serve more: 400 visits a minute wasn't generated in full.
+    """
+}
+
 expect concluded([]) == "Best passing rate: none\nFirst step to suffer: none seen"
 expect delay_text(200ms) == "200 ms" and delay_text(200ms + 1us) == "201 ms"

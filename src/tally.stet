@@ -4,6 +4,7 @@ import ./plan { Plan }
 import ./statistics { Sample, StepSummary, counts_of, first_to_suffer, summarize }
 import ./timetable { Timetable }
 import ./visit { Unsent }
+import ./workload { Workload }
 
 // The open requests that are past their steps' targets, and the step that has the most of them.
 pub data Overdue { requests: Int, most_at: Size }
@@ -15,13 +16,14 @@ pub type Shortfall =
   | exhausted(Text, Overdue?)  // The same, for lack of a file descriptor, a port or memory.
   | crowded(Overdue?)          // A visit couldn't start, because too many others were still open.
   | no_account(Overdue?)       // The same, because the others had all the accounts.
+  | too_busy                   // A request was slow while the worker had no time to spare.
   | unfinished                 // The level was stopped before its measured visits had ended.
 
 // What was overdue as the worker ran out of room, which a store that hangs can make it do.
 pub fn Shortfall.overdue(self) -> Overdue? {
   match self {
     :exhausted(_, overdue) | :crowded(overdue) | :no_account(overdue) => overdue
-    :late(_) | :unsent(_) | :unfinished => none
+    :late(_) | :unsent(_) | :too_busy | :unfinished => none
   }
 }
 
@@ -39,6 +41,7 @@ pub type Tally {
   // bring the measured visits to later steps later, so those can't show which step slowed first.
   setbacks: List<Sample> = [],
   breakers: List<Breaker>,
+  workload: Workload = Workload(),
   begun_visits: Size = 0,
   open_visits: Int = 0,
   open_requests: Map<Size, OpenRequest> = Map(),  // by visit
@@ -105,8 +108,12 @@ pub fn Tally.end_visit(edit self, visit: Size, now: Duration) {
   @open_visits -= 1
   if not @timetable.is_measured(visit) { return }
   @measured_ended += 1
+  @check_next_visit(now)
+}
 
-  // This may end the level, before the timetable's task has had its turn to notice that it's late.
+// A level may be about to end, before the timetable's task has had its turn to notice that it's
+// late.
+fn Tally.check_next_visit(edit self, now: Duration) {
   next_due = @timetable.offset(@begun_visits) else return
   if now - next_due > @plan.worker.max_lag_ms { @note_fault(:late(now - next_due)) }
 }
@@ -181,6 +188,9 @@ spec fn Tally.has_overdue(self, found: Overdue?, now: Duration) -> Bool {
   }
 }
 
+// Notes how long the worker has been idle in all, at this time into the level.
+pub fn Tally.note_idle_time(edit self, idle: Duration, now: Duration) { @workload.add(now, idle) }
+
 // Records a request of this visit, which ended at this time into the level.
 pub fn Tally.record(edit self, visit: Size, sample: Sample, now: Duration) {
   claim not @open_requests.has(visit)
@@ -198,6 +208,12 @@ pub fn Tally.record(edit self, visit: Size, sample: Sample, now: Duration) {
         } else {
           old @setbacks
         }
+
+  // A slow request spoils the level if the worker is too busy, and nothing else here does.
+  claim (@fault is not none)
+    == (old @fault is not none
+      or @workload.is_too_busy()
+        and (sample.delay > @plan.steps[sample.step].target_ms or sample.outcome is :timeout))
 
   // Measured or not, it counts toward heavy errors, and only those of its own step.
   spec stretch = (old @breakers)[sample.step].stretch
@@ -217,11 +233,17 @@ pub fn Tally.record(edit self, visit: Size, sample: Sample, now: Duration) {
   is_measured = @timetable.is_measured(visit)
   if is_measured { @samples.push(sample) }
 
-  went_badly = sample.is_slow(@plan.steps[sample.step].target_ms) or sample.is_failure()
+  is_slow = sample.is_slow(@plan.steps[sample.step].target_ms)
+  went_badly = is_slow or sample.is_failure()
   if went_badly and (is_measured or now >= @timetable.warm_up) { @setbacks.push(sample) }
 
   is_heavy = @breakers[sample.step].add(@plan.heavy_errors, now, sample.is_failure())
   if is_heavy and @tripped_step is none { @tripped_step = sample.step }
+
+  if is_slow and @workload.is_too_busy() {
+    @check_next_visit(now)
+    @note_fault(:too_busy)
+  }
 }
 
 // A level ends early if the worker has fallen short, or if errors are heavy.

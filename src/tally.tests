@@ -90,6 +90,27 @@ test "one visit that finds no room ends a level, and spoils it" {
   expect tally.verdict() == :not_generated(:crowded(none))
 }
 
+// The verdict after a request that ends at `now`, on a worker that's never been idle. The next
+// visit is due at 1 s.
+fn busy_verdict(delay: Duration, outcome: Outcome, now: Duration) -> Verdict {
+  var tally = new_tally()
+  tally.note_idle_time(0s, 0s)
+  tally.shop(0, 2)
+  tally.note_idle_time(0s, now)
+  tally.record(1, Sample { step: 0, delay, outcome }, now)
+  tally.shop(2, 14)
+  tally.verdict()
+}
+
+test "a busy worker spoils a level only if a request is slow, even in the warm-up" {
+  expect busy_verdict(200ms, each(:ok, :error), 1s) == :passed
+  expect busy_verdict(201ms, each(:ok, :error, :timeout), 1s) == :not_generated(:too_busy)
+}
+
+test "a busy worker that has also fallen behind is said to have fallen behind" {
+  expect busy_verdict(201ms, :ok, 1101ms) == :not_generated(:late(101ms))
+}
+
 const no_descriptor = Unsent { reason: "none left", is_exhausted: true }
 
 // What's overdue if the worker runs out of descriptors at 1 s, with these requests open.
