@@ -223,6 +223,7 @@ const accounts_file = """
   bob@x,pw bob
   cy@x,pw/é cy
   dee@x,pw dee
+  eve@x,correct horse!
   """
 
 const login = `
@@ -313,6 +314,27 @@ test "a token that isn't where the plan says is hidden, and the reply still show
     `<p>Please sign in</p>`,
   )
   Peers.replies["login"] = [FakeResponse { body: shown.replace("***", "eyJh.bGci") }]
+  expect failure_in(search_signed_in())[2] == "  Reply: {shown}"
+}
+
+test "a sign-in's reply isn't shown if its status is below 400" {
+  (status, body, shown) = each(
+    (200, `Notice: undefined index {"token": "abc12345"}`, "***"),
+    (200, `{"access": "JWT abc12345"}`, "***"),
+    (302, `{"access": "abc12345"}`, "***"),
+    (302, "", "(empty)"),
+    (401, `{"error": "wrong password"}`, `{"error": "wrong password"}`),
+  )
+  Peers.replies["login"] = [FakeResponse { status, body }]
+  expect failure_in(search_signed_in())[2] == "  Reply: {shown}"
+}
+
+test "a password is hidden if a form's escapes are escaped again" {
+  (body, shown) = each(
+    (`{"got":"p=correct\u002Bhorse%21"}`, `{"got":"p=***"}`),
+    ("next=correct%2Bhorse%2521", "next=***"),
+  )
+  Peers.replies["login"] = [FakeResponse { status: 400, body }]
   expect failure_in(search_signed_in())[2] == "  Reply: {shown}"
 }
 
