@@ -43,6 +43,64 @@ test "any secret is hidden, as it's sent in a header, a path or a body" (inside:
   expect hidden("bad: {sent}!", [secret]) == "bad: ***!"
 }
 
+// Stores differ in which characters they escape, and how.
+type Layer = unescaped | json | strict_json | url | form | html | named_html | numbered_html
+
+const html_names: Map<Text, Text> = Map.of_pairs([
+  ("%", "percnt"),
+  ("+", "plus"),
+  ("\\", "bsol"),
+  ("fj", "fjlig"),
+  ("“", "OpenCurlyDoubleQuote"),
+])
+
+fn Layer.apply(self, text: Str) -> Text {
+  match self {
+    :unescaped => text
+    :json => {
+      quoted = json.quote(text)
+      quoted[1..quoted.size - 1]
+    }
+    :strict_json => with_symbols_as(text, code => {
+      units: List<Int> = if code < 0x10000 {
+        [code]
+      } else {
+        [0xd7c0 + code / 0x400, 0xdc00 + code % 0x400]
+      }
+
+      units.map(unit => "\\u{unit.hex(4)}").join("")
+    })
+    :url => text.percent_encode()
+    :form => text.percent_encode().replace("%20", "+")
+    :html =>
+      text.replace("&", "&amp;").replace("<", "&lt;").replace("\"", "&quot;").replace("'", "&#039;")
+    :named_html => {
+      var named = Layer.html.apply(text)
+      for meaning, name in html_names { named = named.replace(meaning, "&{name};") }
+      named
+    }
+    :numbered_html => with_symbols_as(text, code => "&#x{code.hex(8)};")
+  }
+}
+
+fn with_symbols_as(text: Str, escape: fn(Int) -> Text) -> Text {
+  text.char_list()
+    .map(char => {
+      if char is 'a'..='z' | 'A'..='Z' | '0'..='9' { "{char}" } else { escape(Int(char)) }
+    })
+    .join("")
+}
+
+test "any secret is hidden under any two layers of escaping" (inside: Text) {
+  secret = "<a b+%41&lt;\\n\"'é😀“fj{inside.first_bytes(700)}>"
+  for inner in Layer.all {
+    for outer in Layer.all {
+      written = outer.apply("p={inner.apply(secret)}&q")
+      expect hidden(written, [secret]) == outer.apply("p=") + "***" + outer.apply("&q")
+    }
+  }
+}
+
 test "any text can be cut anywhere, and stays as it is if it has no secret" (
   text: Text,
   secret: Text,

@@ -41,6 +41,14 @@ pub fn Transcript.latest_exchange(self, accounts: Accounts) -> Exchange? {
     @latest is some(noted) and (exchange.reply is not none) == (noted.sent is :response(_))
   }
 
+  // A sign-in that wasn't refused may have a token anywhere in its reply, so none of that is shown.
+  claim if @latest is some(noted)
+      and noted.step.sign_in
+      and noted.sent is :response(response)
+      and response.status < 400 {
+    result?.reply == if response.body.is_empty() { "(empty)" } else { "***" }
+  }
+
   // Whatever the store answers, it can't add a line to the report.
   claim if result?.reply is some(reply) { not reply.has('\n') and not reply.has('\r') }
 
