@@ -4,9 +4,6 @@
 - A failed trial's request and reply may hold a secret, which rule 9 says is never printed. The rule
   wins, so those parts are hidden. That includes a short secret that's there by chance: with a cookie
   `consent=1`, every 1 in the reply is hidden. Should some cookies or columns not count as secrets?
-- If a sign-in step gets a 2xx that lacks something that it keeps, the token is probably elsewhere in
-  the reply. Nothing kept it, so rule 9 doesn't quite name it, but whatever looks like one is hidden.
-  Should that reply be shown in full?
 
 ## Rules that must always hold
 1. The rate that I'm given is the highest one that was really run and met every target.
@@ -39,8 +36,6 @@
 - The secrets that those lines hide are every account's, and the value of each cookie and of all that
   a sign-in step kept in any trial visit, even if it's since been replaced or removed. In the path, a
   value that holds one stays as `${name}`, but the account's id and `${visit}` are always filled in.
-- In a sign-in's 2xx that lacks something that it keeps, what looks like a token is each JSON text of
-  8 bytes or more with no space, after any `Bearer `. A body that isn't JSON counts as one text.
 - A later step is due when the step before it has ended and its own pause is over.
 - A visit stops at its first failed request. Redirects count as failures, and a failed request is
   never sent again. Shoppers share connections, which are reused if they've been idle for up to 4 s.

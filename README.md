@@ -144,9 +144,11 @@ You can share the report and the cleanup list. A line has its account's id, and 
 sign-in steps kept. Cookies, the other columns and what sign-in steps keep are never printed or
 listed. So keep a token in a sign-in step, and in no other.
 
-A failed trial's `Reply:` is in the store's own words. A secret is hidden there if it's repeated whole,
-as it is or with JSON, URL or HTML escapes. Read that line before you share it if your store might
-shorten a secret or encode it another way, such as in base64.
+A failed trial's `Reply:` is just `***`, or `(empty)`, if a sign-in step got a status below 400. Any
+other reply is in the store's own words. A secret is hidden there if it's repeated whole, as it is or
+under **up to two layers** of JSON, URL, form or HTML escaping, in any mix. Read that line before you
+share it if your store might escape a secret three times, shorten it, put a stray `%` or `\` just before
+an escaped one, or encode it another way, such as in base64.
 
 ## What's proved
 

@@ -9,11 +9,10 @@ import ./template { text_of, value_at }
 // A longer secret is known by its beginning.
 const max_secret_bytes = 800
 
-// Escaping makes a text up to six times as long, and a secret may have been escaped twice.
-const max_escaped_bytes = max_secret_bytes * 6 * 6
+// An escape such as &#x00000021; has twelve bytes for one, and a secret may be escaped twice.
+const max_escaped_bytes = max_secret_bytes * 12 * 12
 
-// A word that's shorter than this, such as "locked", isn't taken for a token.
-const min_token_bytes = 8
+const longest_html_escape = "&CounterClockwiseContourIntegral;"
 
 pub type Secrets { known: Set<List<u8>> = Set(), sizes: Set<Size> = Set() }
 
@@ -37,39 +36,12 @@ pub fn Secrets.add_from(edit self, step: Step, response: web.Response) {
   }
 
   if not step.sign_in { return }
-  kept = kept_texts(step, response.body)
-  for text in kept { @add(text) }
-
-  // The store has accepted the sign-in, so the token may only be somewhere else than the plan says.
-  if response.ok() and kept.size < step.keep.size { @add_likely_tokens(response.body.utf8_lossy()) }
+  for text in kept_texts(step, response.body) { @add(text) }
 }
 
 fn kept_texts(step: Step, body: [u8]) -> List<Text> {
   reply = json.parse(body) catch _ { return [] }
   step.keep.filter_map((_, place) => value_at(reply, place).map(text_of))
-}
-
-fn Secrets.add_likely_tokens(edit self, body: Str) {
-  reply = json.parse_with(body, json.Options { allow_duplicates: true }) catch _ {
-    return @add_if_like_token(body.trim())
-  }
-
-  @add_likely_tokens_in(reply.root())
-}
-
-// The parser limits the depth.
-fn Secrets.add_likely_tokens_in(edit self, node: json.Node) {
-  match node.value() {
-    :text(text) => @add_if_like_token(text)
-    :list(items) => for item in items { @add_likely_tokens_in(item) }
-    :object(members) => for member in members { @add_likely_tokens_in(member.value) }
-    :missing | :null | :bool(_) | :number(_) | :raw => {}
-  }
-}
-
-fn Secrets.add_if_like_token(edit self, text: Str) {
-  token = text.trim_prefix("Bearer ")
-  if token.size >= min_token_bytes and not token.has(' ') { @add(token) }
 }
 
 pub fn Secrets.appear_in(self, text: Str) -> Bool { @covered_bytes(text, text.size).has(true) }
@@ -113,7 +85,7 @@ fn Secrets.covered_bytes(self, text: Str, size: Size) -> List<Bool> {
 // text, and then that text's size.
 data Reading { bytes: List<u8>, sources: List<Size> }
 
-type Escaping = json | percent | plus_for_space | html
+type Escaping = json | url | form | html
 
 // Returns the text as it's written, and with each one or two kinds of escaping undone.
 fn readings_of(text: Str) -> List<Reading> {
@@ -150,13 +122,16 @@ fn escape_at(text: [u8], escaping: Escaping) -> (List<u8>, Int)? {
       escape = try text.slice(0, size)?.utf8()
       ((try json.try_decode<Text>("\"{escape}\"")).into_bytes(), size)
     }
-    (:percent, '%') => (try (try text.slice(0, 3)).percent_decode(), 3)
-    (:plus_for_space, '+') => (copy " ".bytes, 1)
+    (:url | :form, '%') => (try (try text.slice(0, 3)).percent_decode(), 3)
+    (:form, '+') => (copy " ".bytes, 1)
     (:html, '&') => {
-      size = (try text.first_items("&#x10FFFF;".size).find(';')) + 1
+      size = (try text.first_items(longest_html_escape.size).find(';')) + 1
       escape = try text[..size].utf8()
       meaning = html.unescape(escape)
-      if meaning.char_count() == 1 { (meaning.into_bytes(), size) } else { none }
+
+      // A few references stand for two characters.
+      is_one_reference = meaning != escape and escape.count("&") == 1 and meaning.char_count() <= 2
+      if is_one_reference { (meaning.into_bytes(), size) } else { none }
     }
     else => none
   }

@@ -7,6 +7,7 @@ fn hidden(text: Str, secrets: [Str], size: Size? = none) -> Text {
 expect hidden("no pw-1 or pw-1.", ["pw-1"]) == "no *** or ***."
 expect hidden("pw-2, PW-1 and pw-", ["pw-1", "", " "]) == "pw-2, PW-1 and pw-"
 expect hidden("<pw>", [" pw "]) == "<***>"
+expect hidden("&&lt;pw &;pw&gt;", ["<pw", ";pw>"]) == "&*** &***"
 
 test "secrets that overlap or hold each other leave nothing showing" {
   expect hidden("<abcdef>", each(["abcd", "cdef"], ["bc", "abcdef"], ["abc", "def"])) == "<***>"

@@ -58,7 +58,11 @@ pub fn Transcript.latest_exchange(self, accounts: Accounts) -> Exchange? {
   Exchange {
     method: noted.step.request.method,
     path: @path_of(noted, accounts),
-    reply: if noted.sent is :response(response) { excerpt(response.body, @secrets) } else { none },
+    reply: if noted.sent is :response(response) {
+      excerpt(noted.step, response, @secrets)
+    } else {
+      none
+    },
   }
 }
 
@@ -76,10 +80,11 @@ fn Transcript.path_of(self, noted: Noted, accounts: Accounts) -> Text {
   fill_path_in_part(path, shown).cut('#').0  // A fragment isn't sent.
 }
 
-fn excerpt(body: [u8], secrets: Secrets) -> Text {
-  if body.is_empty() { return "(empty)" }
+fn excerpt(step: Step, response: web.Response, secrets: Secrets) -> Text {
+  if response.body.is_empty() { return "(empty)" }
+  if step.sign_in and response.status < 400 { return "***" }
 
-  text = body.utf8_lossy()
+  text = response.body.utf8_lossy()
   size = unicode.char_indices(text).get(max_reply_chars)?.0 else text.size
   on_one_line(secrets.hide(text, size) + if size < text.size { "..." } else { "" })
 }

@@ -294,18 +294,18 @@ test "a cookie is hidden in the reply that sets, replaces or removes it" {
   expect failure_in(search())[2] == "  Reply: <***>"
 }
 
-test "a sign-in's reply is shown, without what the step keeps" {
+test "a refused sign-in's reply is shown, without what the step keeps" {
   (status, body, shown) = each(
     (401, `{"error": "invalid_credentials"}`, `{"error": "invalid_credentials"}`),
     (403, `{"token": "t-1", "key": 77}`, `{"token": "***", "key": ***}`),
-    (200, `{"token": "t\u002d1"}`, `{"token": "***"}`),
+    (400, `{"token": "t\u002d1"}`, `{"token": "***"}`),
   )
   Peers.replies["login"] = [FakeResponse { status, body }]
   expect failure_in(search_signed_in())[2] == "  Reply: {shown}"
 }
 
-test "a token that isn't where the plan says is hidden, and the reply still shows where it is" {
-  shown = each(
+test "a sign-in's 200 is hidden whole, whether or not it seems to have a token" {
+  body = each(
     `{"access_token": "***", "user": "cy", "expires_in": 3600}`,
     `{"data": {"tokens": ["Bearer ***"]}}`,
     `{"token": "***", "token": "***", "key": 7}`,
@@ -313,8 +313,8 @@ test "a token that isn't where the plan says is hidden, and the reply still show
     `{"error": "wrong password", "state": "locked"}`,
     `<p>Please sign in</p>`,
   )
-  Peers.replies["login"] = [FakeResponse { body: shown.replace("***", "eyJh.bGci") }]
-  expect failure_in(search_signed_in())[2] == "  Reply: {shown}"
+  Peers.replies["login"] = [FakeResponse { body: body.replace("***", "eyJh.bGci") }]
+  expect failure_in(search_signed_in())[2] == "  Reply: ***"
 }
 
 test "a sign-in's reply isn't shown if its status is below 400" {
