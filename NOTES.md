@@ -1,9 +1,9 @@
 # Notes
 
 ## Open questions
-- A failed trial's request and reply may hold a secret, which rule 9 says is never printed. The rule
-  wins, so those parts are hidden. That includes a short secret that's there by chance: with a cookie
-  `consent=1`, every 1 in the reply is hidden. Should some cookies or columns not count as secrets?
+- A worker that's too busy can make requests time out. That ends the level, but the open checkouts are
+  still waited for, and their timeouts can add up to heavy errors. Rule 5 wins, so the search stops and
+  names that step. Should those timeouts be left out?
 
 ## Rules that must always hold
 1. The rate that I'm given is the highest one that was really run and met every target.
@@ -20,8 +20,10 @@
 7. A step that met its targets is never blamed for missing them.
 8. No two open visits have the same account, and no request carries another visit's or account's
    cookies or values.
-9. No secret is printed or written to the cleanup list. The secrets are cookies, an account's columns
-   other than its id, and whatever sign-in steps keep.
+9. No secret is printed or written to the cleanup list. The secrets are cookies' values and, at any
+   length, an account's columns other than its id and whatever sign-in steps keep. There are two
+   exceptions. A cookie's value of under 8 bytes isn't a secret. And a cart's id that's also a cookie
+   is still listed, and shown in an invalid path.
 10. A failed trial's `Request:` and `Reply:` lines are about the same request as the line above them.
     Whatever the store answers, they add two lines at most, and the store gets no request for them.
 
@@ -36,6 +38,7 @@
 - The secrets that those lines hide are every account's, and the value of each cookie and of all that
   a sign-in step kept in any trial visit, even if it's since been replaced or removed. In the path, a
   value that holds one stays as `${name}`, but the account's id and `${visit}` are always filled in.
+- A cookie's 8 bytes are counted as `Set-Cookie` has its value, with any quotes and escapes.
 - A later step is due when the step before it has ended and its own pause is over.
 - A visit stops at its first failed request. Redirects count as failures, and a failed request is
   never sent again. Shoppers share connections, which are reused if they've been idle for up to 4 s.

@@ -142,7 +142,9 @@ account isn't in the file, it stays listed, and the report says:
 
 You can share the report and the cleanup list. A line has its account's id, and what steps other than
 sign-in steps kept. Cookies, the other columns and what sign-in steps keep are never printed or
-listed. So keep a token in a sign-in step, and in no other.
+listed. So keep a token in a sign-in step, and in no other. There are two exceptions:
+- A cookie's value of under 8 bytes isn't a secret. The others are secrets at any length.
+- A cart's id that's also a cookie is still listed, and shown in an invalid path.
 
 A failed trial's `Reply:` is just `***`, or `(empty)`, if a sign-in step got a status below 400. Any
 other reply is in the store's own words. A secret is hidden there if it's repeated whole, as it is or

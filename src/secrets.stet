@@ -14,6 +14,9 @@ const max_escaped_bytes = max_secret_bytes * 12 * 12
 
 const longest_html_escape = "&CounterClockwiseContourIntegral;"
 
+// A shorter cookie, such as items_in_cart=1, isn't a secret. This counts just its value.
+const min_cookie_bytes = 8
+
 pub type Secrets { known: Set<List<u8>> = Set(), sizes: Set<Size> = Set() }
 
 pub fn Secrets.new() -> Secrets { Secrets {} }
@@ -29,8 +32,11 @@ pub fn Secrets.add(edit self, secret: Str) {
 // Adds a reply's cookies, and what its step keeps if that's a sign-in step.
 pub fn Secrets.add_from(edit self, step: Step, response: web.Response) {
   for header in response.headers.all("set-cookie") {
+    written = cookies.value_in(header) else continue
+    if written.size < min_cookie_bytes { continue }
+
     // The store may speak of a cookie as it was before it was quoted or escaped.
-    value = (cookies.value_in(header) else continue).trim_chars("\"")
+    value = written.trim_chars("\"")
     @add(value)
     if value.percent_decode() is some(decoded) { @add(decoded) }
   }

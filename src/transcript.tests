@@ -224,6 +224,7 @@ const accounts_file = """
   cy@x,pw/é cy
   dee@x,pw dee
   eve@x,correct horse!
+  fay@x,Z
   """
 
 const login = `
@@ -240,7 +241,7 @@ fn search_signed_in() -> CommandResult {
 
 fn logged_in(number: Int) -> FakeResponse {
   FakeResponse {
-    headers: [("set-cookie", "sid=sid-{number}; HttpOnly")],
+    headers: [("set-cookie", "sid=session-{number}; HttpOnly")],
     body: "\{\"token\": \"token-{number}\", \"key\": 900{number}\}",
   }
 }
@@ -252,7 +253,7 @@ test "a path has the account's id, and the names of its secrets" {
 
 test "a kept value is filled in unless it holds a secret" {
   (id, shown) =
-    each(("c3", "c3"), ("sid-1", `${cart}`), ("of-token-1", `${cart}`), ("pw dee", `${cart}`))
+    each(("c3", "c3"), ("session-1", `${cart}`), ("of-token-1", `${cart}`), ("pw dee", `${cart}`))
   Peers.replies["login"] = [logged_in(1)]
   Peers.replies["carts"] = [FakeResponse { body: "\{\"id\": \"{id}\"\}" }]
   Peers.replies["items"] = [FakeResponse { status: 500 }]
@@ -260,7 +261,7 @@ test "a kept value is filled in unless it holds a secret" {
 }
 
 test "the visit's id is filled in, whatever the secrets are" {
-  Peers.replies["a"] = [FakeResponse { status: 500, headers: [("set-cookie", "seen=2")] }]
+  Peers.replies["a"] = [FakeResponse { status: 500, headers: [("set-cookie", "seen=-trial-2")] }]
   expect failure_in(search(only_step(`{"path": "/a?by=${visit}"}`)))[1].ends_with("-trial-2")
 }
 
@@ -274,8 +275,8 @@ test "a reply's secrets are hidden, whichever visit or account they belong to" {
     "token-3",
     "token-1",
     "9003",
-    "sid-3",
-    "sid-2",
+    "session-3",
+    "session-2",
   )
   Peers.replies["login"] = [1, 2, 3].map(number => logged_in(number))
   Peers.replies["items"] = [FakeResponse { status: 403, body: "cy@x can't use {secret} for c3" }]
@@ -286,12 +287,50 @@ test "a cookie is hidden in the reply that sets, replaces or removes it" {
   Peers.replies["carts"] = [
     FakeResponse { headers: [("set-cookie", `sid="s%3Aold"`)], body: `{"id": "c3"}` },
   ]
-  (cookie, repeated) =
-    each(("other=fresh", "fresh"), ("sid=fresh", "s%3Aold"), ("sid=; Max-Age=0", "s:old"))
+  (cookie, repeated) = each(
+    ("other=fresh-one", "fresh-one"),
+    ("sid=fresh-one", "s%3Aold"),
+    ("sid=; Max-Age=0", "s:old"),
+  )
   Peers.replies["items"] = [
     FakeResponse { status: 401, headers: [("set-cookie", cookie)], body: "<{repeated}>" },
   ]
   expect failure_in(search())[2] == "  Reply: <***>"
+}
+
+test "a cookie's value of under 8 bytes isn't a secret" {
+  headers =
+    ["items_in_cart=1", "a=abcdefg", "b=stuvwxyz"].map(cookie => (Text("set-cookie"), Text(cookie)))
+  Peers.replies["carts"] = [FakeResponse { headers, body: `{"id": "c13"}` }]
+  Peers.replies["items"] = [FakeResponse { status: 422, body: "at least 1, abcdefg, stuvwxyz" }]
+  expect failure_in(search())[1..]
+    == ["  Request: POST /carts/c13/items", "  Reply: at least 1, abcdefg, ***"]
+}
+
+test "a column, or what a sign-in keeps, is a secret however short, even if it's a cookie too" {
+  Peers.replies["login"] = [
+    FakeResponse { headers: [("set-cookie", "t=T")], body: `{"token": "T", "key": 7}` },
+  ]
+  Peers.replies["items"] = [FakeResponse { status: 422, body: "T, 7 and Z" }]
+  expect failure_in(search_signed_in())[2] == "  Reply: ***, *** and ***"
+}
+
+test "a cart's id that's also a cookie is still listed, and shown in an invalid path" {
+  Peers.replies["carts"] = [
+    FakeResponse { headers: [("set-cookie", "cart=9f8e7d6c")], body: `{"id": "9f8e7d6c"}` },
+  ]
+  if each(true, false) {
+    expect failure_in(search(shop.replace("/items", "/a b")))
+      == ["{aborted} step add: /carts/9f8e7d6c/a b isn't a valid path"]
+  } else {
+    Peers.replies["orders"] = [FakeResponse { status: 500 }]
+    store = peer_address("store")
+    scenarios.run(main.main, autostart: false, files: [("plan.json", plan_text(shop))], () => {
+      _ = run_command("search plan.json --store {store}")
+      expect scenarios.read_file("test-orders/cleanup.jsonl") is some(list)
+        and list.count(`"cart":"9f8e7d6c"`) == 3
+    })
+  }
 }
 
 test "a refused sign-in's reply is shown, without what the step keeps" {
