@@ -212,6 +212,22 @@ test "cleanup gives up on a store that has hung" {
   })
 }
 
+test "cleanup gives up on a store whose replies stall partway" {
+  with_plan(`{"timeout_ms": 1000}`, () => {
+    _ = list_orders(640)
+    status = each(503, 200)
+    set_peer_behavior("store", Behavior {
+      response: :status(status),
+      body: "so slow",
+      send_duration: 1m,
+    })
+
+    (since, start) = (checkpoint(), Clock.now())
+    expect run_capacity("cleanup") == nothing_canceled("640 placed and not canceled")
+    expect since.outgoing_calls("POST").size == 48 and 13s <= Clock.now() - start < 14s
+  })
+}
+
 test "orders that the store refuses, or a few that hang, don't keep the rest from being canceled" {
   with_plan(() => {
     // The store has never heard of the first 16.
