@@ -297,6 +297,12 @@ fn Canceler.cancel(
       and not @is_trial
   }
 
+  // Running out of time is no answer, whether in connecting, in waiting or partway through a reply.
+  claim last Store.send returned sent
+    and (result is :no_answer)
+      == (sent is :timed_out | :not_sent(:timed_out) | :canceled(_)
+        or sent is :truncated(_, :timed_out | :stalled | :out_of_time))
+
   match @send_cancel(request, session.for_order(entry.values)) {
     :response(response) if @confirms(response.status) => {
       if response.status >= 400 and not has_worked { return :doubted }

@@ -1717,6 +1717,29 @@ test "cleanup gives up on sign-ins that have hung, and still cancels for those t
   })
 }
 
+type StatusWithBody = Int where 200 <= it <= 599 and it != 204 and it != 304
+
+test "whatever their status, a pass gives up on cancels or sign-ins that stall partway" (
+  status: StatusWithBody,
+  is_sign_in: Bool,
+) {
+  with_members(emails(20), () => {
+    edit_plan(`"level"`, `"already_canceled_statuses":[303,404,409],"level"`)
+    list_orders_of(emails(20))
+    path = if is_sign_in { "/login" } else { "/orders/" }
+    set_peer_behavior("store", Behavior {
+      path,
+      response: :status(status),
+      body: "so slow",
+      send_duration: 1m,
+    })
+
+    since = checkpoint()
+    expect run_capacity("cleanup").exit_code == 4 and listed_entries().size == 20
+    expect since.outgoing_calls("POST {path}").size == 3 * 16
+  })
+}
+
 test "a sign-in that a signal stops hasn't failed" {
   with_members(["ann"], () => {
     list_orders_of(["ann"])
