@@ -83,7 +83,8 @@
   it, earlier or later. Until then the order stays listed as placed, and is tried in each pass.
 - A search cancels only its own orders. `cleanup` cancels those of any run whose store had exactly
   the same address. Each makes up to three passes, 5 s apart, and 16 orders at a time, in a random
-  order. A pass ends if all 16 time out.
+  order. A pass ends if all 16 time out. A cancel or sign-in that runs out of time partway through
+  its reply has timed out, whatever its status.
 - Checkouts are compared letter for letter, with any query, and a method that's left out is `GET`. A
   plan with no `cancel` still counts the orders that it skipped, and one with no checkout skips every
   line that has one. A line with no `checkout` never gains one.

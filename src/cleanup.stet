@@ -7,7 +7,7 @@ import ./journal { Orders }
 import ./orders { Entry }
 import ./plan { Plan, Request }
 import ./session { Session }
-import ./store { Store }
+import ./store { Store, has_timed_out }
 import ./visit { classify }
 
 const batch_size = 16
@@ -303,14 +303,15 @@ fn Canceler.cancel(
       == (sent is :timed_out | :not_sent(:timed_out) | :canceled(_)
         or sent is :truncated(_, :timed_out | :stalled | :out_of_time))
 
-  match @send_cancel(request, session.for_order(entry.values)) {
+  sent = @send_cancel(request, session.for_order(entry.values))
+  match sent {
     :response(response) if @confirms(response.status) => {
       if response.status >= 400 and not has_worked { return :doubted }
       clear(entry)
       if response.status < 400 { :canceled } else { :gone }
     }
-    :timed_out | :not_sent(:timed_out) | :canceled(_) => :no_answer
-    else => :refused
+    :canceled(_) => :no_answer
+    else => if has_timed_out(sent) { :no_answer } else { :refused }
   }
 }
 

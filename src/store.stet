@@ -54,6 +54,10 @@ fn Store.fill_and_send(self, request: Request, session: Session) -> web.SendResu
   })
 }
 
+pub fn has_timed_out(sent: web.SendResult) -> Bool {
+  sent is :timed_out | :not_sent(:timed_out) | :truncated(_, :timed_out | :stalled | :out_of_time)
+}
+
 // Of the headers that the client takes for credentials, a plan may only have Authorization.
 fn refusal_of(headers: [(Text, Text)]) -> Text? {
   for (name, value) in headers {

@@ -7,7 +7,7 @@ import ./orders { Entry }
 import ./plan { Plan, Step, order_name }
 import ./session { Session }
 import ./statistics { Sample }
-import ./store { Store }
+import ./store { Store, has_timed_out }
 import ./template { Values }
 
 // What all the visits of one run share. `run_id` begins each visit's id.
@@ -238,12 +238,10 @@ pub fn classify(step: Step, sent: SendResult, session: Session) -> Result {
 
       :ok
     }
-    :timed_out | :not_sent(:timed_out) => :failed(:timeout, "timed out")
-    :truncated(_, :timed_out | :stalled | :out_of_time) => :failed(:timeout, "timed out")
+    _ if has_timed_out(sent) => :failed(:timeout, "timed out")
     :invalid(reason) => :unsent(reason)
     :not_sent(:too_many | :denied | :tls_unavailable) => :unsent(sent.describe())
-    :not_sent(_) | :lost(_) | :truncated(_, _) | :too_large(_, _) =>
-      :failed(:error, sent.describe())
     :canceled(_) => :interrupted
+    else => :failed(:error, sent.describe())
   }
 }
