@@ -35,9 +35,9 @@
   list can't be written gets neither line, and a reply over 16 MiB gets no line.
 - The control characters that a reply's line shows as spaces are U+0000 to U+001F, U+007F to U+009F,
   and the line and paragraph separators. Its 200 characters are counted before secrets are hidden.
-- The secrets that those lines hide are every account's, and the value of each cookie and of all that
-  a sign-in step kept in any trial visit, even if it's since been replaced or removed. In the path, a
-  value that holds one stays as `${name}`, but the account's id and `${visit}` are always filled in.
+- The secrets that those lines hide are every account's and every trial visit's, even one that's since
+  been replaced or removed. In the path, a value that holds one stays as `${name}`, even a cart's id,
+  but the account's id and `${visit}` are always filled in.
 - A cookie's 8 bytes are counted as `Set-Cookie` has its value, with any quotes and escapes.
 - A later step is due when the step before it has ended and its own pause is over.
 - A visit stops at its first failed request. Redirects count as failures, and a failed request is
@@ -82,9 +82,9 @@
 - `cleanup` believes such a 4xx if any cancel of the same run gets a status below 400 that confirms
   it, earlier or later. Until then the order stays listed as placed, and is tried in each pass.
 - A search cancels only its own orders. `cleanup` cancels those of any run whose store had exactly
-  the same address. Each makes up to three passes, 5 s apart, and 16 orders at a time, in a random
-  order. A pass ends if all 16 time out. A cancel or sign-in that runs out of time partway through
-  its reply has timed out, whatever its status.
+  the same address, unless they have another checkout. Each makes up to three passes, 5 s apart, and
+  16 orders at a time, in a random order. A pass ends if all 16 time out. A cancel or sign-in that runs
+  out of time partway through its reply has timed out, whatever its status.
 - Checkouts are compared letter for letter, with any query, and a method that's left out is `GET`. A
   plan with no `cancel` still counts the orders that it skipped, and one with no checkout skips every
   line that has one. A line with no `checkout` never gains one.

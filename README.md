@@ -90,8 +90,8 @@ misses its target then, the level ends, and no step is blamed:
     Level 3, 9,000 visits a minute: not generated in full, as the worker was too busy
 
 The rule doesn't see a shorter burst of work, or anything until a second after a level's first reply.
-Short of its limit, the worker's time still counts in the delays: about 2 ms for each MB that it keeps
-a value from. So leave room for that in a tight target.
+Short of its limit, the worker's time still counts in the delays, at roughly 2 ms for each MB that it
+keeps a value from. So leave room for that in a tight target.
 
 A store that hangs can use up the worker's open visits, accounts or file descriptors. So a level that
 ends that way counts its overdue requests: those that are still open, and longer past their due time
@@ -160,7 +160,7 @@ For every rule, these parts are only tested:
 - reading values from replies, and filling them into requests
 - the printed report, with its names, counts, medians and percentiles.
 
-[REVIEWS.md](REVIEWS.md) has cases in which the tested parts of rules 4 and 9 fail.
+[REVIEWS.md](REVIEWS.md) lists gaps that the rules leave open.
 
 1. **The result.** The best rate is the highest that was run and passed. Each new rate is above all
    that passed and below all that failed. A level passes exactly when the worker didn't fall short
@@ -169,11 +169,13 @@ For every rule, these parts are only tested:
    first there to have heavy errors. Or else, of the steps that missed their targets, it's the first to
    have too many slow or failed requests after the warm-up. *Only tested:* exit codes 0 to 3.
 2. **A level in full.** The worker falls short if a request leaves more than `max_lag_ms` late or
-   can't be sent, or if a visit finds too many open or no account free. That level can then never pass.
+   can't be sent, if a visit finds too many open or no account free, or if a request is slow while the
+   worker is judged too busy. That level can then never pass, or be said to have missed its targets.
    When the worker runs out of visits, accounts or descriptors, it counts exactly the overdue ones
    among the requests that it has noted as open, and names the step with the most. *Only tested:*
    starting each visit, that a level can't pass once its load has stopped, which requests are noted as
-   open at that moment, and recognizing a lack of descriptors.
+   open at that moment, recognizing a lack of descriptors, and judging from its idle time that the
+   worker is too busy.
 3. **A slow store.** Visit n is due n / rate minutes into its level, and the timetable skips none. A
    later step is due when the one before it has ended and its pause is over. A delay runs from when
    the request was due until it has ended, and a visit counts as ended only if all its requests were
@@ -181,16 +183,20 @@ For every rule, these parts are only tested:
    timeout counts as both slow and failed. The HTTP client is told to send each request once, and not
    to limit the rate or the connections. *Only tested:* that waits really last until the due time,
    that open visits don't hold up new ones, and that the warm-up covers a visit's pauses.
-4. **Orders.** A checkout is sent at most once, and only after it's been listed with its account. An
-   order's id is listed once it's been read. The orders picked for canceling are exactly those listed as
-   placed at this store, and in a search just those that carry the run's id. Canceling takes an order
-   off the list only on a status that confirms it, and only once some cancel of that run has got a
-   status below 400. A sign-in doesn't count. A search makes a pass of canceling between levels and
-   at its end. Unless a signal ends it, its exit code is 4 exactly when something is still listed.
-   **These proofs are about the list in memory. That its file has every order after a kill is only
-   tested.** *Also only tested:* listing an order as placed and not as unconfirmed, that no level runs
-   until the trial's order is canceled, when a pass goes on or gives up, believing a 4xx once a cancel
-   has worked, that every pass uses the run's id, and that runs and visits have different ids.
+4. **Orders.** A checkout is sent at most once, and only after it's been listed with its account and
+   its plan's `checkout`. An order's id is listed once it's been read. The orders considered for
+   canceling are exactly those listed as placed at this store, and in a search just those that carry the
+   run's id. None gets a cancel if its line has another `checkout` than the plan's. Canceling takes an
+   order off the list only on a status that confirms it, and only once some cancel of that run has got a
+   status below 400. A sign-in doesn't count. A cancel that runs out of time, even partway through its
+   reply, counts as unanswered. A search makes a pass of canceling between levels and at its end. Unless
+   a signal ends it, its exit code is 4 exactly when something is still listed.
+   **These proofs are about the list in memory. That its file has every order after a kill or an edit is
+   only tested.** *Also only tested:* working out a plan's `checkout`, that there's no sign-in for
+   another plan's order and none of its own is skipped, listing an order as placed and not as
+   unconfirmed, that no level runs until the trial's order is canceled, when a pass goes on or gives up,
+   believing a 4xx once a cancel has worked, that every pass uses the run's id, and that runs and visits
+   have different ids.
 5. **Your limits.** No level is outside the plan's rates or beyond its number of levels. The first
    follows a trial visit whose every step succeeded. Each later one follows `healthy_visits` visits in
    a row whose every step succeeded within its target. Errors are heavy exactly when the plan's share
@@ -206,8 +212,9 @@ For every rule, these parts are only tested:
    still open when a level frees all the accounts, whose turn is next, and that a request carries the
    right account's columns and cookies.
 9. **Secrets.** A visit lists no value but `${visit}` and those kept by steps other than sign-in steps.
-   That goes by name, so a cart's id is listed even if it's also a cookie's value. **That no secret is
-   printed is only tested,** whether in a failed trial's lines or in the reason for refusing a request
+   That goes by name, so a cart's id is listed even if it's also a cookie's value. The text that's picked
+   for a sign-in's reply with a status below 400 is just `***` or `(empty)`. **Otherwise, that no secret
+   is printed is only tested,** whether in a failed trial's lines or in the reason for refusing a request
    or the accounts' file.
 10. **A failed trial.** A trial makes three visits at most, and a failure is shown without any further
     request. The request that's picked to be shown is the one on which the last visit failed, and none
@@ -215,10 +222,11 @@ For every rule, these parts are only tested:
     to 16 MiB. The reply's text has no carriage return or line feed. *Only tested:* what the two lines
     say, including the cut at 200 characters and the other control characters.
 
-The plan's ranges are checked when it's read. The clock, and what the HTTP client says happened to a
-request, are taken on trust. So is a status that refuses a checkout or confirms a cancel: a cancel
-that gets a 200 counts as done, even if its body has an error.
+The plan's ranges are checked when it's read. The clock, the runtime's count of idle time, and what
+the HTTP client says happened to a request, are taken on trust. So is a status that refuses a checkout
+or confirms a cancel: a cancel that gets a 200 counts as done, even if its body has an error.
 
 The tests run the whole command against a simulated store, with signals, kills, a frozen worker, a
-full disk, lost and stalled replies and hung TLS handshakes. They also run it against the demo store
-in real time, and with too few file descriptors. No test uses real TLS.
+full disk, an edited list, lost and stalled replies and hung TLS handshakes. They also run it in real
+time: against the demo store, with too few file descriptors, and with more 4 MB replies than it can
+read. No test uses real TLS.

@@ -1,5 +1,8 @@
 # Reviews
 
+The bugs in both reviews have since been fixed, or settled by the owner as exceptions and limits. So
+have the gaps about a sign-in's token and short cookies. README.md and NOTES.md say what holds today.
+
 ## 2027-01-08, at 93aac1c
 
 I read the program and ran its build against scripted stores on the loopback address. I tried:
