@@ -91,7 +91,9 @@ fn Secrets.covered_bytes(self, text: Str, size: Size) -> List<Bool> {
 // text, and then that text's size.
 data Reading { bytes: List<u8>, sources: List<Size> }
 
-type Escaping = json | url | form | html
+// HTML reads a few numbers as other characters, such as &#128; as €. A store may not mean that, so
+// `html_by_code` takes each number for a code point.
+type Escaping = json | url | form | html | html_by_code
 
 // Returns the text as it's written, and with each one or two kinds of escaping undone.
 fn readings_of(text: Str) -> List<Reading> {
@@ -130,10 +132,14 @@ fn escape_at(text: [u8], escaping: Escaping) -> (List<u8>, Int)? {
     }
     (:url | :form, '%') => (try (try text.slice(0, 3)).percent_decode(), 3)
     (:form, '+') => (copy " ".bytes, 1)
-    (:html, '&') => {
+    (:html | :html_by_code, '&') => {
       size = (try text.first_items(longest_html_escape.size).find(';')) + 1
       escape = try text[..size].utf8()
-      meaning = html.unescape(escape)
+      meaning = if escaping is :html_by_code and char_numbered(escape) is some(char) {
+        "{char}"
+      } else {
+        html.unescape(escape)
+      }
 
       // A few references stand for two characters.
       is_one_reference = meaning != escape and escape.count("&") == 1 and meaning.char_count() <= 2
@@ -141,4 +147,16 @@ fn escape_at(text: [u8], escaping: Escaping) -> (List<u8>, Int)? {
     }
     else => none
   }
+}
+
+// Reads a reference such as &#33; or &#x21;.
+fn char_numbered(reference: Str) -> Char? {
+  number = (try reference.strip_prefix("&#")).trim_suffix(";").lower_ascii()
+  code = if number.strip_prefix("x") is some(hex) {
+    hex.parse_digits(16)
+  } else {
+    number.parse_digits(10)
+  }
+
+  Char.of(try u32.of(try code))
 }

@@ -102,6 +102,11 @@ test "any secret is hidden under any two layers of escaping" (inside: Text) {
   }
 }
 
+test "a number that HTML reads as another character hides either one" {
+  expect hidden("(a&#x00000000;b)", ["a\u{0}b"]) == "(***)"
+  expect hidden("(a&#128;&lt;b)", [each("a\u{80}<b", "a€<b")]) == "(***)"
+}
+
 test "any text can be cut anywhere, and stays as it is if it has no secret" (
   text: Text,
   secret: Text,
