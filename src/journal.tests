@@ -44,6 +44,15 @@ test "a rewrite that fails at any point is reported, and loses no entry that's a
   }
 }
 
+test "an order is listed even when no file descriptor is free" {
+  with Orders = Journal.open("orders") {
+    expect note(entry("a", :unconfirmed))
+    FileInfo.stat.answer_next(:failed(:too_many))
+    expect note(entry("a", :placed)) and Orders.failure() is none
+    expect io.read_text(list_path("orders")).ends_with(entry("a", :placed).line())
+  }
+}
+
 type Edit =
   | replace(List<u8>)
   | replace_with_copy

@@ -17,6 +17,7 @@ import urllib.request
 demo = pathlib.Path(__file__).resolve().parent.parent / "demo"
 port = os.environ["PORT"]
 url = f"http://127.0.0.1:{port}"
+http.server.ThreadingHTTPServer.request_queue_size = 1024
 
 
 @contextlib.contextmanager
@@ -112,6 +113,39 @@ with http.server.ThreadingHTTPServer(("127.0.0.1", int(port)), HangsUnderLoad) a
     server.shutdown()
     assert search.returncode == 1 and "requests overdue, most at browse\n" in output, output
     assert "The store may be the limit: browse had overdue requests at 1,000" in output, output
+
+
+class ChecksOutSlowly(http.server.BaseHTTPRequestHandler):
+    """Takes 3 s over each checkout but the trial's, and keeps its connections open."""
+
+    protocol_version = "HTTP/1.1"
+    open_orders = set()
+
+    def do_POST(self):
+        _, action, order = self.path.split("/")
+        if action == "cancel":
+            self.open_orders.remove(order)
+        else:
+            self.open_orders.add(order)
+            time.sleep(0 if "trial" in order else 3)
+        body = json.dumps({"id": order})
+        self.wfile.write(f"HTTP/1.1 200 OK\r\nContent-Length: {len(body)}\r\n\r\n{body}".encode())
+
+
+# Every visit begins by listing its checkout, so one does that with no file descriptor free.
+with http.server.ThreadingHTTPServer(("127.0.0.1", int(port)), ChecksOutSlowly) as server:
+    threading.Thread(target=server.serve_forever, daemon=True).start()
+    place = {"method": "POST", "path": "/place/${visit}"}
+    only_checkout = {
+        "steps": [{"name": "checkout", "request": place, "keep": {"order": "id"}}],
+        "cancel": {"method": "POST", "path": "/cancel/${order}"},
+    }
+    search = start_search(30, limit_open_files, only_checkout, min=6000, start=6000, max=6000)
+    output, _ = search.communicate(timeout=120)
+    server.shutdown()
+    assert search.returncode == 1 and "run out of file descriptors" in output, output
+    assert not ChecksOutSlowly.open_orders, output
+    assert pathlib.Path("test-orders/cleanup.jsonl").read_text() == "", output
 
 rows = (f"s{number}@shop.test,demo-s{number},mug\n" for number in range(100_000))
 pathlib.Path("many.csv").write_text("email,password,sku\n" + "".join(rows))
