@@ -100,6 +100,25 @@ test "whatever is done to the file, it has the whole list once anything is noted
   }
 }
 
+test "a lack of descriptors to check the file with neither stops the list nor hides an edit" (
+  rounds: List<(Edit?, Bool, Visit, orders.State)>,
+) {
+  with Orders = Journal.open("orders") {
+    var is_moved = false
+    for (change, is_exhausted, visit, state) in rounds {
+      if change is some(made) { made.apply() }
+      if is_exhausted { FileInfo.stat.answer_next(:failed(:too_many)) }
+      expect note(entry(visit.name, state)) and Orders.failure() is none
+
+      // Only its name shows that a file was moved, and looking that up takes a descriptor.
+      is_moved = is_exhausted and (is_moved or change is some(:move_away))
+      if not is_moved {
+        expect Book.parse(io.read(list_path("orders"))) == Orders.book()
+      }
+    }
+  }
+}
+
 test "an edit that keeps the file's size is undone too" {
   with Orders = Journal.open("orders") {
     expect note(entry("a", :placed))
