@@ -104,6 +104,8 @@
 - Whenever a run lists an order or takes one off, it checks that the file is the same one, with the
   size and time that it left. If not, it writes its whole list again. A deleted folder is made and
   locked again, and if another run has taken it by then, the list can't be written.
+- Orders are still listed while no file descriptor is free. But undoing an edit takes some, so after an
+  edit then, the list can't be written. A file that's moved away then is only missed once one is free.
 - If the list can't be written, no more orders are placed and the search is aborted. If it can't be
   saved at the end, it's printed.
 - Only one run at a time can use a folder of orders.

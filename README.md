@@ -31,6 +31,7 @@ that an earlier run left:
 An `unconfirmed` line is a checkout that got no clear answer. Look its cart up in the store, and then
 delete the line. **Edit the list only between runs.** If the file is replaced, changed or deleted
 during one, the run puts its whole list back as soon as it next lists anything, which undoes the edit.
+That takes a few free file descriptors. Without them, it may stop the search, and save the list at the end.
 
 Each line has the method and path of the step that placed its order, as the plan writes them:
 `"checkout": "POST /carts/${cart}/checkout"`. `cleanup` sends nothing for an order whose checkout

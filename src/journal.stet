@@ -1,4 +1,5 @@
 // Keeps the cleanup list in a file, so that it outlasts a run that's killed.
+import file_details
 import io
 import tasks
 import ./orders { Book, Entry }
@@ -60,9 +61,17 @@ fn ListFile.save(path: Path, contents: [u8], durable: Bool) -> ListFile {
   ListFile { path, file, size: contents.size, stat }
 }
 
+// Looking up a path takes a file descriptor, and connections may have them all. The open file then
+// shows any edit but a move, which is found once one is free.
+fn ListFile.current_stat(self) -> io.Stat? {
+  io.stat(@path) catch io.Error { reason: :too_many, .. } {
+    if file_details.metadata_of(@file).links == 0 { none } else { @file.stat() }
+  }
+}
+
 // Returns false if somebody else has changed, replaced or deleted the file.
 fn ListFile.append(edit self, line: Str) -> Bool {
-  if io.stat(@path) != @stat or @stat.size != @size { return false }
+  if @current_stat() != @stat or @stat.size != @size { return false }
 
   at = @size
   @file.write_at(at, line)

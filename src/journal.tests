@@ -167,6 +167,16 @@ test "if an edit can't be undone, that's reported and no entry is accepted" {
   }
 }
 
+test "with no descriptor to undo an edit, no entry is accepted until a rewrite" {
+  with Orders = Journal.open("orders") {
+    expect note(entry("a", :placed))
+    Edit.delete.apply()
+    for _ in 0..2 { FileInfo.stat.answer_next(:failed(:too_many)) }
+    expect not note(entry("b", :placed)) and Orders.failure() is not none
+    expect rewrite() and saved_visits() == ["a", "b"]
+  }
+}
+
 test "a deleted folder goes to one run, whichever makes it again first" {
   with Orders = Journal.open("orders") {
     Edit.delete_folder.apply()
