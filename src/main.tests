@@ -41,6 +41,7 @@ fn listed(
   state: orders.State = :placed,
   store: Text? = none,
   account: Text? = none,
+  checkout: Text? = none,
 ) -> Text {
   values: Map<Text, json.RawJson> = Map.of_pairs([("order", json.encode_raw(order))])
   Entry {
@@ -48,6 +49,7 @@ fn listed(
     store: store else peer_address("store"),
     visit: "old-{order}",
     account,
+    checkout,
     values,
   }.line()
 }
@@ -1217,7 +1219,7 @@ test "a plan whose cancel has been corrected still owns its orders" {
   })
 }
 
-table Checkout | written: Str? {
+table Checkout | written: Text? {
   own          | "POST /orders"
   missing      | none
   other_method | "PUT /orders"
@@ -1225,11 +1227,6 @@ table Checkout | written: Str? {
   longer_path  | "POST /orders?kind=pre"
   shorter_path | "POST /order"
   empty        | ""
-}
-
-fn with_checkout(line: Str, checkout: Str?) -> Text {
-  written = checkout else return line
-  line.replace(`"values"`, "\"checkout\":{json.quote(written)},\"values\"")
 }
 
 data Leftover { checkout: Checkout, is_unconfirmed: Bool, is_elsewhere: Bool, lacks_account: Bool }
@@ -1246,7 +1243,7 @@ test "whatever is listed, cleanup sends nothing for an order with another checko
   for order, leftover in leftovers {
     state: orders.State = if leftover.is_unconfirmed { :unconfirmed } else { :placed }
     store: Text? = if leftover.is_elsewhere { "http://elsewhere" } else { none }
-    line = with_checkout(listed("{order}", state, store, owners[order]), leftover.checkout.written)
+    line = listed("{order}", state, store, owners[order], leftover.checkout.written)
     lines.add(line)
     if not leftover.lacks_account { supplied.push(owners[order]) }
 
@@ -1300,15 +1297,14 @@ test "a placed or unconfirmed line has its checkout, with nothing filled in" {
 
 test "only orders that are placed at this store are counted as skipped" {
   with_plan(each(`{}`, `{"cancel": null}`), () => {
-    write_file(list, with_checkout(listed("1") + listed("2"), "POST /preorders"))
+    preorder = "POST /preorders"
+    write_file(list, listed("1", checkout: preorder) + listed("2", checkout: preorder))
     skipped = "Skipped 2 orders that another plan placed.\n"
     expect run_capacity("cleanup") == nothing_canceled("2 placed and not canceled", skipped)
 
-    others = listed("2", :unconfirmed) + listed("3", store: "http://127.0.0.1:2")
-    write_file(
-      list,
-      with_checkout(listed("1"), "PUT /orders") + with_checkout(others, "POST /preorders"),
-    )
+    others = listed("2", :unconfirmed, checkout: preorder)
+      + listed("3", store: "http://127.0.0.1:2", checkout: preorder)
+    write_file(list, listed("1", checkout: "PUT /orders") + others)
     expect run_capacity("cleanup") == nothing_canceled(
       "2 placed and not canceled\n  1 unconfirmed, to look up in the store",
       "Skipped 1 order that another plan placed.\n",
@@ -1324,16 +1320,49 @@ test "an order whose account is missing is counted once, by whose plan it is" {
   )
   with_members(["ann"], () => {
     edit_plan(`"/orders"`, json.quote(path))
-    lines = List.filled_by(5, order => listed("{order}", account: "cy"))
-    preorders = with_checkout(lines[1..4].join(""), "POST {preorder}")
-    write_file(list, with_checkout(lines[0], "POST {checkout}") + preorders + lines[4])
+    lines = [listed("0", account: "cy", checkout: "POST {checkout}")]
+      + ["1", "2", "3"].map(order => listed(order, account: "cy", checkout: "POST {preorder}"))
+      + [listed("4", account: "cy")]
+    write_file(list, lines.join(""))
     expect run_capacity("cleanup") == nothing_canceled("5 placed and not canceled", reasons)
+  })
+}
+
+// These lines are written out, since lists that are already saved have to be read in the same way.
+const purchases = `
+  {"state": "placed", "store": "http://127.0.0.1:1", "visit": "old-1", "checkout": "GET /buy?sku=mug", "values": {"order": "1"}}
+  {"state": "placed", "store": "http://127.0.0.1:1", "visit": "old-2", "checkout": "POST /buy?sku=mug", "values": {"order": "2"}}
+  {"state": "placed", "store": "http://127.0.0.1:1", "visit": "old-3", "checkout": "GET /buy", "values": {"order": "3"}}
+  {"state": "placed", "store": "http://127.0.0.1:1", "visit": "old-4", "account": "cy@shop.test", "values": {"order": "4"}}
+  `
+
+const only_buy = `
+  {"steps": [{"name": "buy", "target_ms": 200, "keep": {"order": "id"},
+              "request": {"path": "/buy?sku=mug"}}],
+   "cancel": null}
+  `
+
+test "orders with another method or query are skipped, even by a plan with no cancel" {
+  with_plan(only_buy, () => {
+    write_file(list, purchases)
+    skipped = "Skipped 2 orders that another plan placed.\n"
+    expect run_command("cleanup plan.json --store http://127.0.0.1:1")
+      == nothing_canceled("4 placed and not canceled", skipped)
+  })
+}
+
+// The count above would be the same if the plan took the POST for its own, and skipped the GET.
+test "a checkout whose method is left out is a GET" {
+  (method, reason) = each(("GET", ""), ("POST", "Skipped 1 order that another plan placed.\n"))
+  with_plan(only_buy, () => {
+    write_file(list, listed("1", checkout: "{method} /buy?sku=mug"))
+    expect run_capacity("cleanup") == nothing_canceled("1 placed and not canceled", reason)
   })
 }
 
 test "a search doesn't speak of another plan's orders" {
   with_one_level(() => {
-    write_file(list, with_checkout(listed("old"), "POST /preorders"))
+    write_file(list, listed("old", checkout: "POST /preorders"))
     if each(false, true) { set_peer("store", :down) }
     run = run_capacity("search")
     expect run.exit_code == 4
