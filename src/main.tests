@@ -11,8 +11,7 @@ import server/scenarios {
 import ./fake_members { accounts_csv }
 import ./fake_store { FakeStore, HangingTls, Slowdown }
 import ./orders { Entry }
-import ./samples { plan_text }
-import ./search
+import ./samples { plan_text, with_changes }
 import ./template { text_of }
 
 with scenarios
@@ -20,11 +19,15 @@ with Peers = FakeStore {}
 
 const list = "test-orders/cleanup.jsonl"
 
-// `changes` replaces members of the sample plan.
+// `changes` are to the sample plan, as `samples.with_changes` takes them.
 fn with_plan(changes: Str = `{}`, scene: fn()) {
   sim.set_max_delay(0ms)
   _ = peer_address("store")
   scenarios.run(main, autostart: false, files: [("plan.json", plan_text(changes))], scene)
+}
+
+fn change_plan(changes: Str) {
+  write_file("plan.json", with_changes(read_file("plan.json") else panic("no plan"), changes))
 }
 
 fn command_line(command: Str) -> Text {
@@ -96,6 +99,7 @@ fn list_orders(count: Size) -> List<Text> {
   ids
 }
 
+const wrong_cancel = `{"cancel.path": "/order/${order}/cancel"}`
 const not_believed = "No cancel has worked, so already_canceled_statuses wasn't believed.\n"
 
 // What `cleanup` ends with when it has canceled nothing, and leaves one kind of line on the list.
@@ -108,7 +112,7 @@ fn nothing_canceled(left: Str, reason: Str = "") -> CommandResult {
 
 test "cleanup doesn't take a wrong path's 404 to mean that the orders have gone" {
   with_plan(`{"already_canceled_statuses": [404]}`, () => {
-    edit_plan("/orders/", "/order/")
+    change_plan(wrong_cancel)
     Peers.open_orders.extend(list_orders(13))
     before = read_file(list)
     expect run_capacity("cleanup") == nothing_canceled("13 placed and not canceled", not_believed)
@@ -147,7 +151,7 @@ test "cleanup doesn't speak of a 4xx if it had nothing to send" {
     write_file(list, listed("7", store: "http://127.0.0.1:2"))
     expect run_capacity("cleanup") == nothing_canceled("1 placed and not canceled")
 
-    write_file("plan.json", plan_text(`{"already_canceled_statuses": [404], "cancel": null}`))
+    change_plan(`{"cancel": null}`)
     write_file(list, listed("7"))
     expect run_capacity("cleanup") == nothing_canceled("1 placed and not canceled")
   })
@@ -388,7 +392,7 @@ test "no load is run if the trial's order can't be canceled" {
 
 test "a wrong path's 404 isn't taken to mean that the trial's order is already gone" {
   with_one_level(`{"already_canceled_statuses": [404]}`, () => {
-    edit_plan("/orders/", "/order/")
+    change_plan(wrong_cancel)
     run = run_capacity("search")
     expect run.exit_code == 4 and run.stdout.starts_with("Aborted: the trial visit's order")
     expect run.stdout.ends_with(nothing_canceled("1 placed and not canceled").stdout)
@@ -457,9 +461,10 @@ test "a visit starts with no cookies and sends those that it's given, and a canc
 
 // The level has 4 visits of warm-up and then 10 measured ones, half a second apart.
 fn with_one_level(changes: Str = `{}`, scene: fn()) {
-  var members = json.decode<Map<Text, json.RawJson>>(changes)
-  members["visits_per_minute"] = json.encode_raw(search.Bounds { min: 120, start: 120, max: 120 })
-  with_plan(json.encode(members), scene)
+  with_plan(`{"visits_per_minute": {"min": 120, "start": 120, "max": 120}}`, () => {
+    change_plan(changes)
+    scene()
+  })
 }
 
 // Runs a search, and does something else this long after it starts.
@@ -533,7 +538,7 @@ test "every visit still connects while the store's TLS handshakes time out"
 // The fake store checks whose cart each request has.
 test "shoppers keep their own carts when their visits overlap and overtake each other" {
   with_plan(one_busy_level, () => {
-    edit_plan(`"pause_ms":100`, `"pause_ms":1000`)
+    pause_before("add", 1s)
     Peers.slow_visits = ["1-3", "1-4", "1-20"]
     run = run_capacity("search")
     expect run.exit_code == 0 and row(run, "checkout") is [100, 0, 0, ..]
@@ -542,7 +547,7 @@ test "shoppers keep their own carts when their visits overlap and overtake each 
 
 test "hundreds of open visits don't hold up the timetable" {
   with_plan(one_busy_level, () => {
-    edit_plan(`"timeout_ms":2000`, `"timeout_ms":15000`)
+    change_plan(`{"timeout_ms": 15000}`)
     run = search_with(1s, _ => set_peer("store", :stall))
     expect run.stdout.contains("missed its targets, first at cart")
     expect row(run, "cart") == [100, 100, 100, 15_000, 15_000, 15_000, 200]
@@ -581,18 +586,10 @@ fn search_with_freeze(into_level: Duration, length: Duration) -> CommandResult {
   })
 }
 
-fn edit_plan(from: Str, to: Str) {
-  plan = read_file("plan.json") else panic("no plan")
-  expect plan.contains(from)
-  write_file("plan.json", plan.replace(from, to))
-}
-
 test "a later step that leaves late spoils the level, though every visit starts on time" {
   visit = each(2, 8)             // in the warm-up, and measured
   step_due = each(100ms, 200ms)  // add, and checkout
-  with_one_level(() => {
-    edit_plan(`"name":"checkout"`, `"name":"checkout","pause_ms":100`)
-
+  with_one_level(`{"steps.checkout.pause_ms": 100}`, () => {
     // The step leaves 150 ms late, and would still meet its target.
     run = search_with_freeze(500ms * visit + step_due - 50ms, 200ms)
     expect run.exit_code == 1 and run.stdout.contains("not generated in full, as the worker fell")
@@ -603,9 +600,8 @@ test "a later step that leaves late spoils the level, though every visit starts 
 test "a level doesn't pass if the load fell behind while its last measured visit was open" {
   // The last checkout is open from 6.6 s to 7.05 s. The next visit's steps are due at 7 and 7.1 s.
   into_level = each(6950ms, 7020ms)
-  with_one_level(() => {
+  with_one_level(`{"steps.checkout.target_ms": 1500}`, () => {
     Peers.checkout_time = 450ms
-    edit_plan(`"target_ms":500`, `"target_ms":1500`)
     run = simulate(only: [], () => search_with_freeze(into_level, 400ms))
     expect run.exit_code == 1 and run.stdout.contains("not generated in full, as the worker fell")
   })
@@ -640,38 +636,37 @@ test "a level doesn't pass if a request couldn't be sent" {
 
 // ## Which step is named
 
-// Visits are 50 ms apart, and each step's target is 150 ms.
-const four_steps = `
-  {
-    "steps": [
-      {"name": "browse", "target_ms": 150, "request": {"path": "/products/${visit}"}},
-      {"name": "cart", "target_ms": 150, "keep": {"cart": "cart.id"},
-       "request": {"method": "POST", "path": "/carts", "body": {"shopper": "${visit}"}}},
-      {"name": "add", "target_ms": 150,
-       "request": {"method": "POST", "path": "/carts/${cart}/items",
-                   "headers": {"x-shopper": "${visit}"}}},
-      {"name": "checkout", "target_ms": 150, "keep": {"order": "id"},
-       "request": {"method": "POST", "path": "/orders",
-                   "body": {"cart": "${cart}", "shopper": "${visit}"}}}
-    ],
-    "visits_per_minute": {"min": 1200, "start": 1200, "max": 1200},
-    "level": {"warm_up_s": 5, "measure_s": 10},
-    "timeout_ms": 5000
-  }
+// Visits are 50 ms apart, with no pauses, and each step's target is 150 ms. The level has 20 visits
+// of warm-up, and 60 measured ones.
+const short_level = `
+  {"steps.cart.target_ms": 150,
+   "steps.add.target_ms": 150,
+   "steps.add.pause_ms": 0,
+   "steps.checkout.target_ms": 150,
+   "visits_per_minute": {"min": 1200, "start": 1200, "max": 1200},
+   "level": {"warm_up_s": 1, "measure_s": 3},
+   "timeout_ms": 5000}
   `
 
-// The level has 20 visits of warm-up, and 60 measured ones.
-fn with_short_level(max_open_visits: Int = 10_000, scene: fn()) {
-  with_plan(four_steps, () => {
-    edit_plan(`"warm_up_s":5,"measure_s":10`, `"warm_up_s":1,"measure_s":3`)
-    edit_plan(`"level"`, "\"worker\":\{\"max_open_visits\":{max_open_visits}\},\"level\"")
+const browsing = `
+  {"steps.browse": {"name": "browse", "target_ms": 150, "request": {"path": "/products/${visit}"}}}
+  `
+
+// A short level, whose steps are browse, cart, add and checkout.
+fn with_four_steps(changes: Str = `{}`, scene: fn()) {
+  with_plan(short_level, () => {
+    change_plan(browsing)
+    change_plan(changes)
     scene()
   })
 }
 
 fn pause_before(step: Str, pause: Duration) {
-  edit_plan("\"name\":\"{step}\"", "\"name\":\"{step}\",\"pause_ms\":{pause.ms()}")
+  change_plan("\{\"steps.{step}.pause_ms\": {pause.ms()}\}")
 }
+
+const late_checkout =
+  `{"level": {"warm_up_s": 5, "measure_s": 10}, "steps.checkout.pause_ms": 5000}`
 
 fn expect_first_to_suffer(run: CommandResult, step: Str) {
   expect lines_with(run, "Level")
@@ -681,8 +676,7 @@ fn expect_first_to_suffer(run: CommandResult, step: Str) {
 
 test "the step that slowed first is named, even if a pause keeps the measured visits from it" {
   (first, second) = each(("checkout", "browse"), ("browse", "checkout"))
-  with_plan(four_steps, () => {
-    pause_before("checkout", 5s)
+  with_four_steps(late_checkout, () => {
     Peers.slowdowns = [Slowdown { step: first, from: 6s }, Slowdown { step: second, from: 8s }]
     run = run_capacity("search")
     expect_first_to_suffer(run, first)
@@ -691,8 +685,7 @@ test "the step that slowed first is named, even if a pause keeps the measured vi
 }
 
 test "a step that was only slow for visits that aren't measured is never blamed" {
-  with_plan(four_steps, () => {
-    pause_before("checkout", 5s)
+  with_four_steps(late_checkout, () => {
     Peers.slowdowns = [Slowdown { step: "checkout", from: 6s, until: 8s }]
     if each(true, false) {
       Peers.slowdowns.push(Slowdown { step: "browse", from: 8s })
@@ -714,7 +707,7 @@ test "wherever the pause is, the first step to slow down in the measuring time i
   second: StepName,
   second_after: Tenths,
 ) {
-  with_short_level(() => {
+  with_four_steps(() => {
     pause_before(paused.name, 100ms * pause)
 
     // A step overruns its allowance with its fourth slow request, so 300 ms is a clear lead.
@@ -741,7 +734,7 @@ fn expect_shortfall(run: CommandResult, level_line: Str, hint: Str) {
 }
 
 test "a store that hangs until the worker has no room isn't said to serve more" {
-  with_short_level(max_open_visits: 60, () => {
+  with_four_steps(`{"worker.max_open_visits": 60}`, () => {
     Peers.slowdowns = [Slowdown { step: "add", delay: 1m }]
     run = run_capacity("search")
     expect_shortfall(
@@ -754,7 +747,7 @@ test "a store that hangs until the worker has no room isn't said to serve more" 
 }
 
 test "a worker with no room is still the limit if nothing is overdue" {
-  with_short_level(max_open_visits: 2, () => {
+  with_four_steps(`{"worker.max_open_visits": 2}`, () => {
     Peers.slowdowns = [Slowdown { step: "add", delay: 120ms }]
     expect_shortfall(run_capacity("search"), crowded, may_serve_more)
   })
@@ -762,7 +755,7 @@ test "a worker with no room is still the limit if nothing is overdue" {
 
 // Checkouts are waited for once the level has ended, so they still time out.
 test "hung checkouts that fill the worker can still be heavy errors, which abort the search" {
-  with_short_level(max_open_visits: 60, () => {
+  with_four_steps(`{"worker.max_open_visits": 60}`, () => {
     Peers.slowdowns = [Slowdown { step: "checkout", delay: 1m }]
     run = run_capacity("search")
     expect lines_with(run, "Level")
@@ -779,8 +772,8 @@ test "wherever the store hangs, a worker with no room counts just the requests t
   pause: Tenths,
   room: Room,
 ) {
-  with_short_level(max_open_visits: room, () => {
-    edit_plan(`"level"`, `"heavy_errors":{"min_requests":999},"level"`)
+  with_four_steps("\{\"worker.max_open_visits\": {room}\}", () => {
+    change_plan(`{"heavy_errors.min_requests": 999}`)
     pause_before(hung.name, 25ms + 100ms * pause)
     Peers.slowdowns = [Slowdown { step: hung.name, delay: 1m }]
     run = run_capacity("search")
@@ -800,7 +793,7 @@ test "wherever the store hangs, a worker with no room counts just the requests t
 
 test "overdue requests are counted if descriptors run out, but not if a request is denied" {
   is_exhausted = each(true, false)
-  with_short_level(() => {
+  with_four_steps(() => {
     Peers.slowdowns = [Slowdown { step: "add", delay: 1m }]
     run = search_with(500ms, _ => {
       wait((Peers.level_start else panic("no level")) + 1975ms - Clock.now())
@@ -1171,19 +1164,23 @@ const ten_a_second = `
    "timeout_ms": 1000}
   `
 
+// Has the plan place and cancel its orders below this path.
+fn order_at(path: Str) {
+  change_plan("\{\"steps.checkout.request.path\": \"{path}\"\}")
+  change_plan("\{\"cancel.path\": \"{path}/$\{order\}/cancel\"\}")
+}
+
 fn numbers(first: Int, last: Int) -> Set<Text> {
   Set.of(List.filled_by(last - first + 1, offset => "{first + offset}"))
 }
 
 test "cleanup leaves another plan's orders listed, and other customers' preorders alone" {
   with_plan(ten_a_second, () => {
-    if each(false, true) {
-      edit_plan(`"level"`, `"already_canceled_statuses":[404],"level"`)
-    }
+    if each(false, true) { change_plan(`{"already_canceled_statuses": [404]}`) }
 
     Peers.open_preorders = numbers(1, 5)
     _ = search_with(1150ms, process => process.signal(:kill))
-    edit_plan("/orders", "/preorders")
+    order_at("/preorders")
     _ = search_with(1150ms, process => process.signal(:kill))
     expect Peers.open_preorders == numbers(1, 5).union(numbers(102, 111))
 
@@ -1202,7 +1199,7 @@ test "cleanup leaves another plan's orders listed, and other customers' preorder
     expect since.outgoing_calls("POST").size == 10
     expect Peers.open_orders == numbers(2, 11) and Peers.open_preorders == numbers(1, 5)
 
-    edit_plan("/preorders", "/orders")
+    order_at("/orders")
     expect run_capacity("cleanup")
       == CommandResult { stdout: "Canceled 10 test orders.\nNothing is left to clean up.\n" }
     expect Peers.open_orders.is_empty() and Peers.open_preorders == numbers(1, 5)
@@ -1211,9 +1208,9 @@ test "cleanup leaves another plan's orders listed, and other customers' preorder
 
 test "a plan whose cancel has been corrected still owns its orders" {
   with_plan(ten_a_second, () => {
-    edit_plan("/cancel", "/cancle")
+    change_plan(`{"cancel.path": "/orders/${order}/cancle"}`)
     expect run_capacity("search").stdout.starts_with("Aborted: the trial visit's order")
-    edit_plan("/cancle", "/cancel")
+    change_plan(`{"cancel.path": "/orders/${order}/cancel"}`)
     expect run_capacity("cleanup")
       == CommandResult { stdout: "Canceled 1 test order.\nNothing is left to clean up.\n" }
   })
@@ -1286,7 +1283,7 @@ test "whatever is listed, cleanup sends nothing for an order with another checko
 test "a placed or unconfirmed line has its checkout, with nothing filled in" {
   (status, state): (Int, orders.State) = each((201, :placed), (500, :unconfirmed))
   with_members(["ann"], () => {
-    edit_plan(`"/orders"`, `"/orders?cart=${cart}&key=${token}"`)
+    change_plan(`{"steps.checkout.request.path": "/orders?cart=${cart}&key=${token}"}`)
     checkout_responds(status, `{"id": 7}`)
     expect run_capacity("search").exit_code == 4
     expect listed_entries() is [entry, ..]
@@ -1318,8 +1315,7 @@ test "an order whose account is missing is counted once, by whose plan it is" {
     (checkout, "Skipped 3 orders that another plan placed.\nCouldn't sign in for 2 orders.\n"),
     (preorder, "Skipped 1 order that another plan placed.\nCouldn't sign in for 4 orders.\n"),
   )
-  with_members(["ann"], () => {
-    edit_plan(`"/orders"`, json.quote(path))
+  with_members(["ann"], "\{\"steps.checkout.request.path\": \"{path}\"\}", () => {
     lines = [listed("0", account: "cy", checkout: "POST {checkout}")]
       + ["1", "2", "3"].map(order => listed(order, account: "cy", checkout: "POST {preorder}"))
       + [listed("4", account: "cy")]
@@ -1404,36 +1400,25 @@ test "a list that's edited during a level still has every order after a kill" {
 
 // ## Accounts
 
-// The level has 20 visits of warm-up and 60 measured ones, 50 ms apart.
-const member_plan = `
-  {
-    "steps": [
-      {"name": "login", "sign_in": true, "target_ms": 150, "keep": {"token": "token"},
-       "request": {"method": "POST", "path": "/login",
-                   "body": {"email": "${email}", "password": "${password}", "shopper": "${visit}"}}},
-      {"name": "cart", "target_ms": 150, "keep": {"cart": "cart.id"},
-       "request": {"method": "POST", "path": "/carts", "body": {"shopper": "${visit}"},
-                   "headers": {"Authorization": "Bearer ${token}"}}},
-      {"name": "add", "target_ms": 150,
-       "request": {"method": "POST", "path": "/carts/${cart}/items", "body": {"sku": "${sku}"},
-                   "headers": {"Authorization": "Bearer ${token}", "x-shopper": "${visit}"}}},
-      {"name": "checkout", "target_ms": 150, "keep": {"order": "id"},
-       "request": {"method": "POST", "path": "/orders",
-                   "body": {"cart": "${cart}", "shopper": "${visit}"},
-                   "headers": {"Authorization": "Bearer ${token}"}}}
-    ],
-    "cancel": {"method": "POST", "path": "/orders/${order}/cancel",
-               "headers": {"Authorization": "Bearer ${token}"}},
-    "visits_per_minute": {"min": 1200, "start": 1200, "max": 1200},
-    "level": {"warm_up_s": 1, "measure_s": 3},
-    "timeout_ms": 5000
-  }
+const signing_in = `
+  {"steps.login":
+     {"name": "login", "sign_in": true, "target_ms": 150, "keep": {"token": "token"},
+      "request": {"method": "POST", "path": "/login",
+                  "body": {"email": "${email}", "password": "${password}", "shopper": "${visit}"}}},
+   "steps.cart.request.headers.Authorization": "Bearer ${token}",
+   "steps.add.request.headers.Authorization": "Bearer ${token}",
+   "steps.add.request.body": {"sku": "${sku}"},
+   "steps.checkout.request.headers.Authorization": "Bearer ${token}",
+   "cancel.headers.Authorization": "Bearer ${token}"}
   `
 
 fn emails(count: Size) -> List<Text> { List.filled_by(count, number => "user{number}") }
 
-fn with_members(members: [Text], scene: fn()) {
-  with_plan(member_plan, () => {
+// A short level, whose steps are login, cart, add and checkout.
+fn with_members(members: [Text], changes: Str = `{}`, scene: fn()) {
+  with_plan(short_level, () => {
+    change_plan(signing_in)
+    change_plan(changes)
     Peers.has_members = true
     write_file("accounts.csv", accounts_csv(members))
     scene()
@@ -1460,8 +1445,7 @@ const no_account = "{not_generated} no account was free"
 
 test "a level ends once no account is free, and names max_open_visits if that runs out too" {
   (room, line) = each((3, no_account), (2, crowded))
-  with_members(emails(2), () => {
-    edit_plan(`"level"`, "\"worker\":\{\"max_open_visits\":{room}\},\"level\"")
+  with_members(emails(2), "\{\"worker.max_open_visits\": {room}\}", () => {
     Peers.slowdowns = [Slowdown { step: "add", delay: 120ms }]
     expect_shortfall(run_capacity("search"), line, may_serve_more)
     expect arrivals(1).size == 2
@@ -1469,8 +1453,7 @@ test "a level ends once no account is free, and names max_open_visits if that ru
 }
 
 test "the accounts of visits that were cut short are free for the next level" {
-  with_members(emails(2), () => {
-    edit_plan(`"min":1200`, `"min":600`)
+  with_members(emails(2), `{"visits_per_minute.min": 600}`, () => {
     Peers.slowdowns = [Slowdown { step: "add", delay: 120ms }]
     expect lines_with(run_capacity("search"), "Level").first_items(2)
       == [no_account, "Level 2, 600 visits a minute: passed"]
@@ -1489,7 +1472,7 @@ test "a store that hangs until no account is free isn't said to serve more" {
 test "a visit that fails gives its account back" {
   with_members(emails(2), () => {
     write_file("accounts.csv", accounts_csv(emails(2)).replace("password-user0", "wrong"))
-    edit_plan(`"level"`, `"heavy_errors":{"min_requests":999},"level"`)
+    change_plan(`{"heavy_errors.min_requests": 999}`)
     expect row(run_capacity("search"), "login") is [60, 30, 0, ..]
   })
 }
@@ -1522,7 +1505,7 @@ test "accounts that can't be read, or that the plan needs and doesn't get, are r
     ("--accounts accounts.csv", "accounts.csv: "),
     ("", "plan.json: step login uses email"),
   )
-  with_plan(member_plan, () => {
+  with_plan(signing_in, () => {
     write_file("accounts.csv", concat([accounts_csv(["ann"]), [u8(0xe9)], ",a,b"]))
     run = run_command("{command_line("search")} {option}".trim())
     expect run.exit_code == 2 and run.stderr.starts_with("capacity: {message}")
@@ -1532,22 +1515,19 @@ test "accounts that can't be read, or that the plan needs and doesn't get, are r
 // ## Canceling as the customer
 
 test "a cancel has its own account's columns" {
-  with_plan(
-    `{"cancel": {"method": "POST", "path": "/orders/${order}/cancel?pw=${password}"}}`,
-    () => {
-      write_file("accounts.csv", "\u{feff}email,password\r\nann,\"a,\"\"b\"\"\"\r\nbob,pw-two\r\n")
-      command = "{command_line("cleanup")} --accounts accounts.csv"
-      expect run_command(command)
-        == CommandResult { stdout: "Canceled 0 test orders.\nNothing is left to clean up.\n" }
+  with_plan(`{"cancel.path": "/orders/${order}/cancel?pw=${password}"}`, () => {
+    write_file("accounts.csv", "\u{feff}email,password\r\nann,\"a,\"\"b\"\"\"\r\nbob,pw-two\r\n")
+    command = "{command_line("cleanup")} --accounts accounts.csv"
+    expect run_command(command)
+      == CommandResult { stdout: "Canceled 0 test orders.\nNothing is left to clean up.\n" }
 
-      Peers.open_orders.extend(["1", "2"])
-      write_file(list, listed("1", account: "bob") + listed("2", account: "ann"))
-      since = checkpoint()
-      expect run_command(command).exit_code == 0
-      expect since.outgoing_calls("POST /orders/1/cancel?pw=pw-two").size == 1
-      expect since.outgoing_calls("POST /orders/2/cancel?pw=a%2C%22b%22").size == 1
-    },
-  )
+    Peers.open_orders.extend(["1", "2"])
+    write_file(list, listed("1", account: "bob") + listed("2", account: "ann"))
+    since = checkpoint()
+    expect run_command(command).exit_code == 0
+    expect since.outgoing_calls("POST /orders/1/cancel?pw=pw-two").size == 1
+    expect since.outgoing_calls("POST /orders/2/cancel?pw=a%2C%22b%22").size == 1
+  })
 }
 
 test "an order whose account wasn't supplied stays listed, and isn't tried or waited for" {
@@ -1585,8 +1565,7 @@ fn list_orders_of(owners: [Text]) {
 }
 
 test "orders stay listed if their sign-in fails, even with a status that's listed" {
-  with_members(["ann", "bob"], () => {
-    edit_plan(`"level"`, `"already_canceled_statuses":[401],"level"`)
+  with_members(["ann", "bob"], `{"already_canceled_statuses": [401]}`, () => {
     write_file("accounts.csv", accounts_csv(["ann", "bob"]).replace("password-bob", "wrong"))
     list_orders_of(["ann", "ann", "bob", "bob", "bob"])
     expect run_capacity("cleanup") == CommandResult {
@@ -1605,9 +1584,8 @@ test "orders stay listed if their sign-in fails, even with a status that's liste
 }
 
 test "a sign-in isn't a cancel that has worked" {
-  with_members(["ann", "bob"], () => {
-    edit_plan(`"level"`, `"already_canceled_statuses":[404],"level"`)
-    edit_plan("/orders/", "/order/")
+  with_members(["ann", "bob"], `{"already_canceled_statuses": [404]}`, () => {
+    change_plan(wrong_cancel)
     list_orders_of(["ann", "ann", "bob", "bob", "bob"])
     expect run_capacity("cleanup") == nothing_canceled("5 placed and not canceled", not_believed)
   })
@@ -1673,9 +1651,9 @@ test "orders with no account share one sign-in, and each cancel has its own visi
     expect run_capacity("cleanup")
       == nothing_canceled("2 placed and not canceled", "Couldn't sign in for 2 orders.\n")
 
-    edit_plan(`${email}`, "ann")
-    edit_plan(`${password}`, "secret-password-ann")
-    edit_plan("/cancel", `/cancel?by=${visit}`)
+    change_plan(`{"steps.login.request.body.email": "ann"}`)
+    change_plan(`{"steps.login.request.body.password": "secret-password-ann"}`)
+    change_plan(`{"cancel.path": "/orders/${order}/cancel?by=${visit}"}`)
     since = checkpoint()
     expect run_capacity("cleanup").exit_code == 0 and logins() == ["ann"]
     for order in 0..2 {
@@ -1684,14 +1662,15 @@ test "orders with no account share one sign-in, and each cancel has its own visi
   })
 }
 
-const verify_step = `
-  {"name": "verify", "sign_in": true, "target_ms": 150, "keep": {"key": "key"},
-   "request": {"method": "POST", "path": "/verify", "headers": {"Authorization": "Bearer ${token}"}}}
+const verifying = `
+  {"steps.verify":
+     {"name": "verify", "sign_in": true, "target_ms": 150, "keep": {"key": "key"},
+      "request": {"method": "POST", "path": "/verify",
+                  "headers": {"Authorization": "Bearer ${token}"}}}}
   `
 
 test "a sign-in fails unless every step gets a 2xx with all that it keeps" {
-  with_members(["ann"], () => {
-    edit_plan(`{"name":"cart"`, verify_step + `,{"name":"cart"`)
+  with_members(["ann"], verifying, () => {
     list_orders_of(["ann"])
     expect run_capacity("cleanup").exit_code == 0
 
@@ -1723,8 +1702,7 @@ test "a sign-in that fails and later works isn't given as the reason" {
 }
 
 test "the line about signing in directly follows the count" {
-  with_members(["ann"], () => {
-    edit_plan(`"level"`, `"already_canceled_statuses":[404],"level"`)
+  with_members(["ann"], `{"already_canceled_statuses": [404]}`, () => {
     list_orders_of(["ann", "cy"])
     Peers.open_orders.clear()
     reasons = "Couldn't sign in for 1 order.\n{not_believed}"
@@ -1752,8 +1730,7 @@ test "whatever their status, a pass gives up on cancels or sign-ins that stall p
   status: StatusWithBody,
   is_sign_in: Bool,
 ) {
-  with_members(emails(20), () => {
-    edit_plan(`"level"`, `"already_canceled_statuses":[303,404,409],"level"`)
+  with_members(emails(20), `{"already_canceled_statuses": [303, 404, 409]}`, () => {
     list_orders_of(emails(20))
     path = if is_sign_in { "/login" } else { "/orders/" }
     set_peer_behavior("store", Behavior {
@@ -1784,15 +1761,19 @@ test "a sign-in that a signal stops hasn't failed" {
 // ## Secrets, and accounts under faults
 
 test "a secret that can't be sent isn't printed" {
-  (from, to, reason) = each(
-    (`/items`, `/${sku}/..`, `step add: /carts/${cart}/${sku}/.. isn't a valid path`),
-    (`/items`, `/${token}/..`, `step add: /carts/${cart}/${token}/.. isn't a valid path`),
-    (`/items`, `/${sku}%2F..`, "step add: "),
-    (`/items`, `/${sku} x`, "step add: "),
-    (`"x-shopper":"${visit}"`, `"x-shopper":"${password}\n"`, "step add: the x-shopper header's"),
+  (place, value, reason) = each(
+    ("path", `/carts/${cart}/${sku}/..`, `step add: /carts/${cart}/${sku}/.. isn't a valid path`),
+    (
+      "path",
+      `/carts/${cart}/${token}/..`,
+      `step add: /carts/${cart}/${token}/.. isn't a valid path`,
+    ),
+    ("path", `/carts/${cart}/${sku}%2F..`, "step add: "),
+    ("path", `/carts/${cart}/${sku} x`, "step add: "),
+    ("headers.x-shopper", `${password}` + "\n", "step add: the x-shopper header's"),
   )
   with_members(["ann"], () => {
-    edit_plan(from, to)
+    change_plan(json.encode(Map.of_pairs([("steps.add.request.{place}", Text(value))])))
     run = run_capacity("search")
     expect run.stdout.starts_with("Aborted: the trial visit failed at {reason}")
     expect not (run.stdout + run.stderr).contains("secret")
@@ -1811,14 +1792,11 @@ test "a list that's printed has its accounts, and no secret" {
   })
 }
 
-fn with_short_member_search(count: Size, scene: fn()) {
-  with_members(emails(count), () => {
-    edit_plan(`"min":1200`, `"max_levels":2,"min":600`)
-    edit_plan(`"warm_up_s":1,"measure_s":3`, `"warm_up_s":0,"measure_s":0.3`)
-    edit_plan(`"level"`, `"recovery":{"rest_s":0,"healthy_visits":1,"max_wait_s":5},"level"`)
-    scene()
-  })
-}
+const short_member_search = `
+  {"visits_per_minute": {"min": 600, "start": 1200, "max": 1200, "max_levels": 2},
+   "level": {"warm_up_s": 0, "measure_s": 0.3},
+   "recovery": {"rest_s": 0, "healthy_visits": 1, "max_wait_s": 5}}
+  `
 
 fn expect_listed_with_accounts(run: CommandResult) {
   expect_open_orders_listed()
@@ -1839,7 +1817,7 @@ test "visits that overlap, overtake or are cut short never share an account" (
   freeze_after: Tenths,
   freeze: Tenths,
 ) {
-  with_short_member_search(count, () => {
+  with_members(emails(count), short_member_search, () => {
     Peers.slowdowns = slowdowns.map(((step, from, delay)) => {
       Slowdown {
         step: step.name,
@@ -1857,7 +1835,7 @@ test "visits that overlap, overtake or are cut short never share an account" (
 
 // A power cut is left out, as above.
 test "whatever fails, every order is canceled or listed with its account, and no secret is shown" {
-  with_short_member_search(3, () => {
+  with_members(emails(3), short_member_search, () => {
     Peers.checkout_time = 90ms
     expect_listed_with_accounts(simulate(except: [:power_loss], () => run_capacity("search")))
     expect_listed_with_accounts(run_capacity("cleanup"))
