@@ -4,7 +4,7 @@ import server/scenarios {
   CommandResult, FakeResponse, PeerRequest, Peers, peer_address, run_command, set_peer, write_file,
 }
 import ./main
-import ./samples { plan_text }
+import ./samples { plan_text, with_changes }
 
 // Gives each step's requests these replies in turn, and then the last one again. A step with none
 // succeeds.
@@ -40,12 +40,13 @@ const aborted = "Aborted: the trial visit failed at"
 const nothing_found = "Best passing rate: none\nFirst step to suffer: none seen\n"
 const nothing_left = "Canceled 0 test orders.\nNothing is left to clean up.\n"
 
-// `changes` replaces members of the sample plan, and `more` follows the store's address.
-fn search(changes: Str = shop, more: Str = "", is_down: Bool = false) -> CommandResult {
+// `changes` are to the plan with the steps above, and `more` follows the store's address.
+fn search(changes: Str = `{}`, more: Str = "", is_down: Bool = false) -> CommandResult {
   sim.set_max_delay(0ms)
   store = peer_address("store")
+  plan = with_changes(plan_text(shop), changes)
   var run = CommandResult {}
-  scenarios.run(main.main, autostart: false, files: [("plan.json", plan_text(changes))], () => {
+  scenarios.run(main.main, autostart: false, files: [("plan.json", plan)], () => {
     write_file("accounts.csv", accounts_file)
     if is_down { set_peer("store", :down) }
     run = run_command("search plan.json --store {store}{more}")
@@ -227,17 +228,15 @@ const accounts_file = """
   fay@x,Z
   """
 
-const login = `
-  {"name": "login", "sign_in": true, "target_ms": 200, "keep": {"token": "token", "key": "key"},
-   "request": {"method": "POST", "path": "/login?as=${email}&pw=${password}"}}
+const signing_in = `
+  {"steps.login":
+     {"name": "login", "sign_in": true, "target_ms": 200, "keep": {"token": "token", "key": "key"},
+      "request": {"method": "POST", "path": "/login?as=${email}&pw=${password}"}},
+   "steps.add.request.path": "/carts/${cart}/items?t=${token}"}
   `
 
 // The last trial visit is cy's.
-fn search_signed_in() -> CommandResult {
-  plan =
-    shop.replace(`"steps": [`, `"steps": [` + login + ",").replace("/items", `/items?t=${token}`)
-  search(plan, " --accounts accounts.csv")
-}
+fn search_signed_in() -> CommandResult { search(signing_in, " --accounts accounts.csv") }
 
 fn logged_in(number: Int) -> FakeResponse {
   FakeResponse {
@@ -320,7 +319,7 @@ test "a cart's id that's also a cookie is still listed, and shown in an invalid 
     FakeResponse { headers: [("set-cookie", "cart=9f8e7d6c")], body: `{"id": "9f8e7d6c"}` },
   ]
   if each(true, false) {
-    expect failure_in(search(shop.replace("/items", "/a b")))
+    expect failure_in(search(`{"steps.add.request.path": "/carts/${cart}/a b"}`))
       == ["{aborted} step add: /carts/9f8e7d6c/a b isn't a valid path"]
   } else {
     Peers.replies["orders"] = [FakeResponse { status: 500 }]
@@ -336,6 +335,7 @@ test "a cart's id that's also a cookie is still listed, and shown in an invalid 
 test "a refused sign-in's reply is shown, without what the step keeps" {
   (status, body, shown) = each(
     (401, `{"error": "invalid_credentials"}`, `{"error": "invalid_credentials"}`),
+    (401, `{"error": "wrong password"}`, `{"error": "wrong password"}`),
     (403, `{"token": "t-1", "key": 77}`, `{"token": "***", "key": ***}`),
     (400, `{"token": "t\u002d1"}`, `{"token": "***"}`),
   )
@@ -343,29 +343,23 @@ test "a refused sign-in's reply is shown, without what the step keeps" {
   expect failure_in(search_signed_in())[2] == "  Reply: {shown}"
 }
 
-test "a sign-in's 200 is hidden whole, whether or not it seems to have a token" {
+test "a sign-in's reply is hidden whole if its status is below 400, whatever it holds" {
+  status = each(200, 302)
   body = each(
-    `{"access_token": "***", "user": "cy", "expires_in": 3600}`,
-    `{"data": {"tokens": ["Bearer ***"]}}`,
-    `{"token": "***", "token": "***", "key": 7}`,
-    `***`,
+    `{"access_token": "eyJh.bGci", "user": "cy", "expires_in": 3600}`,
+    `{"data": {"tokens": ["Bearer eyJh.bGci"]}}`,
+    `{"token": "eyJh.bGci", "token": "eyJh.bGci", "key": 7}`,
+    `Notice: undefined index {"token": "abc12345"}`,
+    `{"access": "JWT abc12345"}`,
+    `{"access": "abc12345"}`,
+    `eyJh.bGci`,
     `{"error": "wrong password", "state": "locked"}`,
     `<p>Please sign in</p>`,
-  )
-  Peers.replies["login"] = [FakeResponse { body: body.replace("***", "eyJh.bGci") }]
-  expect failure_in(search_signed_in())[2] == "  Reply: ***"
-}
-
-test "a sign-in's reply isn't shown if its status is below 400" {
-  (status, body, shown) = each(
-    (200, `Notice: undefined index {"token": "abc12345"}`, "***"),
-    (200, `{"access": "JWT abc12345"}`, "***"),
-    (302, `{"access": "abc12345"}`, "***"),
-    (302, "", "(empty)"),
-    (401, `{"error": "wrong password"}`, `{"error": "wrong password"}`),
+    "",
   )
   Peers.replies["login"] = [FakeResponse { status, body }]
-  expect failure_in(search_signed_in())[2] == "  Reply: {shown}"
+  expect failure_in(search_signed_in())[2]
+    == if body.is_empty() { "  Reply: (empty)" } else { "  Reply: ***" }
 }
 
 test "a password is hidden if a form's escapes are escaped again" {
