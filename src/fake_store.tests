@@ -5,8 +5,18 @@ import tls { Tls }
 import server/scenarios { FakeResponse, PeerRequest, Peers }
 import ./fake_members { Members }
 
-// In this part of the first level, the store takes this long over a step's requests.
-pub data Slowdown { step: Text, from: Duration = 0s, until: Duration = 1h, delay: Duration = 300ms }
+// For this stretch of time, the store takes `delay` longer over a step's requests.
+pub data Slowdown {
+  step: Text,
+  from: Duration = 0s,
+  until: Duration = 1h,
+  delay: Duration = 300ms,
+  origin: Moment? = none,  // what `from` and `until` count from, if not the first level's start
+}
+
+fn Slowdown.covers(self, at: Moment, level_start: Moment?) -> Bool {
+  (@origin else level_start) is some(origin) and @from <= at - origin < @until
+}
 
 pub shared data FakeStore {
   has_members: Bool = false,  // Its customers have to sign in.
@@ -15,7 +25,7 @@ pub shared data FakeStore {
   checkout_time: Duration = 0s,  // Checkouts take this long each, and wait in one line.
   slow_visits: List<Text> = [],  // Their carts take a second. They're named without the run's id.
   slowdowns: List<Slowdown> = [],
-  level_start: Moment? = none,  // when the first level's first visit browsed
+  level_start: Moment? = none,  // when the first level's first visit browsed or signed in
   busy_until: Moment = Moment.epoch(),
   arrivals: Map<Text, Moment> = Map(),  // when each visit began
   cart_owners: Map<Text, Text> = Map(),
@@ -106,9 +116,8 @@ fn FakeStore.finish(
 }
 
 fn FakeStore.slowed(self, step: Str, request: PeerRequest, response: FakeResponse) -> FakeResponse {
-  start = @level_start else return response
   slowdown = @slowdowns.first_where(slowdown => {
-    slowdown.step == step and slowdown.from <= request.at - start < slowdown.until
+    slowdown.step == step and slowdown.covers(request.at, @level_start)
   }) else return response
 
   FakeResponse { ..response, delay_ms: response.delay_ms + slowdown.delay.ms() }

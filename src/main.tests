@@ -1625,8 +1625,7 @@ test "a pass signs in once for each account, without pauses, and has at most 16 
     pause_before("login", 1h)
     list_orders_of(emails(40) + emails(40))
     start = Clock.now()
-    Peers.level_start = start
-    Peers.slowdowns = [Slowdown { step: "login" }, Slowdown { step: "cancel" }]
+    Peers.slowdowns = ["login", "cancel"].map(step => Slowdown { step, origin: start })
     expect run_capacity("cleanup").exit_code == 0 and Peers.open_orders.is_empty()
     expect logins().sorted() == emails(40).sorted()
     expect Peers.most_open == 16 and Clock.now() - start < 3s
@@ -1694,8 +1693,7 @@ test "a sign-in fails unless every step gets a 2xx with all that it keeps" {
 test "a sign-in that fails and later works isn't given as the reason" {
   with_members(["ann"], () => {
     list_orders_of(["ann"])
-    Peers.level_start = Clock.now()
-    Peers.slowdowns = [Slowdown { step: "login", until: 1s, delay: 1m }]
+    Peers.slowdowns = [Slowdown { step: "login", until: 1s, delay: 1m, origin: Clock.now() }]
     Peers.cancel_statuses["0"] = [500, 500]
     expect run_capacity("cleanup") == nothing_canceled("1 placed and not canceled")
   })
@@ -1713,10 +1711,9 @@ test "the line about signing in directly follows the count" {
 test "cleanup gives up on sign-ins that have hung, and still cancels for those that worked" {
   with_members(emails(100), () => {
     list_orders_of(emails(100))
-    Peers.level_start = Clock.now()
     Peers.slowdowns = [
-      Slowdown { step: "login", until: 200ms },
-      Slowdown { step: "login", delay: 1m },
+      Slowdown { step: "login", until: 200ms, origin: Clock.now() },
+      Slowdown { step: "login", delay: 1m, origin: Clock.now() },
     ]
     expect run_capacity("cleanup").stdout
       .starts_with("Canceled 16 test orders.\nCouldn't sign in for 84 orders.\n")
