@@ -4,7 +4,7 @@ import system { FakeDisk }
 import web { Http }
 import ./accounts { Accounts }
 import ./journal { Journal, Orders }
-import ./samples { sample_plan }
+import ./support/samples { sample_plan }
 
 with Fs, Disk, FileInfo, FileControl = FakeDisk.new()
 

@@ -1,61 +1,33 @@
 // These tests run the real main against a fake store, on a simulated network, disk and clock.
 import json
-import sim
 import tls { Tls }
 import unix
 import server/scenarios {
-  Behavior, CommandResult, FakeResponse, HostProcess, Peers, checkpoint, peer_address, read_file,
-  remove_file, run_command, set_peer, set_peer_behavior, set_disk_fault, start_command, main_host,
-  wait, write_file,
+  Behavior, CommandResult, Peers, checkpoint, main_host, read_file, remove_file, run_command,
+  set_disk_fault, set_peer, set_peer_behavior, start_command, wait, write_file,
 }
-import ./fake_members { accounts_csv }
-import ./fake_store { FakeStore, HangingTls, Slowdown }
-import ./orders { Entry }
-import ./samples { plan_text, with_changes }
+import ./orders
+import ./support/fake_members { accounts_csv }
+import ./support/fake_store { FakeStore, HangingTls, Slowdown }
+import ./support/harness {
+  StepName, Tenths, arrivals, change_plan, checkout_responds, command_line, emails, logins,
+  one_busy_level, pause_before, run_capacity, search_with, signing_in, ten_a_second,
+  with_four_steps, with_members, with_one_level, with_plan, wrong_cancel,
+}
+import ./support/lists {
+  expect_open_orders_listed, list, list_orders, list_orders_of, listed, listed_entries,
+}
+import ./support/reports {
+  crowded, expect_shortfall, lines_with, may_be_the_limit, may_serve_more, not_believed,
+  not_generated, nothing_canceled, row,
+}
+import ./support/samples { plan_text }
 import ./template { text_of }
 
 with scenarios
 with Peers = FakeStore {}
 
-const list = "test-orders/cleanup.jsonl"
-
-// `changes` are to the sample plan, as `samples.with_changes` takes them.
-fn with_plan(changes: Str = `{}`, scene: fn()) {
-  sim.set_max_delay(0ms)
-  _ = peer_address("store")
-  scenarios.run(main, autostart: false, files: [("plan.json", plan_text(changes))], scene)
-}
-
-fn change_plan(changes: Str) {
-  write_file("plan.json", with_changes(read_file("plan.json") else panic("no plan"), changes))
-}
-
-fn command_line(command: Str) -> Text {
-  accounts = if Peers.has_members { " --accounts accounts.csv" } else { "" }
-  "{command} plan.json --store {peer_address("store")}{accounts}"
-}
-
-fn run_capacity(command: Str) -> CommandResult { run_command(command_line(command)) }
-
 // ## Cleanup
-
-fn listed(
-  order: Str,
-  state: orders.State = :placed,
-  store: Text? = none,
-  account: Text? = none,
-  checkout: Text? = none,
-) -> Text {
-  values: Map<Text, json.RawJson> = Map.of_pairs([("order", json.encode_raw(order))])
-  Entry {
-    state,
-    store: store else peer_address("store"),
-    visit: "old-{order}",
-    account,
-    checkout,
-    values,
-  }.line()
-}
 
 test "cleanup cancels this store's placed orders, and leaves the rest listed" {
   with_plan(() => {
@@ -90,24 +62,6 @@ test "an order stays listed until the store confirms its cancellation" {
       == CommandResult { stdout: "Canceled 1 test order.\nNothing is left to clean up.\n" }
     expect read_file(list) == "" and Peers.open_orders.is_empty()
   })
-}
-
-// Lists this many placed orders, and returns their ids.
-fn list_orders(count: Size) -> List<Text> {
-  ids = List.filled_by(count, order => "{order}")
-  write_file(list, ids.map(order => listed(order)).join(""))
-  ids
-}
-
-const wrong_cancel = `{"cancel.path": "/order/${order}/cancel"}`
-const not_believed = "No cancel has worked, so already_canceled_statuses wasn't believed.\n"
-
-// What `cleanup` ends with when it has canceled nothing, and leaves one kind of line on the list.
-fn nothing_canceled(left: Str, reason: Str = "") -> CommandResult {
-  CommandResult {
-    exit_code: 4,
-    stdout: "Canceled 0 test orders.\n{reason}Left for cleanup, in {list}:\n  {left}\n",
-  }
 }
 
 test "cleanup doesn't take a wrong path's 404 to mean that the orders have gone" {
@@ -325,12 +279,6 @@ test "a bad plan or address is refused" {
 
 // ## Visits and their orders
 
-fn listed_entries() -> List<Entry> { orders.Book.parse(read_file(list) else "").entries.values() }
-
-fn checkout_responds(status: Int, body: Str) {
-  Peers.checkout_response = FakeResponse { status, body }
-}
-
 test "a script that doesn't work is reported, and not run at load" {
   with_plan(() => {
     set_peer_behavior("store", Behavior { path: "/carts", body: `{"id": "c1"}` })
@@ -459,37 +407,6 @@ test "a visit starts with no cookies and sends those that it's given, and a canc
 
 // ## One level
 
-// The level has 4 visits of warm-up and then 10 measured ones, half a second apart.
-fn with_one_level(changes: Str = `{}`, scene: fn()) {
-  with_plan(`{"visits_per_minute": {"min": 120, "start": 120, "max": 120}}`, () => {
-    change_plan(changes)
-    scene()
-  })
-}
-
-// Runs a search, and does something else this long after it starts.
-fn search_with(after: Duration, event: fn(HostProcess)) -> CommandResult {
-  process = start_command(command_line("search"))
-  wait(after)
-  event(process)
-  exit_code = process.wait_for_exit(1h) else panic("the search never ended")
-  CommandResult { exit_code, stdout: process.stdout(), stderr: process.stderr() }
-}
-
-// When each visit of a level reached the store.
-fn arrivals(level: Int) -> List<Moment> {
-  Peers.arrivals.filter_map((visit, at) => {
-    if visit.split('-').get(1) == "{level}" { at } else { none }
-  })
-}
-
-// The numbers in the first row about a step: its requests, failures and timeouts, and then the
-// median, the longest, the percentile and the target in milliseconds.
-fn row(run: CommandResult, step: Str) -> List<Int> {
-  line = run.stdout.lines().first_where(line => line.starts_with("  {step} ")) else panic("no row")
-  line.words().filter_map(word => word.to_int())
-}
-
 test "a level reports each step's delays, without the warm-up or the pauses" {
   with_one_level(() => {
     Peers.checkout_time = 300ms
@@ -515,11 +432,6 @@ test "visits keep to the timetable while the store times out, and the timeouts a
     for visit, time in times { expect (time - times[0] - 500ms * visit).abs() <= 2ms }
   })
 }
-
-const one_busy_level = `
-  {"visits_per_minute": {"min": 1200, "start": 1200, "max": 1200},
-   "heavy_errors": {"min_requests": 999}}
-  `
 
 test "every visit still connects while the store's TLS handshakes time out"
     with Tls = HangingTls { from: Clock.now() + 1s } {
@@ -636,35 +548,6 @@ test "a level doesn't pass if a request couldn't be sent" {
 
 // ## Which step is named
 
-// Visits are 50 ms apart, with no pauses, and each step's target is 150 ms. The level has 20 visits
-// of warm-up, and 60 measured ones.
-const short_level = `
-  {"steps.cart.target_ms": 150,
-   "steps.add.target_ms": 150,
-   "steps.add.pause_ms": 0,
-   "steps.checkout.target_ms": 150,
-   "visits_per_minute": {"min": 1200, "start": 1200, "max": 1200},
-   "level": {"warm_up_s": 1, "measure_s": 3},
-   "timeout_ms": 5000}
-  `
-
-const browsing = `
-  {"steps.browse": {"name": "browse", "target_ms": 150, "request": {"path": "/products/${visit}"}}}
-  `
-
-// A short level, whose steps are browse, cart, add and checkout.
-fn with_four_steps(changes: Str = `{}`, scene: fn()) {
-  with_plan(short_level, () => {
-    change_plan(browsing)
-    change_plan(changes)
-    scene()
-  })
-}
-
-fn pause_before(step: Str, pause: Duration) {
-  change_plan("\{\"steps.{step}.pause_ms\": {pause.ms()}\}")
-}
-
 const late_checkout =
   `{"level": {"warm_up_s": 5, "measure_s": 10}, "steps.checkout.pause_ms": 5000}`
 
@@ -696,9 +579,6 @@ test "a step that was only slow for visits that aren't measured is never blamed"
   })
 }
 
-type StepName = browse | cart | add | checkout
-type Tenths = Int where 0 <= it <= 20
-
 test "wherever the pause is, the first step to slow down in the measuring time is named" (
   paused: StepName,
   pause: Tenths,
@@ -718,19 +598,6 @@ test "wherever the pause is, the first step to slow down in the measuring time i
     ]
     expect_first_to_suffer(run_capacity("search"), first.name)
   })
-}
-
-const not_generated = "Level 1, 1,200 visits a minute: not generated in full, as"
-const crowded = "{not_generated} the worker reached max_open_visits"
-const may_serve_more = "The store may serve more: 1,200 visits a minute wasn't generated in full."
-
-fn may_be_the_limit(step: Str) -> Text {
-  "The store may be the limit: {step} had overdue requests at 1,200 visits a minute."
-}
-
-fn expect_shortfall(run: CommandResult, level_line: Str, hint: Str) {
-  expect lines_with(run, "Level") == [level_line] and lines_with(run, "The store") == [hint]
-  expect run.stdout.contains("Best passing rate: none\nFirst step to suffer: none seen\n")
 }
 
 test "a store that hangs until the worker has no room isn't said to serve more" {
@@ -810,10 +677,6 @@ test "overdue requests are counted if descriptors run out, but not if a request 
 }
 
 // ## A whole search
-
-fn lines_with(run: CommandResult, prefix: Str) -> List<Text> {
-  run.stdout.lines().filter_map(line => if line.starts_with(prefix) { Text(line) } else { none })
-}
 
 test "it homes in on the rate that the store can serve" {
   with_plan(() => {
@@ -1127,12 +990,6 @@ const short_search = `
    "recovery": {"rest_s": 0, "healthy_visits": 1, "max_wait_s": 5}}
   `
 
-fn expect_open_orders_listed() {
-  wait(1m)  // A checkout may take effect long after it was sent.
-  listed_carts = listed_entries().filter_map(entry => entry.values.get("cart").map(text_of))
-  for order in Peers.open_orders { expect listed_carts.has(Peers.order_carts[order]) }
-}
-
 test "with a flaky store, every order is canceled or listed" (percent: u8) {
   with_plan(short_search, () => {
     Peers.checkout_time = 300ms
@@ -1156,13 +1013,6 @@ test "whatever fails, every order is canceled or listed" {
 }
 
 // ## Plans that share a list
-
-// A visit starts every 100 ms, and places its order 100 ms later.
-const ten_a_second = `
-  {"visits_per_minute": {"min": 600, "start": 600, "max": 600},
-   "level": {"warm_up_s": 0, "measure_s": 5},
-   "timeout_ms": 1000}
-  `
 
 // Has the plan place and cancel its orders below this path.
 fn order_at(path: Str) {
@@ -1400,33 +1250,6 @@ test "a list that's edited during a level still has every order after a kill" {
 
 // ## Accounts
 
-const signing_in = `
-  {"steps.login":
-     {"name": "login", "sign_in": true, "target_ms": 150, "keep": {"token": "token"},
-      "request": {"method": "POST", "path": "/login",
-                  "body": {"email": "${email}", "password": "${password}", "shopper": "${visit}"}}},
-   "steps.cart.request.headers.Authorization": "Bearer ${token}",
-   "steps.add.request.headers.Authorization": "Bearer ${token}",
-   "steps.add.request.body": {"sku": "${sku}"},
-   "steps.checkout.request.headers.Authorization": "Bearer ${token}",
-   "cancel.headers.Authorization": "Bearer ${token}"}
-  `
-
-fn emails(count: Size) -> List<Text> { List.filled_by(count, number => "user{number}") }
-
-// A short level, whose steps are login, cart, add and checkout.
-fn with_members(members: [Text], changes: Str = `{}`, scene: fn()) {
-  with_plan(short_level, () => {
-    change_plan(signing_in)
-    change_plan(changes)
-    Peers.has_members = true
-    write_file("accounts.csv", accounts_csv(members))
-    scene()
-  })
-}
-
-fn logins() -> List<Text> { Peers.members.logins.map(login => login.email) }
-
 // The fake store checks each add's sku.
 test "each visit shops as the account that's been free longest" {
   with_members(emails(20), () => {
@@ -1550,18 +1373,6 @@ test "a missing account isn't given as the reason for an order that wouldn't hav
     write_file(list, listed("7", store: store, account: "cy"))
     expect run_capacity("cleanup") == nothing_canceled("1 placed and not canceled")
   })
-}
-
-// Lists an open order for each of these owners.
-fn list_orders_of(owners: [Text]) {
-  var lines = ""
-  for order, owner in owners {
-    Peers.open_orders.add("{order}")
-    Peers.members.order_owners["{order}"] = owner
-    lines.add(listed("{order}", account: owner))
-  }
-
-  write_file(list, lines)
 }
 
 test "orders stay listed if their sign-in fails, even with a status that's listed" {

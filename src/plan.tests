@@ -1,4 +1,4 @@
-import ./samples { plan_text, sample_plan }
+import ./support/samples { plan_text, sample_plan }
 
 // Why the sample plan is refused with these changes.
 fn refusal(changes: Str) -> Text {

@@ -1,4 +1,4 @@
-import ./samples { sample_plan }
+import ./support/samples { sample_plan }
 import ./search { Rate }
 import ./tally { Overdue }
 

@@ -1,4 +1,4 @@
-import ./samples { sample_plan }
+import ./support/samples { sample_plan }
 
 fn repeated(count: Size, step: Size, delay: Duration, outcome: Outcome = :ok) -> List<Sample> {
   List.filled(count, Sample { step, delay, outcome })

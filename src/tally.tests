@@ -1,4 +1,4 @@
-import ./samples { sample_plan }
+import ./support/samples { sample_plan }
 import ./statistics { Outcome }
 
 // Visits 0 to 3 are the warm-up, and 4 to 13 are measured.

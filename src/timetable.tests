@@ -1,4 +1,4 @@
-import ./samples { plan_text, sample_plan }
+import ./support/samples { plan_text, sample_plan }
 
 test "visits are evenly spaced, and measured only after the warm-up" {
   timetable = Timetable(sample_plan(), 120)

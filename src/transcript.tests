@@ -4,7 +4,7 @@ import server/scenarios {
   CommandResult, FakeResponse, PeerRequest, Peers, peer_address, run_command, set_peer, write_file,
 }
 import ./main
-import ./samples { plan_text, with_changes }
+import ./support/samples { plan_text, with_changes }
 
 // Gives each step's requests these replies in turn, and then the last one again. A step with none
 // succeeds.

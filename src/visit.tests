@@ -1,7 +1,7 @@
 import system { FakeDisk }
 import web { Http }
 import ./journal { Journal }
-import ./samples { sample_plan }
+import ./support/samples { sample_plan }
 
 with Fs, Disk, FileInfo, FileControl = FakeDisk.new()
 

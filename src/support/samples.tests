@@ -1,6 +1,6 @@
 // A plan that the other tests share, and the one way in which they vary it.
 import json { RawJson }
-import ./plan { Plan }
+import ../plan { Plan }
 
 const shop = `
   {
