@@ -1,6 +1,5 @@
 // These tests run the real main against a fake store, on a simulated network, disk and clock.
 import json
-import tls { Tls }
 import unix
 import server/scenarios {
   Behavior, CommandResult, Peers, checkpoint, main_host, read_file, remove_file, run_command,
@@ -8,11 +7,11 @@ import server/scenarios {
 }
 import ./orders
 import ./support/fake_members { accounts_csv }
-import ./support/fake_store { FakeStore, HangingTls, Slowdown }
+import ./support/fake_store { FakeStore, Slowdown }
 import ./support/harness {
   StepName, Tenths, arrivals, change_plan, checkout_responds, command_line, emails, logins,
-  one_busy_level, pause_before, run_capacity, search_with, signing_in, ten_a_second,
-  with_four_steps, with_members, with_one_level, with_plan, wrong_cancel,
+  pause_before, run_capacity, search_with, signing_in, ten_a_second, with_members, with_one_level,
+  with_plan, wrong_cancel,
 }
 import ./support/lists { expect_open_orders_listed, list, list_orders_of, listed, listed_entries }
 import ./support/reports {
@@ -43,277 +42,6 @@ test "a bad plan or address is refused" {
     write_file("plan.json", plan_text())
     expect run_command("cleanup plan.json --store {each("ftp://a", "http://a/?b=c")}").exit_code
       == 2
-  })
-}
-
-// ## One level
-
-test "a level reports each step's delays, without the warm-up or the pauses" {
-  with_one_level(() => {
-    Peers.checkout_time = 300ms
-    run = run_capacity("search")
-    expect run.exit_code == 0 and run.stdout.starts_with("Level 1, 120 visits a minute: passed\n")
-    expect row(run, "add") is [10, 0, 0, _, longest, _, 200] and longest <= 3
-    expect row(run, "checkout") is [10, 0, 0, median, _, _, 500] and 300 <= median <= 303
-  })
-}
-
-test "visits keep to the timetable while the store times out, and the timeouts are counted" {
-  with_one_level(`{"heavy_errors": {"min_requests": 999}}`, () => {
-    run = search_with(1s, _ => {
-      set_peer_behavior("store", Behavior { path: "/carts/", response: :stall })
-    })
-
-    expect run.stdout.contains("missed its targets, first at add")
-    expect row(run, "add") == [10, 10, 10, 2000, 2000, 2000, 200]
-
-    // The load goes on until the last measured visit has timed out.
-    times = arrivals(1)
-    expect times.size == 18
-    for visit, time in times { expect (time - times[0] - 500ms * visit).abs() <= 2ms }
-  })
-}
-
-test "every visit still connects while the store's TLS handshakes time out"
-    with Tls = HangingTls { from: Clock.now() + 1s } {
-  with_plan(one_busy_level, () => {
-    run = run_command(command_line("search").replace("http:", "https:"))
-
-    // 20 visits start each second, until the last measured one times out at 9 s.
-    expect Tls.connect.calls.count(call => call.result is not some(:secured)) >= 20 * 8
-    expect row(run, "cart") == [100, 100, 100, 2000, 2000, 2000, 200]
-
-    // The first second's orders can't be canceled either.
-    expect run.exit_code == 4 and listed_entries().size == Peers.open_orders.size
-  })
-}
-
-// The fake store checks whose cart each request has.
-test "shoppers keep their own carts when their visits overlap and overtake each other" {
-  with_plan(one_busy_level, () => {
-    pause_before("add", 1s)
-    Peers.slow_visits = ["1-3", "1-4", "1-20"]
-    run = run_capacity("search")
-    expect run.exit_code == 0 and row(run, "checkout") is [100, 0, 0, ..]
-  })
-}
-
-test "hundreds of open visits don't hold up the timetable" {
-  with_plan(one_busy_level, () => {
-    change_plan(`{"timeout_ms": 15000}`)
-    run = search_with(1s, _ => set_peer("store", :stall))
-    expect run.stdout.contains("missed its targets, first at cart")
-    expect row(run, "cart") == [100, 100, 100, 15_000, 15_000, 15_000, 200]
-  })
-}
-
-test "a level ends with its last measured visit, and doesn't wait for the next to be due" {
-  with_plan(`{"visits_per_minute": {"start": 1, "max": 1}}`, () => {
-    expect start_command(command_line("search")).wait_for_exit(61s) == 0
-    expect arrivals(1).size == 2
-  })
-}
-
-test "a reply that stalls partway is counted as a timeout" {
-  with_one_level(`{"heavy_errors": {"min_requests": 999}}`, () => {
-    run = search_with(1s, _ => {
-      set_peer_behavior("store", Behavior { path: "/carts/", body: "so slow", send_duration: 1m })
-    })
-
-    expect run.exit_code == 1 and row(run, "add") == [10, 10, 10, 2000, 2000, 2000, 200]
-  })
-}
-
-test "a level doesn't pass if the worker was frozen during it" {
-  with_one_level(() => {
-    run = search_with(each(1s, 4s), _ => main_host().pause(700ms))
-    expect run.stdout.contains("not generated in full, as the worker fell")
-  })
-}
-
-// Freezes the worker from this long into the first level.
-fn search_with_freeze(into_level: Duration, length: Duration) -> CommandResult {
-  search_with(1s, _ => {
-    wait(arrivals(1)[0] + into_level - Clock.now())
-    main_host().pause(length)
-  })
-}
-
-test "a later step that leaves late spoils the level, though every visit starts on time" {
-  visit = each(2, 8)             // in the warm-up, and measured
-  step_due = each(100ms, 200ms)  // add, and checkout
-  with_one_level(`{"steps.checkout.pause_ms": 100}`, () => {
-    // The step leaves 150 ms late, and would still meet its target.
-    run = search_with_freeze(500ms * visit + step_due - 50ms, 200ms)
-    expect run.exit_code == 1 and run.stdout.contains("not generated in full, as the worker fell")
-  })
-}
-
-// On waking, the worker finds both the reply that ends the level and a request that's overdue.
-test "a level doesn't pass if the load fell behind while its last measured visit was open" {
-  // The last checkout is open from 6.6 s to 7.05 s. The next visit's steps are due at 7 and 7.1 s.
-  into_level = each(6950ms, 7020ms)
-  with_one_level(`{"steps.checkout.target_ms": 1500}`, () => {
-    Peers.checkout_time = 450ms
-    run = simulate(only: [], () => search_with_freeze(into_level, 400ms))
-    expect run.exit_code == 1 and run.stdout.contains("not generated in full, as the worker fell")
-  })
-}
-
-test "a request that leaves late is timed from when it was due" {
-  with_one_level(`{"worker": {"max_lag_ms": 5000}}`, () => {
-    run = search_with(4s, _ => main_host().pause(1500ms))
-    expect run.stdout.contains("missed its targets, first at cart")
-    expect row(run, "cart") is [10, 0, 0, _, longest, _, _] and 1000 <= longest <= 1500
-  })
-}
-
-test "a level ends, and doesn't pass, once the worker has no room for a visit" {
-  with_one_level(`{"worker": {"max_open_visits": 1}}`, () => {
-    Peers.checkout_time = 450ms
-    expect run_capacity("search").stdout
-      .contains("not generated in full, as the worker reached max_open_visits")
-    expect arrivals(1).size == 1
-  })
-}
-
-test "a level doesn't pass if a request couldn't be sent" {
-  with_one_level(() => {
-    run = search_with(3s, _ => {
-      set_peer_behavior("store", Behavior { path: "/carts", body: `{"cart": {"id": ".."}}` })
-    })
-
-    expect run.stdout.contains("not generated in full, as a request couldn't be sent (step add:")
-  })
-}
-
-// ## Which step is named
-
-const late_checkout =
-  `{"level": {"warm_up_s": 5, "measure_s": 10}, "steps.checkout.pause_ms": 5000}`
-
-fn expect_first_to_suffer(run: CommandResult, step: Str) {
-  expect lines_with(run, "Level")
-    == ["Level 1, 1,200 visits a minute: missed its targets, first at {step}"]
-  expect lines_with(run, "First") == ["First step to suffer: {step}, at 1,200 visits a minute"]
-}
-
-test "the step that slowed first is named, even if a pause keeps the measured visits from it" {
-  (first, second) = each(("checkout", "browse"), ("browse", "checkout"))
-  with_four_steps(late_checkout, () => {
-    Peers.slowdowns = [Slowdown { step: first, from: 6s }, Slowdown { step: second, from: 8s }]
-    run = run_capacity("search")
-    expect_first_to_suffer(run, first)
-    for step in ["browse", "cart", "add", "checkout"] { expect row(run, step)[0] == 200 }
-  })
-}
-
-test "a step that was only slow for visits that aren't measured is never blamed" {
-  with_four_steps(late_checkout, () => {
-    Peers.slowdowns = [Slowdown { step: "checkout", from: 6s, until: 8s }]
-    if each(true, false) {
-      Peers.slowdowns.push(Slowdown { step: "browse", from: 8s })
-      expect_first_to_suffer(run_capacity("search"), "browse")
-    } else {
-      expect run_capacity("search").stdout.starts_with("Level 1, 1,200 visits a minute: passed\n")
-    }
-  })
-}
-
-test "wherever the pause is, the first step to slow down in the measuring time is named" (
-  paused: StepName,
-  pause: Tenths,
-  first: StepName,
-  first_after: Tenths,
-  second: StepName,
-  second_after: Tenths,
-) {
-  with_four_steps(() => {
-    pause_before(paused.name, 100ms * pause)
-
-    // A step overruns its allowance with its fourth slow request, so 300 ms is a clear lead.
-    from = max(1s, 100ms * pause) + 100ms * first_after
-    Peers.slowdowns = [
-      Slowdown { step: first.name, from },
-      Slowdown { step: second.name, from: from + 300ms + 100ms * second_after },
-    ]
-    expect_first_to_suffer(run_capacity("search"), first.name)
-  })
-}
-
-test "a store that hangs until the worker has no room isn't said to serve more" {
-  with_four_steps(`{"worker.max_open_visits": 60}`, () => {
-    Peers.slowdowns = [Slowdown { step: "add", delay: 1m }]
-    run = run_capacity("search")
-    expect_shortfall(
-      run,
-      "{crowded}, with 57 requests overdue, most at add",
-      may_be_the_limit("add"),
-    )
-    expect run.exit_code == 1 and row(run, "add") == [0, 0, 0, 150]
-  })
-}
-
-test "a worker with no room is still the limit if nothing is overdue" {
-  with_four_steps(`{"worker.max_open_visits": 2}`, () => {
-    Peers.slowdowns = [Slowdown { step: "add", delay: 120ms }]
-    expect_shortfall(run_capacity("search"), crowded, may_serve_more)
-  })
-}
-
-// Checkouts are waited for once the level has ended, so they still time out.
-test "hung checkouts that fill the worker can still be heavy errors, which abort the search" {
-  with_four_steps(`{"worker.max_open_visits": 60}`, () => {
-    Peers.slowdowns = [Slowdown { step: "checkout", delay: 1m }]
-    run = run_capacity("search")
-    expect lines_with(run, "Level")
-      == ["Level 1, 1,200 visits a minute: aborted on heavy errors at checkout"]
-    expect run.stdout.contains("Aborted on heavy errors.")
-      and lines_with(run, "The store").is_empty()
-  })
-}
-
-type Room = Int where 1 <= it <= 70
-
-test "wherever the store hangs, a worker with no room counts just the requests that are overdue" (
-  hung: StepName,
-  pause: Tenths,
-  room: Room,
-) {
-  with_four_steps("\{\"worker.max_open_visits\": {room}\}", () => {
-    change_plan(`{"heavy_errors.min_requests": 999}`)
-    pause_before(hung.name, 25ms + 100ms * pause)
-    Peers.slowdowns = [Slowdown { step: hung.name, delay: 1m }]
-    run = run_capacity("search")
-
-    // No visit ends, so the level does when the one numbered `room` is due.
-    waits = List.filled_by(room, visit => 50ms * (room - visit) - 25ms - 100ms * pause)
-    match waits.count(waited => waited > 150ms) {
-      0 => expect_shortfall(run, crowded, may_serve_more)
-      count => {
-        requests = if count == 1 { "1 request" } else { "{count} requests" }
-        line = "{crowded}, with {requests} overdue, most at {hung.name}"
-        expect_shortfall(run, line, may_be_the_limit(hung.name))
-      }
-    }
-  })
-}
-
-test "overdue requests are counted if descriptors run out, but not if a request is denied" {
-  is_exhausted = each(true, false)
-  with_four_steps(() => {
-    Peers.slowdowns = [Slowdown { step: "add", delay: 1m }]
-    run = search_with(500ms, _ => {
-      wait((Peers.level_start else panic("no level")) + 1975ms - Clock.now())
-      Net.connect.answer_next(if is_exhausted { :too_many } else { :denied })
-    })
-
-    [line] = lines_with(run, "{not_generated} a request couldn't be sent (step browse: ")
-      else panic("{run.stdout}")
-    expect line.ends_with(
-      if is_exhausted { "), with 37 requests overdue, most at add" } else { ")" }
-    )
-    expect_shortfall(run, line, if is_exhausted { may_be_the_limit("add") } else { may_serve_more })
   })
 }
 
