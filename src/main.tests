@@ -22,6 +22,23 @@ test "--orders chooses the list" {
   })
 }
 
+test "the report names the list that --orders chose, and a slash may end the store's address" {
+  with_plan(() => {
+    write_file(list, listed("1", :unconfirmed))
+    write_file("spring/cleanup.jsonl", listed("2", checkout: "POST /preorders"))
+    expect run_command("{command_line("cleanup")}/ --orders spring") == CommandResult {
+      exit_code: 4,
+      stdout: """
+        Canceled 0 test orders.
+        Skipped 1 order that another plan placed.
+        Left for cleanup, in spring/cleanup.jsonl:
+          1 placed and not canceled
+
+        """,
+    }
+  })
+}
+
 test "a second run can't use the same list at the same time" {
   with_one_level(() => {
     first = search_with(3s, _ => {
@@ -41,6 +58,15 @@ test "a bad plan or address is refused" {
     write_file("plan.json", plan_text())
     expect run_command("cleanup plan.json --store {each("ftp://a", "http://a/?b=c")}").exit_code
       == 2
+  })
+}
+
+test "a search is refused, with the reason, for a target at the timeout or a query in the address" {
+  (changes, query, reason) =
+    each((`{"timeout_ms": 200}`, "", "timeout_ms"), (`{}`, "/?shop=test", "query"))
+  with_plan(changes, () => {
+    run = run_command("{command_line("search")}{query}")
+    expect run.exit_code == 2 and run.stdout == "" and run.stderr.contains(reason)
   })
 }
 

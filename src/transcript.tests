@@ -250,6 +250,27 @@ test "a path has the account's id, and the names of its secrets" {
   expect failure_in(search_signed_in())[1] == `  Request: POST /login?as=cy%40x&pw=${password}`
 }
 
+// A change that adds a sign-in step, which keeps nothing.
+fn login_at(path: Str) -> Text {
+  request = "\"request\": \{\"method\": \"POST\", \"path\": \"{path}\"\}"
+  "\{\"steps.login\": \{\"name\": \"login\", \"sign_in\": true, \"target_ms\": 200, {request}\}\}"
+}
+
+test "a sign-in that can't reach the store is shown without its password or its fragment" {
+  changes = login_at(`/login?as=${email}&pw=${password}#top`)
+  run = search(changes, " --accounts accounts.csv", is_down: true)
+  expect run.exit_code == 3
+    and failure_in(run)
+      == ["{aborted} step login: {refused}", `  Request: POST /login?as=cy%40x&pw=${password}`]
+}
+
+test "an invalid path that has a secret is shown as the plan has it" {
+  path = `/login/${visit}/${email}/${password}/..`
+  run = search(login_at(path), " --accounts accounts.csv")
+  expect run.exit_code == 3
+    and failure_in(run) == ["{aborted} step login: {path} isn't a valid path"]
+}
+
 test "a kept value is filled in unless it holds a secret" {
   (id, shown) =
     each(("c3", "c3"), ("session-1", `${cart}`), ("of-token-1", `${cart}`), ("pw dee", `${cart}`))

@@ -229,6 +229,16 @@ test "after a signal, cleanup's list has just the orders that are still open" {
   })
 }
 
+test "a visit's last line decides, a blank one is skipped, and a torn one is reported" {
+  with_plan(() => {
+    later = listed("1", :cleared) + listed("2", :unconfirmed)
+    write_file(list, listed("1") + listed("2") + later + "\n" + `{"state": "pla`)
+    expect run_capacity("cleanup") == nothing_canceled(
+      "1 unconfirmed, to look up in the store\n  1 on damaged lines, to read by hand"
+    )
+  })
+}
+
 test "a damaged line alone is still something to clean up" {
   with_plan(() => {
     torn = concat([`{"visit":"`, [u8(0xc3)], "\n"])  // in the middle of a character
