@@ -95,7 +95,7 @@ pub fn Canceler.cancel_once(self, edit progress: Progress) {
   }
 
   // No order leaves the list in a run in which no cancel has worked.
-  claim before Orders.note(_) { (old progress).has_worked or some_cancel_worked() }
+  claim before Orders.append(_) { (old progress).has_worked or some_cancel_worked() }
   claim if progress.has_worked { (old progress).has_worked or some_cancel_worked() }
 
   // An order is only doubted after an answer to its own cancel.
@@ -260,7 +260,7 @@ fn Progress.add(edit self, entry: Entry, result: CancelResult) {
 }
 
 fn Progress.believe_doubted(edit self) {
-  claim before Orders.note(noted) { (old @doubted).has(noted.visit) }
+  claim before Orders.append(noted) { (old @doubted).has(noted.visit) }
 
   claim @doubted.is_empty()
 
@@ -281,7 +281,7 @@ fn Canceler.cancel(
   }
 
   // An order leaves the list only once the store has confirmed its cancellation.
-  claim before Orders.note(noted) {
+  claim before Orders.append(noted) {
     noted.visit == entry.visit
       and last Store.send(_, _, _) returned sent
       and sent.status() is some(status)

@@ -5,7 +5,7 @@ import tasks
 import ./orders { Book, Entry }
 
 pub shared port Orders = Journal {
-  note,
+  append,
   cancelable,
   book,
   contents,
@@ -25,10 +25,15 @@ pub type Journal {
   lock: FolderLock,
   listed: Book,
   file: ListFile,
-  was_edited: Bool = false,  // Somebody else has changed the file, and it's yet to be rewritten.
-  write_failure: Text? = none,
+  state: FileState = :current,
 }
-  claim every method except [note] { identical(@listed, old @listed) }
+  claim every method except [append] { identical(@listed, old @listed) }
+
+// Whether the file has the whole list. If it hasn't, only a rewrite mends that.
+type FileState =
+  | current
+  | edited        // Somebody else has changed it.
+  | failed(Text)  // It couldn't be written, for this reason.
 
 pub fn list_path(folder: Path) -> Path { "{folder}/cleanup.jsonl" }
 
@@ -84,35 +89,41 @@ fn ListFile.append(edit self, line: Str) -> Bool {
 // Lists an entry, and returns whether it reached the file. If it didn't, it's still listed in
 // memory. The file isn't synced, since that would hold up the timetable.
 pub fn note(entry: Entry) -> Bool {
-  claim last Orders.note(noted) returned _ and identical(noted, entry)
-  claim if result { Orders.note returned true or io.save returned _ }
+  claim last Orders.append(noted) returned _ and identical(noted, entry)
+  claim if result { Orders.append returned :current or io.save returned _ }
 
   tasks.uncanceled(forever, () => {
     // The task that finds an edit rewrites the file, and the others wait for it.
     _ = rewrite_ended.wait_until(() => not Orders.was_edited())
-    Orders.note(entry) or Orders.was_edited() and rewrite(durable: false)
+    match Orders.append(entry) {
+      :current => true
+      :edited => rewrite(durable: false)
+      :failed(_) => false
+    }
   })
 }
 
-fn Journal.note(edit self, take entry: Entry) -> Bool {
+// Lists an entry in memory, tries to add it to the file, and returns the file's state after that.
+fn Journal.append(edit self, take entry: Entry) -> FileState {
   claim if (old entry).state is not :cleared {
     @listed.entries.get((old entry).visit) is some(listed) and identical(listed, old entry)
   }
 
-  claim if result { io.File.write_at returned _ } else { @was_edited or @write_failure is not none }
+  claim result == @state
+  claim if result is :current { io.File.write_at returned _ }
 
   line = entry.line()
   @listed.apply(entry)
 
   // A failed write may have left part of a line, which would spoil the next.
-  if @write_failure is not none { return false }
+  if @state is :failed(_) { return @state }
   is_written = @file.append(line) catch e {
     @note_failure("{e.unquoted()}")
-    return false
+    return @state
   }
 
-  @was_edited = not is_written
-  is_written
+  @state = if is_written { :current } else { :edited }
+  @state
 }
 
 // Replaces the file with just what's still listed, which also makes up for failed writes and undoes
@@ -142,19 +153,21 @@ fn Journal.has_lock(self) -> Bool fails io.Error {
 fn Journal.keep_lock(edit self, take lock: FolderLock) { @lock = lock }
 
 fn Journal.switch_to(edit self, take file: ListFile) {
-  (@file, @was_edited, @write_failure) = (file, false, none)
+  (@file, @state) = (file, :current)
   rewrite_ended.wake_all()
 }
 
 fn Journal.note_failure(edit self, take reason: Text) {
-  (@was_edited, @write_failure) = (false, reason)
+  @state = :failed(reason)
   rewrite_ended.wake_all()
 }
 
-fn Journal.was_edited(self) -> Bool { @was_edited }
+fn Journal.was_edited(self) -> Bool { @state is :edited }
 
 // Says why the file is behind the list, if it is.
-fn Journal.failure(self) -> Text? { @write_failure }
+fn Journal.failure(self) -> Text? {
+  if @state is :failed(reason) { reason } else { none }
+}
 
 fn Journal.book(self) -> Book { @listed }
 

@@ -57,7 +57,7 @@ claim never uses Canceler.cancel except [Canceler.cancel_once]
 claim never uses cleanup.clear except [Canceler.cancel, Progress.believe_doubted]
 
 // No entry goes round the code that undoes an edit of the list.
-claim never uses Orders.note except [journal.note]
+claim never uses Orders.append except [journal.note]
 
 // A session's secrets are only read to send a request.
 claim never uses Session.values_with_secrets except [Store.send]
@@ -126,7 +126,7 @@ fn search_command(plan: Plan, store: Store, accounts: Accounts, folder: Path) ->
 
 fn cleanup_command(plan: Plan, store: Store, accounts: Accounts, folder: Path) -> Exit {
   // The list isn't touched until the store has answered some cancel with a status below 400.
-  claim before Orders.note(_) { cleanup.some_cancel_worked() }
+  claim before Orders.append(_) { cleanup.some_cancel_worked() }
 
   var progress = Progress()
   canceler = Canceler { plan, store, accounts, visit_prefix: "" }

@@ -57,12 +57,12 @@ pub fn Shoppers.visit(
   // A visit has one new session, and its requests and its order are its own account's.
   claim Session.new.calls.size == 1 except [observe]
   claim before Store.send(_, _, sender) { sender.account == account } except [observe]
-  claim before Orders.note(entry) {
+  claim before Orders.append(entry) {
     entry.account == account and has_no_secret(@plan, entry.values)
   } except [observe]
 
   // Its order is listed with its plan's checkout.
-  claim before Orders.note(entry) { entry.checkout == @plan.checkout() } except [observe]
+  claim before Orders.append(entry) { entry.checkout == @plan.checkout() } except [observe]
 
   id = "{@run_id}-{name}"
   var session = Session(id, account, @accounts)
