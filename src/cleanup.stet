@@ -3,7 +3,7 @@ import random
 import tasks
 import web { SendResult }
 import ./accounts { Accounts }
-import ./journal { Orders }
+import ./journal/journal { Orders }
 import ./orders { Entry }
 import ./plan { Plan, Request }
 import ./session { Session }

@@ -1,7 +1,7 @@
 // Conducts a whole search: the levels, and what happens between them.
 import tasks
 import ./cleanup { Canceler, Progress }
-import ./journal { Orders }
+import ./journal/journal { Orders }
 import ./level { Level, run_level }
 import ./readiness { await_recovery, try_script }
 import ./report

@@ -3,7 +3,7 @@ import sim
 import system { FakeDisk }
 import web { Http }
 import ./accounts { Accounts }
-import ./journal { Journal, Orders }
+import ./journal/journal { Journal, Orders }
 import ./support/samples { sample_plan }
 
 with Fs, Disk, FileInfo, FileControl = FakeDisk.new()

@@ -12,7 +12,7 @@ import web { Http }
 import ./accounts { Accounts }
 import ./cleanup { Canceler, Progress }
 import ./conductor { conduct }
-import ./journal { Journal, Orders }
+import ./journal/journal { Journal, Orders }
 import ./plan { Plan }
 import ./pool { Lender, Pool }
 import ./report

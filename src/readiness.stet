@@ -1,6 +1,6 @@
 // Single visits that check whether the store is ready for a level.
 import tasks
-import ./journal { Orders }
+import ./journal/journal { Orders }
 import ./pool { Lender }
 import ./statistics { Sample }
 import ./transcript { Exchange, Transcript }

@@ -2,7 +2,7 @@
 import tasks
 import web { SendResult }
 import ./accounts { Accounts }
-import ./journal { Orders }
+import ./journal/journal { Orders }
 import ./orders { Entry }
 import ./plan { Plan, Step, order_name }
 import ./session { Session }

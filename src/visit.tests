@@ -1,6 +1,6 @@
 import system { FakeDisk }
 import web { Http }
-import ./journal { Journal }
+import ./journal/journal { Journal }
 import ./support/samples { sample_plan }
 
 with Fs, Disk, FileInfo, FileControl = FakeDisk.new()
