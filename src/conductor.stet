@@ -127,7 +127,7 @@ pub fn conduct(shoppers: Shoppers, canceler: Canceler, edit progress: Progress) 
     if not levels.is_empty() {
       // Orders are canceled between levels, where that work can't disturb a measurement.
       canceler.cancel_once(edit progress)
-      _ = tasks.uncanceled(forever, () => journal.rewrite())
+      journal.save()
 
       match await_recovery(shoppers, levels.size) {
         :ready => {}

@@ -13,6 +13,7 @@ import ./accounts { Accounts }
 import ./cleanup { Canceler, Progress }
 import ./conductor { conduct }
 import ./journal/journal { Journal, Orders }
+import ./orders { Book }
 import ./plan { Plan }
 import ./pool { Lender, Pool }
 import ./report
@@ -109,7 +110,7 @@ fn search_command(plan: Plan, store: Store, accounts: Accounts, folder: Path) ->
 
   // However it ends, it then cancels its orders, and its exit code says if any are left.
   claim after conduct returned _ { Canceler.cancel_all returned _ }
-  claim last Orders.book returned left and (result is :orders_left) == not left.is_empty()
+  claim last Orders.book returned book and (result is :orders_left) == not book.is_empty()
 
   run_id = codec.hex(Random.bytes(6))
   canceler = Canceler { plan, store, accounts, visit_prefix: run_id }
@@ -119,7 +120,11 @@ fn search_command(plan: Plan, store: Store, accounts: Accounts, folder: Path) ->
 
   last_canceler = Canceler { ..canceler, is_trial: findings.levels.is_empty() }
   tasks.uncanceled(forever, () => last_canceler.cancel_all(edit progress))
-  if not report_cleanup(canceler, progress, folder) { return :orders_left }
+  journal.save()
+
+  left = Orders.book()
+  report_cleanup(canceler, progress, left, folder)
+  if not left.is_empty() { return :orders_left }
   if findings.stop is not :finished(_) { return :aborted }
   if findings.levels.any(level => level.verdict is :passed) { :success } else { :nothing_passed }
 }
@@ -131,7 +136,11 @@ fn cleanup_command(plan: Plan, store: Store, accounts: Accounts, folder: Path) -
   var progress = Progress()
   canceler = Canceler { plan, store, accounts, visit_prefix: "" }
   canceler.cancel_all(edit progress)
-  if report_cleanup(canceler, progress, folder) { :success } else { :orders_left }
+  journal.save()
+
+  left = Orders.book()
+  report_cleanup(canceler, progress, left, folder)
+  if left.is_empty() { :success } else { :orders_left }
 }
 
 fn read_inputs(plan_path: Path, accounts_path: Path?) -> (Plan, Accounts) {
@@ -160,15 +169,11 @@ fn open_journal(folder: Path) -> Journal {
   }
 }
 
-// Saves the cleanup list, says what's on it, and returns whether it's empty.
-fn report_cleanup(canceler: Canceler, progress: Progress, folder: Path) -> Bool {
-  _ = tasks.uncanceled(forever, () => journal.rewrite())
+fn report_cleanup(canceler: Canceler, progress: Progress, left: Book, folder: Path) {
   skipped = canceler.skipped_orders()
   locked_out = canceler.locked_out_orders(progress)
-  left = Orders.book()
   list_name = "{journal.list_path(folder)}"
   Console.print(
     report.cleanup_summary(progress, skipped, locked_out, left, list_name, Orders.failure())
   )
-  left.is_empty()
 }

@@ -4,7 +4,7 @@ import tasks
 import ../orders { Book, Entry }
 import ./list_file { FolderLock, ListFile }
 
-// Other modules read the list through this port, and change it with `note` and `rewrite`.
+// Other modules read the list through this port, and write it with `note` and `save`.
 pub shared port Orders = Journal
 
 const rewrite_ended = tasks.Notify.new()
@@ -54,7 +54,7 @@ pub fn Journal.cancelable(self, store: Str, visit_prefix: Str) -> List<Entry> {
   @listed.cancelable(store, visit_prefix)
 }
 
-// ## Changing it
+// ## Writing it
 
 // Lists an entry, and returns whether it reached the file. If it didn't, it's still listed in
 // memory. The file isn't synced, since that would hold up the timetable.
@@ -73,9 +73,12 @@ pub fn note(entry: Entry) -> Bool {
   })
 }
 
+// Rewrites the file and syncs it, even after Ctrl-C. `Orders.failure` says if it couldn't.
+pub fn save() { _ = tasks.uncanceled(forever, () => rewrite()) }
+
 // Replaces the file with just what's still listed, which also makes up for failed writes and undoes
 // edits. Returns whether it could. No other task may be noting entries meanwhile.
-pub fn rewrite(durable: Bool = true) -> Bool {
+fn rewrite(durable: Bool = true) -> Bool {
   claim result or Orders.note_failure called
 
   folder = Orders.folder()
