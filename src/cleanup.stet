@@ -4,7 +4,7 @@ import tasks
 import web { SendResult }
 import ./accounts { Accounts }
 import ./journal/journal { Orders }
-import ./orders { Entry }
+import ./orders { Entry, Runs }
 import ./plan { Plan, Request }
 import ./session { Session }
 import ./store { Store, has_timed_out }
@@ -18,9 +18,9 @@ pub data Canceler {
   plan: read Plan,
   store: read Store,
   accounts: read Accounts,
-  visit_prefix: Str,
-  // The trial's order is new, so a 4xx means that the cancel is wrong, and not that it's gone.
-  is_trial: Bool = false,
+  runs: Runs,
+  // If not, every 4xx is a refusal, even one that's in `already_canceled_statuses`.
+  may_believe_4xx: Bool = true,
 }
 
 // What the cancels of one run have come to so far.
@@ -53,7 +53,7 @@ pub fn Canceler.cancel_all(self, edit progress: Progress) {
 // Whether there's no order left that it should cancel.
 pub fn Canceler.is_done(self) -> Bool { @plan.cancel is none or @remaining().is_empty() }
 
-fn Canceler.placed_orders(self) -> List<Entry> { Orders.cancelable(@store.address, @visit_prefix) }
+fn Canceler.placed_orders(self) -> List<Entry> { Orders.cancelable(@store.address, @runs) }
 
 // To this plan's cancel, the id of another plan's order may mean somebody else's.
 fn Canceler.is_of_another_plan(self, entry: Entry) -> Bool {
@@ -235,9 +235,9 @@ pub spec fn some_cancel_worked() -> Bool {
 }
 
 spec fn Canceler.is_own(self, entry: Entry) -> Bool {
-  any Orders.cancelable(address, visit_prefix) returned own {
+  any Orders.cancelable(address, runs) returned own {
     address == @store.address
-      and visit_prefix == @visit_prefix
+      and runs == @runs
       and (entry.checkout is none or entry.checkout == @plan.checkout())
       and any listed in own { identical(listed, entry) }
   }
@@ -286,7 +286,7 @@ fn Canceler.cancel(
       and last Store.send(_, _, _) returned sent
       and sent.status() is some(status)
       and (200 <= status <= 299 or @plan.already_canceled_statuses.any(listed => listed == status))
-      and (status < 400 or has_worked and not @is_trial)
+      and (status < 400 or has_worked and @may_believe_4xx)
   }
 
   claim if result is :canceled { some_cancel_worked() }
@@ -294,7 +294,7 @@ fn Canceler.cancel(
     last Store.send returned sent
       and sent.status() is some(status)
       and @plan.already_canceled_statuses.any(listed => listed == status)
-      and not @is_trial
+      and @may_believe_4xx
   }
 
   // Running out of time is no answer, whether in connecting, in waiting or partway through a reply.
@@ -326,6 +326,6 @@ fn clear(entry: Entry) {
 }
 
 fn Canceler.confirms(self, status: u16) -> Bool {
-  if @is_trial and status >= 400 { return false }
+  if status >= 400 and not @may_believe_4xx { return false }
   200 <= status <= 299 or @plan.already_canceled_statuses.any(listed => listed == status)
 }

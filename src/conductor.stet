@@ -107,8 +107,9 @@ pub fn conduct(shoppers: Shoppers, canceler: Canceler, edit progress: Progress) 
     :interrupted => return Findings { stop: :interrupted }
   }
 
-  // A cancel that doesn't work is found out on one order, and not on thousands.
-  Canceler { ..canceler, is_trial: true }.cancel_all(edit progress)
+  // A cancel that doesn't work is found out on one order, and not on thousands. That order is new,
+  // so a 4xx means that the cancel is wrong, and not that it's gone.
+  Canceler { ..canceler, may_believe_4xx: false }.cancel_all(edit progress)
   if tasks.is_canceled() { return Findings { stop: :interrupted } }
   if not canceler.is_done() { return Findings { stop: :cannot_cancel } }
 

@@ -105,7 +105,7 @@ fn run(options: Options) -> Exit {
 fn search_command(plan: Plan, store: Store, accounts: Accounts, folder: Path) -> Exit {
   // A search picks its orders by its own id. An empty one would match every run's.
   claim before conduct(shoppers, canceler, _) {
-    canceler.visit_prefix == shoppers.run_id and shoppers.run_id.size == 12
+    canceler.runs == :only(shoppers.run_id) and shoppers.run_id.size == 12
   }
 
   // However it ends, it then cancels its orders, and its exit code says if any are left.
@@ -113,12 +113,13 @@ fn search_command(plan: Plan, store: Store, accounts: Accounts, folder: Path) ->
   claim last Orders.book returned book and (result is :orders_left) == not book.is_empty()
 
   run_id = codec.hex(Random.bytes(6))
-  canceler = Canceler { plan, store, accounts, visit_prefix: run_id }
+  canceler = Canceler { plan, store, accounts, runs: :only(run_id) }
   var progress = Progress()
   findings = conduct(Shoppers { plan, store, accounts, run_id }, canceler, edit progress)
   Console.print(report.conclusion(plan, findings))
 
-  last_canceler = Canceler { ..canceler, is_trial: findings.levels.is_empty() }
+  // With no level to report, what's left may be the trial's order, whose 4xx is never believed.
+  last_canceler = Canceler { ..canceler, may_believe_4xx: not findings.levels.is_empty() }
   tasks.uncanceled(forever, () => last_canceler.cancel_all(edit progress))
   journal.save()
 
@@ -134,7 +135,7 @@ fn cleanup_command(plan: Plan, store: Store, accounts: Accounts, folder: Path) -
   claim before Orders.append(_) { cleanup.some_cancel_worked() }
 
   var progress = Progress()
-  canceler = Canceler { plan, store, accounts, visit_prefix: "" }
+  canceler = Canceler { plan, store, accounts, runs: :all }
   canceler.cancel_all(edit progress)
   journal.save()
 

@@ -70,25 +70,37 @@ pub fn Book.is_empty(self) -> Bool {
   @entries.is_empty() and @damaged_lines.is_empty()
 }
 
-// Returns the orders to cancel at this store, of the visits whose ids have this prefix.
-pub fn Book.cancelable(self, store: Str, visit_prefix: Str) -> List<Entry> {
+// Which runs' orders are meant. A run's id begins the id of each of its visits.
+pub type Runs = all | only(run_id: Str)
+
+pub spec fn is_from(entry: Entry, runs: Runs) -> Bool {
+  if runs is :only(run_id) { entry.visit.starts_with(run_id) }
+}
+
+// Returns the orders to cancel at this store, of these runs.
+pub fn Book.cancelable(self, store: Str, runs: Runs) -> List<Entry> {
   // The same id at another store, or in an error's body, may be somebody else's order.
   claim every entry in result { entry.store == store and entry.state is :placed }
-  claim every entry in result { entry.visit.starts_with(visit_prefix) }
+  claim every entry in result { is_from(entry, runs) }
   claim every entry in result {
     any _, listed in @entries { identical(listed, entry) }
   }
 
   // None is left out.
   claim every _, listed in @entries {
-    if listed.state is :placed
-        and listed.store == store
-        and listed.visit.starts_with(visit_prefix) {
+    if listed.state is :placed and listed.store == store and is_from(listed, runs) {
       any entry in result { identical(entry, listed) }
     }
   }
 
   @entries.values().filter(entry => {
-    entry.state is :placed and entry.store == store and entry.visit.starts_with(visit_prefix)
+    entry.state is :placed and entry.store == store and runs.include(entry.visit)
   })
+}
+
+fn Runs.include(self, visit: Str) -> Bool {
+  match self {
+    :all => true
+    :only(run_id) => visit.starts_with(run_id)
+  }
 }

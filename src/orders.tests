@@ -35,6 +35,6 @@ test "only this store's placed orders can be canceled" {
   book.apply(entry(:a, :placed))
   book.apply(each(entry(:b, :unconfirmed), entry(:b, :placed, store: "http://other")))
   book.apply(entry(:c, :placed))
-  expect book.cancelable("http://test", "") == [entry(:a, :placed), entry(:c, :placed)]
-  expect book.cancelable("http://test", "run2") == [entry(:c, :placed)]
+  expect book.cancelable("http://test", :all) == [entry(:a, :placed), entry(:c, :placed)]
+  expect book.cancelable("http://test", :only("run2")) == [entry(:c, :placed)]
 }

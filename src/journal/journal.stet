@@ -1,7 +1,7 @@
 // Keeps the cleanup list in a file, so that it outlasts a run that's killed.
 import io
 import tasks
-import ../orders { Book, Entry }
+import ../orders { Book, Entry, Runs }
 import ./list_file { FolderLock, ListFile }
 
 // Other modules read the list through this port, and write it with `note` and `save`.
@@ -45,13 +45,13 @@ pub fn Journal.failure(self) -> Text? {
 
 pub fn Journal.book(self) -> Book { @listed }
 
-pub fn Journal.cancelable(self, store: Str, visit_prefix: Str) -> List<Entry> {
-  claim identical(result, @listed.cancelable(store, visit_prefix))
+pub fn Journal.cancelable(self, store: Str, runs: Runs) -> List<Entry> {
+  claim identical(result, @listed.cancelable(store, runs))
   claim every entry in result {
-    entry.state is :placed and entry.store == store and entry.visit.starts_with(visit_prefix)
+    entry.state is :placed and entry.store == store and orders.is_from(entry, runs)
   }
 
-  @listed.cancelable(store, visit_prefix)
+  @listed.cancelable(store, runs)
 }
 
 // ## Writing it
