@@ -51,37 +51,39 @@ pub fn Canceler.cancel_all(self, edit progress: Progress) {
 }
 
 // Whether there's no order left that it should cancel.
-pub fn Canceler.is_done(self) -> Bool { @plan.cancel is none or @remaining().is_empty() }
+pub fn Canceler.is_done(self) -> Bool { @plan.cancel is none or @orders_to_cancel().is_empty() }
 
-fn Canceler.placed_orders(self) -> List<Entry> { Orders.cancelable(@store.address, @runs) }
+// What can be done about a placed order.
+type Standing =
+  | to_cancel
+  | of_another_plan  // To this plan's cancel, its id may mean somebody else's order.
+  | lacks_account    // Its account wasn't supplied, so no later pass could do better.
 
-// To this plan's cancel, the id of another plan's order may mean somebody else's.
-fn Canceler.is_of_another_plan(self, entry: Entry) -> Bool {
-  entry.checkout is not none and entry.checkout != @plan.checkout()
+fn Canceler.standing_of(self, entry: Entry) -> Standing {
+  if entry.checkout is not none and entry.checkout != @plan.checkout() { return :of_another_plan }
+  if entry.account is some(id) and not @accounts.has(id) { :lacks_account } else { :to_cancel }
 }
 
-fn Canceler.own_orders(self) -> List<Entry> {
-  @placed_orders().filter(entry => not @is_of_another_plan(entry))
+// Every order that its runs have listed as placed at this store, whatever its standing.
+fn Canceler.placed_orders(self) -> List<Entry> { Orders.cancelable(@store.address, @runs) }
+
+fn Canceler.orders_to_cancel(self) -> List<Entry> {
+  @placed_orders().filter(entry => @standing_of(entry) is :to_cancel)
 }
 
 // Counts the orders that are left because another plan placed them.
-pub fn Canceler.skipped_orders(self) -> Int {
-  @placed_orders().count(entry => @is_of_another_plan(entry))
-}
-
-fn Canceler.lacks_account(self, entry: Entry) -> Bool {
-  entry.account is some(id) and not @accounts.has(id)
-}
-
-// No later pass could do better for an account that wasn't supplied, so its orders are left out.
-fn Canceler.remaining(self) -> List<Entry> {
-  @own_orders().filter(entry => not @lacks_account(entry))
+pub fn Canceler.skipped_count(self) -> Int {
+  @placed_orders().count(entry => @standing_of(entry) is :of_another_plan)
 }
 
 // Counts the orders that are left because it couldn't sign in for them.
-pub fn Canceler.locked_out_orders(self, progress: Progress) -> Int {
+pub fn Canceler.locked_out_count(self, progress: Progress) -> Int {
   if @plan.cancel is none { return 0 }
-  @own_orders().count(entry => @lacks_account(entry) or progress.locked_out.has(entry.account))
+  @placed_orders().count(entry => match @standing_of(entry) {
+    :to_cancel => progress.locked_out.has(entry.account)
+    :of_another_plan => false
+    :lacks_account => true
+  })
 }
 
 // Tries each order once.
@@ -106,7 +108,7 @@ pub fn Canceler.cancel_once(self, edit progress: Progress) {
   request = @plan.cancel else return
 
   // In the list's order, a batch of stuck orders would end every pass at the same place.
-  var shuffled = @remaining(), rng = random.new(Random.bytes(8).load_le64(0))
+  var shuffled = @orders_to_cancel(), rng = random.new(Random.bytes(8).load_le64(0))
   prove every entry in shuffled { @is_own(entry) }
   rng.shuffle(edit shuffled)
   prove every entry in shuffled { @is_own(entry) }

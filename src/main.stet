@@ -171,8 +171,8 @@ fn open_journal(folder: Path) -> Journal {
 }
 
 fn report_cleanup(canceler: Canceler, progress: Progress, left: Book, folder: Path) {
-  skipped = canceler.skipped_orders()
-  locked_out = canceler.locked_out_orders(progress)
+  skipped = canceler.skipped_count()
+  locked_out = canceler.locked_out_count(progress)
   list_name = "{journal.list_path(folder)}"
   Console.print(
     report.cleanup_summary(progress, skipped, locked_out, left, list_name, Orders.failure())
