@@ -107,97 +107,141 @@ pub fn Canceler.cancel_once(self, edit progress: Progress) {
 
   request = @plan.cancel else return
 
-  // In the list's order, a batch of stuck orders would end every pass at the same place.
-  var shuffled = @orders_to_cancel(), rng = random.new(Random.bytes(8).load_le64(0))
-  prove every entry in shuffled { @is_own(entry) }
-  rng.shuffle(edit shuffled)
-  prove every entry in shuffled { @is_own(entry) }
+  var entries = shuffled(@orders_to_cancel())
+  prove every entry in entries { @is_own(entry) }
 
-  sessions = @sign_in_all(shuffled, edit rng, edit progress.locked_out)
-  shuffled.retain(entry => sessions.has(entry.account))
-  prove every entry in shuffled { @is_own(entry) }
+  sessions = @sign_in_all(entries, edit progress.locked_out)
+  entries.retain(entry => sessions.has(entry.account))
+  prove every entry in entries { @is_own(entry) }
 
-  for batch in shuffled.chunks(batch_size) {
+  @cancel_in_batches(request, entries, sessions, edit progress)
+  if progress.has_worked { progress.believe_doubted() }
+}
+
+// In the list's order, a batch of stuck orders would end every pass at the same place.
+fn shuffled(take entries: List<Entry>) -> List<Entry> {
+  claim is_permutation(result, old entries)
+
+  var rng = random.new(Random.bytes(8).load_le64(0))
+  rng.shuffle(edit entries)
+  entries
+}
+
+// A batch has hung if none of its requests got an answer. The later ones are then given up on, as
+// the store would make each of them wait out the timeout too.
+type BatchEnd = answered | hung | interrupted
+
+fn Canceler.cancel_in_batches(
+  self,
+  request: Request,
+  entries: [Entry],
+  sessions: Sessions,
+  edit progress: Progress,
+) {
+  for batch in entries.chunks(batch_size) {
     invariant if progress.has_worked { (old progress).has_worked or some_cancel_worked() }
     invariant every visit, _ in progress.doubted {
       (old progress).doubted.has(visit) or was_doubted(visit)
     }
 
-    if tasks.is_canceled() { break }
-
-    // A batch is finished even after Ctrl-C, or orders that it had canceled would stay listed.
-    results = tasks.uncanceled(forever, () => {
-      tasks.map(
-        batch,
-        entry => @cancel(request, entry, sessions[entry.account], progress.has_worked),
-      )
-    })
-
-    prove every result in results {
-      if result is :canceled { some_cancel_worked() }
+    match @cancel_batch(request, batch, sessions, edit progress) {
+      :answered => {}
+      :hung | :interrupted => break
     }
-
-    prove every position, result in results {
-      if result is :doubted { was_doubted(batch[position].visit) }
-    }
-
-    for position, result in results { progress.add(batch[position], result) }
-
-    // A store that has hung would make every other batch wait out the timeout too.
-    if results.all(result => result is :no_answer) { break }
   }
-
-  if progress.has_worked { progress.believe_doubted() }
 }
 
-// Signs in once for each account that has any of these orders, and returns the sessions by account.
-fn Canceler.sign_in_all(
+fn Canceler.cancel_batch(
   self,
-  entries: [Entry],
-  edit rng: random.Rng,
-  edit locked_out: Set<Text?>,
-) -> Map<Text?, Session> {
-  claim every account, session in result { session.account == account and is_signed_in(session) }
+  request: Request,
+  batch: [Entry],
+  sessions: Sessions,
+  edit progress: Progress,
+) -> BatchEnd {
+  claim if progress.has_worked { (old progress).has_worked or some_cancel_worked() }
+  claim every visit, _ in progress.doubted {
+    (old progress).doubted.has(visit) or was_doubted(visit)
+  }
 
+  if tasks.is_canceled() { return :interrupted }
+
+  // A batch is finished even after Ctrl-C, or orders that it had canceled would stay listed.
+  results = tasks.uncanceled(forever, () => {
+    tasks.map(batch, entry => @cancel(request, entry, sessions[entry.account], progress.has_worked))
+  })
+
+  prove every result in results {
+    if result is :canceled { some_cancel_worked() }
+  }
+
+  prove every position, result in results {
+    if result is :doubted { was_doubted(batch[position].visit) }
+  }
+
+  for position, result in results { progress.add(batch[position], result) }
+  if results.all(result => result is :no_answer) { :hung } else { :answered }
+}
+
+type Sessions = Map<Text?, Session>  // by account
+
+// Signs in once for each account that has any of these orders.
+fn Canceler.sign_in_all(self, entries: [Entry], edit locked_out: Set<Text?>) -> Sessions {
+  claim are_signed_in(result)
+
+  // They're shuffled again, or those with the most orders would tend to come first.
   var seen = Set<Text?>()
-  var one_each = entries.filter(entry => seen.add(entry.account))
-  rng.shuffle(edit one_each)  // Or those with the most orders would tend to come first.
+  one_each = shuffled(entries.filter(entry => seen.add(entry.account)))
 
-  var sessions = Map<Text?, Session>(), has_hung = false
+  var sessions: Sessions = Map()
   for batch in one_each.chunks(batch_size) {
-    invariant every account, session in sessions {
-      session.account == account and is_signed_in(session)
-    }
+    invariant are_signed_in(sessions)
 
-    // A store that has hung would make every other batch wait out the timeout too.
-    if not has_hung {
-      results = tasks.map(batch, entry => @sign_in(entry.account, entry.visit))
-      if tasks.is_canceled() { break }
-
-      has_hung = results.all(result => result is :no_answer)
-      prove every result in results {
-        if result is :signed_in(session) { is_signed_in(session) }
+    match @sign_in_batch(batch, edit sessions, edit locked_out) {
+      :answered => {}
+      :hung => {
+        // Those that are given up on count as locked out too.
+        locked_out.extend(seen.keys().filter(account => not sessions.has(account)))
+        break
       }
-
-      for result in results {
-        invariant every account, session in sessions {
-          session.account == account and is_signed_in(session)
-        }
-
-        if result is :signed_in(session) { sessions[session.account] = session }
-      }
-    }
-
-    for entry in batch {
-      if sessions.has(entry.account) {
-        locked_out.swap_remove(entry.account)
-      } else {
-        locked_out.add(entry.account)
-      }
+      :interrupted => break
     }
   }
 
   sessions
+}
+
+fn Canceler.sign_in_batch(
+  self,
+  batch: [Entry],
+  edit sessions: Sessions,
+  edit locked_out: Set<Text?>,
+) -> BatchEnd {
+  claim every account, session in sessions {
+    (old sessions).get(account) is some(earlier) and identical(earlier, session)
+      or session.account == account and is_signed_in(session)
+  }
+
+  results = tasks.map(batch, entry => @sign_in(entry.account, entry.visit))
+  if tasks.is_canceled() { return :interrupted }
+
+  prove every result in results {
+    if result is :signed_in(session) { is_signed_in(session) }
+  }
+
+  for position, result in results {
+    if result is :signed_in(session) {
+      sessions[session.account] = session
+      locked_out.swap_remove(session.account)
+    } else {
+      locked_out.add(batch[position].account)
+    }
+  }
+
+  if results.all(result => result is :no_answer) { :hung } else { :answered }
+}
+
+spec fn are_signed_in(sessions: Sessions) -> Bool {
+  every account, session in sessions { session.account == account and is_signed_in(session) }
 }
 
 spec fn is_signed_in(session: Session) -> Bool {
