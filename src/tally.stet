@@ -46,7 +46,7 @@ pub type Tally {
   open_visits: Int = 0,
   open_requests: Map<Size, OpenRequest> = Map(),  // by visit
   measured_ended: Int = 0,
-  fault: Shortfall? = none,
+  shortfall: Shortfall? = none,
   tripped_step: Size? = none,
 }
   claim @breakers.size == @plan.steps.size
@@ -54,7 +54,7 @@ pub type Tally {
 
   // A shortfall or heavy errors are never forgotten, and no recorded request is dropped.
   claim every method {
-    (old @fault is none or @fault == old @fault)
+    (old @shortfall is none or @shortfall == old @shortfall)
       and (old @tripped_step is none or @tripped_step == old @tripped_step)
       and (old @samples).is_prefix_of(@samples)
       and (old @setbacks).is_prefix_of(@setbacks)
@@ -72,24 +72,24 @@ pub fn Tally.new(take plan: Plan, timetable: Timetable) -> Tally {
 
 // Returns false if there's no room or no account for the visit. It can't wait for either, since
 // that would let a slow store move the timetable.
-pub fn Tally.begin_visit(edit self, now: Duration, has_account: Bool = true) -> Bool {
+pub fn Tally.begin_visit(edit self, now: Duration, has_account: Bool) -> Bool {
   claim result == (old @open_visits < @plan.worker.max_open_visits and has_account)
-  claim if not result or old @fault is not none { @fault is not none }
-  claim if not result and old @fault is none {
+  claim if not result or old @shortfall is not none { @shortfall is not none }
+  claim if not result and old @shortfall is none {
     if old @open_visits >= @plan.worker.max_open_visits {
-      @fault is some(:crowded(found)) and @has_overdue(found, now)
+      @shortfall is some(:crowded(found)) and @has_overdue(found, now)
     } else {
-      @fault is some(:no_account(found)) and @has_overdue(found, now)
+      @shortfall is some(:no_account(found)) and @has_overdue(found, now)
     }
   }
 
   if @open_visits >= @plan.worker.max_open_visits {
-    @note_fault(:crowded(@overdue(now)))
+    @note_shortfall(:crowded(@overdue(now)))
     return false
   }
 
   if not has_account {
-    @note_fault(:no_account(@overdue(now)))
+    @note_shortfall(:no_account(@overdue(now)))
     return false
   }
 
@@ -102,7 +102,7 @@ pub fn Tally.begin_visit(edit self, now: Duration, has_account: Bool = true) -> 
 pub fn Tally.end_visit(edit self, visit: Size, now: Duration) {
   claim @measured_ended == old @measured_ended + if @timetable.is_measured(visit) { 1 } else { 0 }
   claim if @timetable.is_measured(visit) and @timetable.offset(@begun_visits) is some(next_due) {
-    now - next_due <= @plan.worker.max_lag_ms or @fault is not none
+    now - next_due <= @plan.worker.max_lag_ms or @shortfall is not none
   }
 
   @open_visits -= 1
@@ -115,20 +115,20 @@ pub fn Tally.end_visit(edit self, visit: Size, now: Duration) {
 // late.
 fn Tally.check_next_visit(edit self, now: Duration) {
   next_due = @timetable.offset(@begun_visits) else return
-  if now - next_due > @plan.worker.max_lag_ms { @note_fault(:late(now - next_due)) }
+  if now - next_due > @plan.worker.max_lag_ms { @note_shortfall(:late(now - next_due)) }
 }
 
 // Notes how long after its due time the worker got to a request.
 pub fn Tally.note_lag(edit self, lag: Duration) {
-  claim if lag > @plan.worker.max_lag_ms or old @fault is not none { @fault is not none }
+  claim if lag > @plan.worker.max_lag_ms or old @shortfall is not none { @shortfall is not none }
 
-  if lag > @plan.worker.max_lag_ms { @note_fault(:late(lag)) }
+  if lag > @plan.worker.max_lag_ms { @note_shortfall(:late(lag)) }
 }
 
-fn Tally.note_fault(edit self, take fault: Shortfall) {
-  claim @fault is not none
+fn Tally.note_shortfall(edit self, take shortfall: Shortfall) {
+  claim @shortfall is not none
 
-  if @fault is none { @fault = fault }
+  if @shortfall is none { @shortfall = shortfall }
 }
 
 // Notes that a visit is sending a request, which was due at this time into the level.
@@ -140,21 +140,21 @@ pub fn Tally.begin_request(edit self, visit: Size, step: Size, due: Duration) {
 
 // Notes that a visit's request couldn't be sent, at this time into the level.
 pub fn Tally.note_unsent(edit self, visit: Size, unsent: Unsent, now: Duration) {
-  claim @fault is not none and not @open_requests.has(visit)
-  claim if old @fault is none {
+  claim @shortfall is not none and not @open_requests.has(visit)
+  claim if old @shortfall is none {
     if unsent.is_exhausted {
-      @fault is some(:exhausted(_, found)) and @has_overdue(found, now)
+      @shortfall is some(:exhausted(_, found)) and @has_overdue(found, now)
     } else {
-      @fault is some(:unsent(_))
+      @shortfall is some(:unsent(_))
     }
   }
 
   _ = @open_requests.swap_remove(visit)
 
   // Thousands may fail at once, and only the first needs the open requests counted.
-  if @fault is not none { return }
-  if not unsent.is_exhausted { return @note_fault(:unsent(unsent.reason)) }
-  @note_fault(:exhausted(unsent.reason, @overdue(now)))
+  if @shortfall is not none { return }
+  if not unsent.is_exhausted { return @note_shortfall(:unsent(unsent.reason)) }
+  @note_shortfall(:exhausted(unsent.reason, @overdue(now)))
 }
 
 fn Tally.overdue(self, now: Duration) -> Overdue? {
@@ -210,8 +210,8 @@ pub fn Tally.record(edit self, visit: Size, sample: Sample, now: Duration) {
         }
 
   // A slow request spoils the level if the worker is too busy, and nothing else here does.
-  claim (@fault is not none)
-    == (old @fault is not none
+  claim (@shortfall is not none)
+    == (old @shortfall is not none
       or @workload.is_too_busy()
         and (sample.delay > @plan.steps[sample.step].target_ms or sample.outcome is :timeout))
 
@@ -242,24 +242,26 @@ pub fn Tally.record(edit self, visit: Size, sample: Sample, now: Duration) {
 
   if is_slow and @workload.is_too_busy() {
     @check_next_visit(now)
-    @note_fault(:too_busy)
+    @note_shortfall(:too_busy)
   }
 }
 
 // A level ends early if the worker has fallen short, or if errors are heavy.
 pub fn Tally.is_over(self) -> Bool {
-  claim if @fault is not none or @tripped_step is not none { result }
-  claim if @fault is none and @tripped_step is none {
+  claim if @shortfall is not none or @tripped_step is not none { result }
+  claim if @shortfall is none and @tripped_step is none {
     result == (@measured_ended == @timetable.measured_visits)
   }
 
-  @fault is not none or @tripped_step is not none or @measured_ended == @timetable.measured_visits
+  @shortfall is not none
+    or @tripped_step is not none
+    or @measured_ended == @timetable.measured_visits
 }
 
 pub fn Tally.verdict(self) -> Verdict {
   // A level passes just when it was generated in full, and every step met its targets.
   claim (result is :passed)
-    == (@fault is none
+    == (@shortfall is none
       and @measured_ended == @timetable.measured_visits
       and @tripped_step is none
       and every step in 0..@plan.steps.size {
@@ -271,19 +273,19 @@ pub fn Tally.verdict(self) -> Verdict {
 
   // A step is blamed for missing its targets only in a level that was generated in full.
   claim if result is :missed(step) {
-    @fault is none
+    @shortfall is none
       and @measured_ended == @timetable.measured_visits
       and statistics.suffered_first(@plan, @samples, @setbacks, step)
   }
 
   claim if result is :not_generated(_) {
-    @fault is not none or @measured_ended != @timetable.measured_visits
+    @shortfall is not none or @measured_ended != @timetable.measured_visits
   }
 
   if @tripped_step is some(step) { return :heavy_errors(step) }
 
   // The samples are then partial, and may hold the worker's own delay, so no step is blamed.
-  if @fault is some(fault) { return :not_generated(fault) }
+  if @shortfall is some(shortfall) { return :not_generated(shortfall) }
   if not @is_over() { return :not_generated(:unfinished) }
 
   for step in 0..@plan.steps.size {

@@ -11,7 +11,7 @@ fn new_tally(changes: Str = `{}`) -> Tally {
 fn Tally.shop(edit self, from: Size, to: Size, delay: Duration = 1ms, outcome: Outcome = :ok) {
   for visit in from..to {
     now = 500ms * visit
-    expect @begin_visit(now)
+    expect @begin_visit(now, has_account: true)
     @record(visit, Sample { step: 0, delay: 1ms, outcome: :ok }, now)
     @record(visit, Sample { step: 1, delay: 1ms, outcome: :ok }, now)
     @record(visit, Sample { step: 2, delay, outcome }, now)
@@ -75,14 +75,15 @@ test "a level can't end with a visit overdue" {
   (now, verdict) = each((7100ms, Verdict.passed), (7101ms, Verdict.not_generated(:late(101ms))))
   var tally = new_tally()
   tally.shop(0, 13)
-  expect tally.begin_visit(6500ms)
+  expect tally.begin_visit(6500ms, has_account: true)
   tally.end_visit(13, now)  // Visit 14 was due at 7 s.
   expect tally.verdict() == verdict
 }
 
 test "one visit that finds no room ends a level, and spoils it" {
   var tally = new_tally(`{"worker": {"max_open_visits": 1}}`)
-  expect tally.begin_visit(0s) and not tally.begin_visit(500ms)
+  expect tally.begin_visit(0s, has_account: true)
+    and not tally.begin_visit(500ms, has_account: true)
   expect tally.is_over()
 
   tally.end_visit(0, 1s)
