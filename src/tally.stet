@@ -230,20 +230,35 @@ pub fn Tally.record(edit self, visit: Size, sample: Sample, now: Duration) {
   }
 
   _ = @open_requests.swap_remove(visit)
+  @keep_sample(visit, sample, now)
+  @watch_for_heavy_errors(sample, now)
+  @watch_for_busy_worker(sample, now)
+}
+
+// A measured request that went badly has to be in both lists, so they change together.
+fn Tally.keep_sample(edit self, visit: Size, sample: Sample, now: Duration) {
   is_measured = @timetable.is_measured(visit)
+  went_badly = @is_slow(sample) or sample.is_failure()
   if is_measured { @samples.push(sample) }
-
-  is_slow = sample.is_slow(@plan.steps[sample.step].target_ms)
-  went_badly = is_slow or sample.is_failure()
   if went_badly and (is_measured or now >= @timetable.warm_up) { @setbacks.push(sample) }
+}
 
+fn Tally.watch_for_heavy_errors(edit self, sample: Sample, now: Duration) {
   is_heavy = @breakers[sample.step].add(@plan.heavy_errors, now, sample.is_failure())
   if is_heavy and @tripped_step is none { @tripped_step = sample.step }
+}
 
-  if is_slow and @workload.is_too_busy() {
-    @check_next_visit(now)
-    @note_shortfall(:too_busy)
-  }
+fn Tally.watch_for_busy_worker(edit self, sample: Sample, now: Duration) {
+  if not (@is_slow(sample) and @workload.is_too_busy()) { return }
+
+  // Only the first shortfall is kept. So this comes first, and a worker that's also late is said to
+  // have fallen behind.
+  @check_next_visit(now)
+  @note_shortfall(:too_busy)
+}
+
+fn Tally.is_slow(self, sample: Sample) -> Bool {
+  sample.is_slow(@plan.steps[sample.step].target_ms)
 }
 
 // A level ends early if the worker has fallen short, or if errors are heavy.
