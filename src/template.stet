@@ -46,31 +46,34 @@ pub type Use = path | header | body
 pub data MissingValue { name: Text }
 
 pub fn fill(template: Str, use: Use, values: Values) -> Text {
-  var filled = "", rest = template
-  while cut_at_name(rest) is some((before, name, after)) {
-    value = values.get(name) else fail MissingValue { name }
-    filled.add(before)
-    rest = after
-    if use is :body and is_whole_json_value(before, after) {
-      // The value replaces the quotes too, so that a number goes back as a number.
-      _ = filled.pop()
-      filled.add(value.text())
-      rest = after[1..]
-    } else {
-      filled.add(escape(text_of(value), use))
-    }
-  }
-
-  filled + rest
+  fill_with(template, use, values, name => fail MissingValue { name })
 }
 
 // Fills in the values that it has, and leaves each other ${name} as it is.
 pub fn fill_path_in_part(template: Str, values: Values) -> Text {
+  fill_with(template, :path, values, name => "$\{{name}\}")
+}
+
+fn fill_with<E>(
+  template: Str,
+  use: Use,
+  values: Values,
+  if_missing: fn(Str) -> Text fails E,
+) -> Text fails E {
   var filled = "", rest = template
   while cut_at_name(rest) is some((before, name, after)) {
     filled.add(before)
-    filled.add(values.get(name).map(value => escape(text_of(value), :path)) else "$\{{name}\}")
     rest = after
+    match values.get(name) {
+      none => filled.add(if_missing(name))
+      some(value) if use is :body and is_whole_json_value(before, after) => {
+        // The value replaces the quotes too, so that a number goes back as a number.
+        _ = filled.pop()
+        filled.add(value.text())
+        rest = after[1..]
+      }
+      some(value) => filled.add(escape(text_of(value), use))
+    }
   }
 
   filled + rest
