@@ -74,6 +74,21 @@ pub Plan is Json
 
 pub fn Step.places_order(self) -> Bool { @keep.has(order_name) }
 
+// Returns the values that the step keeps from a reply's body, without any that it lacks.
+pub fn Step.kept_from(self, body: [u8]) -> template.Values {
+  claim every name, _ in result { @keep.has(name) }
+
+  var kept: template.Values = Map()
+  if @keep.is_empty() { return kept }  // The body may be large, and needn't be parsed.
+
+  reply = json.parse(body) catch _ { return kept }
+  for name, place in @keep {
+    if template.value_at(reply, place) is some(value) { kept[name] = value }
+  }
+
+  kept
+}
+
 pub fn Plan.places_orders(self) -> Bool { @steps.any(step => step.places_order()) }
 
 // The method and path that place an order, as they're written. This tells plans' orders apart.

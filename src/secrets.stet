@@ -4,7 +4,7 @@ import json
 import web
 import ./cookies
 import ./plan { Step }
-import ./template { text_of, value_at }
+import ./template { text_of }
 
 // A longer secret is known by its beginning.
 const max_secret_bytes = 800
@@ -42,12 +42,7 @@ pub fn Secrets.add_from(edit self, step: Step, response: web.Response) {
   }
 
   if not step.sign_in { return }
-  for text in kept_texts(step, response.body) { @add(text) }
-}
-
-fn kept_texts(step: Step, body: [u8]) -> List<Text> {
-  reply = json.parse(body) catch _ { return [] }
-  step.keep.filter_map((_, place) => value_at(reply, place).map(text_of))
+  for _, value in step.kept_from(response.body) { @add(text_of(value)) }
 }
 
 pub fn Secrets.appear_in(self, text: Str) -> Bool { @covered_bytes(text, text.size).has(true) }

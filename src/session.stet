@@ -4,7 +4,7 @@ import web
 import ./accounts { Accounts }
 import ./cookies { Jar }
 import ./plan { Step, visit_name }
-import ./template { Values, value_at }
+import ./template { Values }
 
 pub type Session {
   pub readonly account: Text?,
@@ -53,10 +53,8 @@ pub fn Session.keep(edit self, step: Step, sent: web.SendResult) {
   :response(response) = sent else return
   for header in response.headers.all("set-cookie") { @jar.receive(header, Clock.now()) }
 
-  if step.keep.is_empty() { return }
-  reply = json.parse(response.body) catch _ { return }  // `classify` reports what's missing.
-  for name, place in step.keep {
-    value = value_at(reply, place) else continue
+  // `classify` reports what's missing.
+  for name, value in step.kept_from(response.body) {
     if step.sign_in { @secrets[name] = value } else { @listed[name] = value }
   }
 }
