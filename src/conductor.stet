@@ -3,16 +3,15 @@ import tasks
 import ./cleanup { Canceler, Progress }
 import ./journal/journal { Orders }
 import ./level { Level, run_level }
-import ./readiness { await_recovery, try_script }
+import ./readiness { TrialFailure, await_recovery, try_script }
 import ./report
 import ./search { Attempt, Finish, Rate, best_rate, next_move }
-import ./transcript { Exchange }
 import ./visit { Shoppers }
 
 // Why a search ended.
 pub type Stop =
   | finished(Finish)
-  | trial_failed(Text, Exchange?)
+  | trial_failed(TrialFailure)
   | cannot_cancel
   | no_recovery(Text)
   | heavy_errors
@@ -103,7 +102,7 @@ pub fn conduct(shoppers: Shoppers, canceler: Canceler, edit progress: Progress) 
 
   match try_script(shoppers) {
     :ready => {}
-    :failed(reason, exchange) => return Findings { stop: :trial_failed(reason, exchange) }
+    :not_ready(failure) => return Findings { stop: :trial_failed(failure) }
     :interrupted => return Findings { stop: :interrupted }
   }
 

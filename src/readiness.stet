@@ -9,19 +9,20 @@ import ./visit { Ending, Event, Shoppers }
 const trial_visits = 3
 const pause_between_probes = 1s
 
-pub type Readiness = ready | not_ready(Text) | interrupted
+pub type Readiness<Reason> = ready | not_ready(Reason) | interrupted
 
-pub type Trial = ready | failed(Text, Exchange?) | interrupted
+// Why the trial's last visit failed, and the request that it failed on, if that can be shown.
+pub data TrialFailure { reason: Text, exchange: Exchange? }
 
 // Checks that the script works at all, before it's run thousands of times. It gets a few tries, as
 // a store may fail now and then and still meet its targets.
-pub fn try_script(shoppers: Shoppers) -> Trial {
+pub fn try_script(shoppers: Shoppers) -> Readiness<TrialFailure> {
   claim (result is :ready) == (last Shoppers.visit returned :completed)
   claim Shoppers.visit.calls.size <= 3
   claim never uses network except [Shoppers.visit]
 
   // What's shown is the step at which the last visit failed, and the result that it failed on.
-  claim if result is :failed(_, _) {
+  claim if result is :not_ready(_) {
     last Shoppers.visit returned ending
       and last visit.classify(step, sent, _) returned kind
       and last Transcript.note(_, noted_step, noted_sent, _) returned _
@@ -34,8 +35,8 @@ pub fn try_script(shoppers: Shoppers) -> Trial {
       }
   }
 
-  claim if result is :failed(_, exchange) {
-    last Transcript.latest_exchange returned latest and exchange == latest
+  claim if result is :not_ready(failure) {
+    last Transcript.latest_exchange returned latest and failure.exchange == latest
   }
 
   var attempt = 0, transcript = Transcript(shoppers.accounts)
@@ -50,7 +51,10 @@ pub fn try_script(shoppers: Shoppers) -> Trial {
     match readiness_after(shoppers, ending) {
       :ready => return :ready
       :not_ready(_) if attempt < trial_visits => {}
-      :not_ready(reason) => return :failed(reason, transcript.latest_exchange(shoppers.accounts))
+      :not_ready(reason) => {
+        exchange = transcript.latest_exchange(shoppers.accounts)
+        return :not_ready(TrialFailure { reason, exchange })
+      }
       :interrupted => return :interrupted
     }
   }
@@ -58,7 +62,7 @@ pub fn try_script(shoppers: Shoppers) -> Trial {
 
 // Waits for the store to recover from this level. It probes with whole visits, since a health page
 // can be quick while checkouts are still queued.
-pub fn await_recovery(shoppers: Shoppers, level: Int) -> Readiness {
+pub fn await_recovery(shoppers: Shoppers, level: Int) -> Readiness<Text> {
   // The store has recovered only if enough visits came after the last unhealthy one.
   claim if result is :ready {
     last_probes_were_healthy(shoppers.plan.recovery.healthy_visits)
@@ -91,7 +95,7 @@ spec fn last_probes_were_healthy(count: Int) -> Bool {
     and after probe returned health { health is :ready or probe.calls.size >= count }
 }
 
-fn probe(shoppers: Shoppers, name: Str) -> Readiness {
+fn probe(shoppers: Shoppers, name: Str) -> Readiness<Text> {
   // A visit is healthy only if it's complete, with each step within its own target.
   claim if result is :ready {
     last Shoppers.visit returned :completed
@@ -134,7 +138,7 @@ fn visit_alone(shoppers: Shoppers, name: Str, observe: fn(Event)) -> Ending {
   ending
 }
 
-fn readiness_after(shoppers: Shoppers, ending: Ending) -> Readiness {
+fn readiness_after(shoppers: Shoppers, ending: Ending) -> Readiness<Text> {
   match ending {
     :completed => :ready
     :failed(step, reason) => :not_ready("step {shoppers.plan.steps[step].name}: {reason}")

@@ -98,8 +98,10 @@ fn stop_text(stop: Stop) -> Text {
     :finished(:passed_at_max) => "The plan's highest rate passed, so the store may serve more."
     :finished(:failed_at_min) => "Even the plan's lowest rate didn't pass."
     :finished(:out_of_levels) => "The search used all of its levels before it had narrowed."
-    :trial_failed(reason, exchange) =>
-      "Aborted: the trial visit failed at {reason}{exchange.map(exchange_text) else ""}"
+    :trial_failed(failure) => {
+      shown = failure.exchange.map(exchange_text) else ""
+      "Aborted: the trial visit failed at {failure.reason}{shown}"
+    }
     :cannot_cancel => "Aborted: the trial visit's order couldn't be canceled."
     :no_recovery(reason) => "Aborted: the store didn't recover, and last failed at {reason}"
     :heavy_errors => "Aborted on heavy errors."
