@@ -5,8 +5,9 @@ import json
 import os
 import pathlib
 import subprocess
-import threading
 import time
+
+from serving import serving, url
 
 
 class Catalog(http.server.BaseHTTPRequestHandler):
@@ -19,13 +20,6 @@ class Catalog(http.server.BaseHTTPRequestHandler):
     def do_GET(self):
         time.sleep(self.delay_s)
         self.wfile.write(self.reply)
-
-
-class Server(http.server.ThreadingHTTPServer):
-    request_queue_size = 1024
-
-    def handle_error(self, request, client_address):
-        """The worker hangs up on the requests that are open when a level ends."""
 
 
 def search(products, delay_s, **rates):
@@ -42,18 +36,22 @@ def search(products, delay_s, **rates):
         "worker": {"max_lag_ms": 1500},  # Or a busy worker might be caught by falling behind.
     }
     pathlib.Path("plan.json").write_text(json.dumps(plan))
-    arguments = [os.environ["PROGRAM"], "search", "plan.json", "--store", os.environ["URL"]]
+    arguments = [os.environ["PROGRAM"], "search", "plan.json", "--store", url]
     return subprocess.run(arguments, stdout=subprocess.PIPE, text=True, timeout=120).stdout
 
 
-with Server(("127.0.0.1", int(os.environ["PORT"])), Catalog) as server:
-    threading.Thread(target=server.serve_forever, daemon=True).start()
-
-    # Each reply is 4 MB. Which levels pass depends on the machine.
+def a_quick_store_is_not_blamed_for_replies_of_4_mb():
+    """Which levels pass depends on the machine."""
     output = search(80_000, 0, min=4000, start=4000, max=18_000, growth_percent=350, max_levels=4)
     assert "Level 1" in output and "missed its targets" not in output, output
     assert "First step to suffer: none seen" in output, output
 
+
+def a_slow_store_with_small_replies_is_blamed():
     output = search(1, 0.6, min=4000, start=4000, max=4000)
     assert "First step to suffer: browse, at 4,000 visits a minute" in output, output
-    server.shutdown()
+
+
+with serving(Catalog):
+    a_quick_store_is_not_blamed_for_replies_of_4_mb()
+    a_slow_store_with_small_replies_is_blamed()

@@ -1,5 +1,5 @@
 #!/usr/bin/env python3
-"""Runs the built program, $PROGRAM, against the demo store over real sockets and in real time."""
+"""Runs the built program, $PROGRAM, against stores over real sockets and in real time."""
 import atexit
 import contextlib
 import http.server
@@ -9,26 +9,13 @@ import pathlib
 import resource
 import signal
 import subprocess
-import sys
 import threading
 import time
 import urllib.request
 
-demo = pathlib.Path(__file__).resolve().parent.parent / "demo"
-port = os.environ["PORT"]
-url = f"http://127.0.0.1:{port}"
-http.server.ThreadingHTTPServer.request_queue_size = 1024
+from serving import demo, demo_store, serving, url
 
-
-@contextlib.contextmanager
-def store(checkout_ms):
-    arguments = [sys.executable, demo / "store.py", port, str(checkout_ms)]
-    with subprocess.Popen(arguments, stdout=subprocess.PIPE) as process:
-        try:
-            assert process.stdout.readline() == b"listening\n"
-            yield
-        finally:
-            process.kill()
+only_browse = {"steps": [{"name": "browse", "request": {"path": "/${visit}"}}], "cancel": None}
 
 
 def stats():
@@ -57,8 +44,19 @@ def start_search(measure_s, before_start=None, changes={}, accounts=None, **rate
     return search
 
 
+def output_of(search):
+    return search.communicate(timeout=120)[0]
+
+
+def many_accounts():
+    rows = (f"s{number}@shop.test,demo-s{number},mug\n" for number in range(100_000))
+    pathlib.Path("many.csv").write_text("email,password,sku\n" + "".join(rows))
+    return "many.csv"
+
+
 def expect_end(search, exit_code, *lines):
-    output, _ = search.communicate(timeout=120)
+    """Expects this of a search of the demo store, and that it leaves no order open or listed."""
+    output = output_of(search)
     assert search.returncode == exit_code, (search.returncode, output)
     for line in lines:
         assert line in output, (line, output)
@@ -82,12 +80,9 @@ class DropsFirstTries(http.server.BaseHTTPRequestHandler):
             self.wfile.write(b"HTTP/1.1 200 OK\r\nContent-Length: 0\r\n\r\n")
 
 
-with http.server.ThreadingHTTPServer(("127.0.0.1", int(port)), DropsFirstTries) as server:
-    threading.Thread(target=server.serve_forever, daemon=True).start()
-    only_browse = {"steps": [{"name": "browse", "request": {"path": "/${visit}"}}], "cancel": None}
-    search = start_search(1, changes=only_browse, min=600, start=600, max=600)
-    output, _ = search.communicate(timeout=120)
-    server.shutdown()
+def a_dropped_request_fails_and_is_not_sent_again():
+    with serving(DropsFirstTries):
+        output = output_of(start_search(1, changes=only_browse, min=600, start=600, max=600))
     assert "Best passing rate: none\nFirst step to suffer: browse" in output, output
     assert len(set(DropsFirstTries.paths)) == len(DropsFirstTries.paths)
 
@@ -104,13 +99,12 @@ class HangsUnderLoad(http.server.BaseHTTPRequestHandler):
             self.released.wait(120)
 
 
-# The worker runs out of file descriptors after about 3 s, when half of its requests are overdue.
-with http.server.ThreadingHTTPServer(("127.0.0.1", int(port)), HangsUnderLoad) as server:
-    threading.Thread(target=server.serve_forever, daemon=True).start()
-    search = start_search(30, limit_open_files, only_browse, min=1000, start=1000, max=1000)
-    output, _ = search.communicate(timeout=120)
-    HangsUnderLoad.released.set()
-    server.shutdown()
+def a_hung_store_that_uses_up_the_descriptors_has_overdue_requests():
+    """The worker runs out of them after about 3 s, when half of its requests are overdue."""
+    with serving(HangsUnderLoad):
+        search = start_search(30, limit_open_files, only_browse, min=1000, start=1000, max=1000)
+        output = output_of(search)
+        HangsUnderLoad.released.set()
     assert search.returncode == 1 and "requests overdue, most at browse\n" in output, output
     assert "The store may be the limit: browse had overdue requests at 1,000" in output, output
 
@@ -132,23 +126,19 @@ class ChecksOutSlowly(http.server.BaseHTTPRequestHandler):
         self.wfile.write(f"HTTP/1.1 200 OK\r\nContent-Length: {len(body)}\r\n\r\n{body}".encode())
 
 
-# Every visit begins by listing its checkout, so one does that with no file descriptor free.
-with http.server.ThreadingHTTPServer(("127.0.0.1", int(port)), ChecksOutSlowly) as server:
-    threading.Thread(target=server.serve_forever, daemon=True).start()
+def orders_are_listed_while_no_descriptor_is_free():
+    """Every visit begins by listing its checkout, so one is sure to do that with none free."""
     place = {"method": "POST", "path": "/place/${visit}"}
     only_checkout = {
         "steps": [{"name": "checkout", "request": place, "keep": {"order": "id"}}],
         "cancel": {"method": "POST", "path": "/cancel/${order}"},
     }
-    search = start_search(30, limit_open_files, only_checkout, min=6000, start=6000, max=6000)
-    output, _ = search.communicate(timeout=120)
-    server.shutdown()
+    with serving(ChecksOutSlowly):
+        search = start_search(30, limit_open_files, only_checkout, min=6000, start=6000, max=6000)
+        output = output_of(search)
     assert search.returncode == 1 and "run out of file descriptors" in output, output
     assert not ChecksOutSlowly.open_orders, output
     assert pathlib.Path("test-orders/cleanup.jsonl").read_text() == "", output
-
-rows = (f"s{number}@shop.test,demo-s{number},mug\n" for number in range(100_000))
-pathlib.Path("many.csv").write_text("email,password,sku\n" + "".join(rows))
 
 
 class RefusesAtLength(http.server.BaseHTTPRequestHandler):
@@ -163,53 +153,73 @@ class RefusesAtLength(http.server.BaseHTTPRequestHandler):
             self.wfile.write(f"not\n{password}!".encode().ljust(self.size, b"x"))
 
 
-# The largest reply that's read is shown, and a larger one isn't.
-with http.server.ThreadingHTTPServer(("127.0.0.1", int(port)), RefusesAtLength) as server:
-    threading.Thread(target=server.serve_forever, daemon=True).start()
-    for size, reply in [(16 << 20, f"  Reply: not ***!{'x' * 188}...\n"), ((16 << 20) + 1, "")]:
-        RefusesAtLength.size = size
-        search = start_search(1, accounts="many.csv", start=60, max=60)
-        output, _ = search.communicate(timeout=120)
-        assert search.returncode == 3 and f"\n  Request: POST /login\n{reply}Best" in output, output
-    server.shutdown()
+def the_largest_reply_is_shown_and_a_larger_one_is_not():
+    with serving(RefusesAtLength):
+        for size, reply in [(16 << 20, f"  Reply: not ***!{'x' * 188}...\n"), ((16 << 20) + 1, "")]:
+            RefusesAtLength.size = size
+            search = start_search(1, accounts=many_accounts(), start=60, max=60)
+            output = output_of(search)
+            assert search.returncode == 3, output
+            assert f"\n  Request: POST /login\n{reply}Best" in output, output
 
-# This store serves 600 visits a minute.
-with store(checkout_ms=100):
-    expect_end(
-        start_search(3, start=300, max=1200, growth_percent=300, max_levels=2),
-        0,
-        "Best passing rate: 300 visits a minute",
-        "First step to suffer: checkout, at 1,200 visits a minute",
-    )
 
-    # Ctrl-C comes while checkouts are queued.
-    placed = stats()["placed"]
-    search = start_search(600, start=1200, max=1200)
-    while stats()["placed"] < placed + 20 and search.poll() is None:
-        time.sleep(0.05)
-    search.send_signal(signal.SIGINT)
-    expect_end(search, -signal.SIGINT, "Interrupted.")
+def a_search_finds_the_rate_and_the_step():
+    with demo_store(checkout_ms=100):  # It serves 600 visits a minute.
+        expect_end(
+            start_search(3, start=300, max=1200, growth_percent=300, max_levels=2),
+            0,
+            "Best passing rate: 300 visits a minute",
+            "First step to suffer: checkout, at 1,200 visits a minute",
+        )
 
-# Checkouts queue up until the worker has no file descriptor left, which isn't the store's error.
-with store(checkout_ms=50):
-    expect_end(
-        start_search(30, before_start=limit_open_files, min=6000, start=6000, max=6000),
-        1,
-        "not generated in full, as a request couldn't be sent",
-        "First step to suffer: none seen",
-    )
 
-with store(checkout_ms=0):
-    expect_end(start_search(4, start=30_000, max=30_000), 0, "Best passing rate: 30,000 visits")
-    assert stats()["placed"] >= 2500
+def ctrl_c_cancels_the_checkouts_that_are_queued():
+    with demo_store(checkout_ms=100):
+        search = start_search(600, start=1200, max=1200)
+        while stats()["placed"] < 20 and search.poll() is None:
+            time.sleep(0.05)
+        search.send_signal(signal.SIGINT)
+        expect_end(search, -signal.SIGINT, "Interrupted.")
 
-    search = start_search(2, accounts=demo / "accounts.csv", start=1200, max=1200)
-    expect_end(search, 0, "Best passing rate: 1,200 visits")
 
-    search = start_search(2, accounts="many.csv", start=30_000, max=30_000)
-    expect_end(search, 0, "Best passing rate: 30,000 visits")
+def queued_checkouts_that_use_up_the_descriptors_are_not_errors():
+    with demo_store(checkout_ms=50):
+        expect_end(
+            start_search(30, before_start=limit_open_files, min=6000, start=6000, max=6000),
+            1,
+            "not generated in full, as a request couldn't be sent",
+            "First step to suffer: none seen",
+        )
 
-    # No worker can generate the highest rate that a plan may have.
+
+def a_high_rate_passes():
+    with demo_store(checkout_ms=0):
+        search = start_search(4, start=30_000, max=30_000)
+        expect_end(search, 0, "Best passing rate: 30,000 visits")
+        assert stats()["placed"] >= 2500
+
+
+def shoppers_sign_in_with_few_accounts_or_many():
+    with demo_store(checkout_ms=0):
+        for accounts, rate in [(demo / "accounts.csv", 1200), (many_accounts(), 30_000)]:
+            search = start_search(2, accounts=accounts, start=rate, max=rate)
+            expect_end(search, 0, f"Best passing rate: {rate:,} visits")
+
+
+def no_worker_can_generate_the_highest_rate_that_a_plan_may_have():
     highest = 60_000_000
-    search = start_search(86_400, min=highest, start=highest, max=highest)
-    expect_end(search, 1, "not generated in full", "Best passing rate: none")
+    with demo_store(checkout_ms=0):
+        search = start_search(86_400, min=highest, start=highest, max=highest)
+        expect_end(search, 1, "not generated in full", "Best passing rate: none")
+
+
+a_dropped_request_fails_and_is_not_sent_again()
+a_hung_store_that_uses_up_the_descriptors_has_overdue_requests()
+orders_are_listed_while_no_descriptor_is_free()
+the_largest_reply_is_shown_and_a_larger_one_is_not()
+a_search_finds_the_rate_and_the_step()
+ctrl_c_cancels_the_checkouts_that_are_queued()
+queued_checkouts_that_use_up_the_descriptors_are_not_errors()
+a_high_rate_passes()
+shoppers_sign_in_with_few_accounts_or_many()
+no_worker_can_generate_the_highest_rate_that_a_plan_may_have()
