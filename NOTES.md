@@ -41,8 +41,6 @@ These are the ones that neither SPEC.md nor README.md gives.
   in the file's order.
 
 ### Levels
-- Before any load, the trial's order has to be canceled if the plan has a `cancel`. Otherwise the
-  search is aborted.
 - A warm-up lasts at least as long as a visit's pauses. A level measures the visits that are due in
   its measuring time, and keeps the load up until they've all ended. It doesn't pass if a signal
   stopped its load before then.
@@ -55,11 +53,10 @@ These are the ones that neither SPEC.md nor README.md gives.
 - Being too busy is a shortfall only once a request is slow or times out, so a busy worker's level can
   still pass, or miss on errors. Its idle time is read as each request ends, and the second runs from
   the latest reading that's at least that old. If the next visit is late by then, that's the reason given.
-- If the worker freezes while nothing is due, a reply's wait may count against the store.
-- Heavy errors outrank any shortfall, even being too busy, as rule 5 needs. Checkouts are waited for
-  after a level has ended, so ones that then time out can still be heavy errors, with no overdue count.
-  Each step has its own stretches, which end as soon as they have `over_s` and `min_requests`. So
-  failures that are split between two stretches, or spread over several steps, may not count.
+- Heavy errors outrank any shortfall, as rule 5 needs. Checkouts are waited for after a level has
+  ended, so ones that then time out can still be heavy errors, with no overdue count. Each step has its
+  own stretches, which end as soon as they have `over_s` and `min_requests`. So failures that are split
+  between two stretches, or spread over several steps, may not count.
 - Recovery visits have a second's pause between them.
 
 ### Orders and their list
@@ -71,16 +68,16 @@ These are the ones that neither SPEC.md nor README.md gives.
 - The list is only synced between levels and at the end. A power cut can lose the lines since then, or
   the whole file if it's since been edited. A damaged line is kept and reported.
 - Whenever a run lists an order or takes one off, it checks that the file is the same one, with the
-  size and time that it left. If no file descriptor is free, a file that's moved away is only missed
-  once one is. A deleted folder is made and locked again. If another run has taken it by then, or no
-  descriptor is free to undo an edit, the list can't be written.
+  size and time that it left. Orders are listed even while no file descriptor is free, but a file that's
+  moved away then is only missed once one is. A deleted folder is made and locked again. If another run
+  has taken it by then, or no descriptor is free to undo an edit, the list can't be written.
 - If the list can't be written, no more orders are placed and the search is aborted. If it can't be
   saved at the end, it's printed.
 - Only one run at a time can use a folder of orders.
 
 ### Canceling
-- A search cancels only its own orders, and `cleanup` those of any run whose store had exactly the same
-  address. Each makes up to three passes, 5 s apart.
+- A search cancels only its own orders, and `cleanup` those of any run. Each makes up to three passes,
+  5 s apart.
 - A pass first signs in for its accounts, and then cancels. It does each 16 at a time, in a random
   order, and gives up on the rest if all 16 time out. If it gives up on signing in, it still cancels for
   those that have signed in. A request that runs out of time partway through its reply has timed out,
