@@ -16,10 +16,12 @@ with Peers = FakeStore {}
 // ## Plans
 
 // `changes` are to the sample plan, as `samples.with_changes` takes them.
-pub fn with_plan(changes: Str = `{}`, scene: fn()) {
+pub fn with_plan(changes: Str = `{}`, scene: fn()) { with_plan_text(plan_text(changes), scene) }
+
+fn with_plan_text(plan: Str, scene: fn()) {
   sim.set_max_delay(0ms)
   _ = peer_address("store")
-  scenarios.run(main.main, autostart: false, files: [("plan.json", plan_text(changes))], scene)
+  scenarios.run(main.main, autostart: false, files: [("plan.json", plan)], scene)
 }
 
 pub fn change_plan(changes: Str) {
@@ -33,11 +35,10 @@ pub fn pause_before(step: Str, pause: Duration) {
 pub const wrong_cancel = `{"cancel.path": "/order/${order}/cancel"}`
 
 // The level has 4 visits of warm-up and then 10 measured ones, half a second apart.
+const one_level_plan = plan_text(`{"visits_per_minute": {"min": 120, "start": 120, "max": 120}}`)
+
 pub fn with_one_level(changes: Str = `{}`, scene: fn()) {
-  with_plan(`{"visits_per_minute": {"min": 120, "start": 120, "max": 120}}`, () => {
-    change_plan(changes)
-    scene()
-  })
+  with_plan_text(with_changes(one_level_plan, changes), scene)
 }
 
 pub const one_busy_level = `
@@ -68,15 +69,6 @@ const browsing = `
   {"steps.browse": {"name": "browse", "target_ms": 150, "request": {"path": "/products/${visit}"}}}
   `
 
-// A short level, whose steps are browse, cart, add and checkout.
-pub fn with_four_steps(changes: Str = `{}`, scene: fn()) {
-  with_plan(short_level, () => {
-    change_plan(browsing)
-    change_plan(changes)
-    scene()
-  })
-}
-
 pub const signing_in = `
   {"steps.login":
      {"name": "login", "sign_in": true, "target_ms": 150, "keep": {"token": "token"},
@@ -89,11 +81,18 @@ pub const signing_in = `
    "cancel.headers.Authorization": "Bearer ${token}"}
   `
 
+// These plans are constants, so that a simulation doesn't build its plan again for each fault.
+const four_step_plan = with_changes(plan_text(short_level), browsing)
+const member_plan = with_changes(plan_text(short_level), signing_in)
+
+// A short level, whose steps are browse, cart, add and checkout.
+pub fn with_four_steps(changes: Str = `{}`, scene: fn()) {
+  with_plan_text(with_changes(four_step_plan, changes), scene)
+}
+
 // A short level, whose steps are login, cart, add and checkout.
 pub fn with_members(members: [Text], changes: Str = `{}`, scene: fn()) {
-  with_plan(short_level, () => {
-    change_plan(signing_in)
-    change_plan(changes)
+  with_plan_text(with_changes(member_plan, changes), () => {
     Peers.has_members = true
     write_file("accounts.csv", accounts_csv(members))
     scene()
